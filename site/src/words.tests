@@ -1,0 +1,68 @@
+fn rhyming_with(rhyme: Rhyme) -> Text {
+  Noun.all.filter(noun => noun.rhyme == rhyme).map(noun => "{noun.name}").join(" ")
+}
+
+fn opening_with(opening: Opening) -> Text {
+  Noun.all.filter(noun => noun.opening == opening).map(noun => "{noun.name}").join(" ")
+}
+
+test "words rhyme by sound, whatever their spelling" {
+  expect Rhyme.all.map(rhyme => rhyming_with(rhyme)) == [
+    "bale gale hail kale mail nail pail rail sail trail",
+    "bear hare lair mare pear",
+    "bat cat gnat hat mat rat",
+    "bait date gate",
+    "hedge ledge sedge",
+    "bee key pea sea tree",
+    "beer deer gear pier",
+    "kite knight light",
+    "boar core door",
+    "boat coat goat moat note",
+    "bog cog dog hog log",
+    "bowl coal goal hole knoll mole pole roll sole troll",
+  ]
+}
+
+test "words that end in the same letters needn't rhyme" {
+  expect Noun.bear.halves().1 == Noun.gear.halves().1
+  expect Noun.bear.rhyme != Noun.gear.rhyme
+}
+
+test "openings go by sound too" {
+  expect opening_with(:n) == "nail gnat knight note knoll"
+  expect opening_with(:k) == "kale cat key kite core coat cog coal"
+}
+
+test "each noun's listed opening is one that its letters can make" {
+  for noun in Noun.all {
+    sound = match noun.halves().0 {
+      "c" => "k"
+      "gn" | "kn" => "n"
+      letters => letters
+    }
+
+    expect noun.opening.name == sound
+  }
+}
+
+test "every noun can be turned into another" {
+  for noun in Noun.all {
+    expect Noun.all.count(other => other.opening == noun.opening) > 1
+  }
+}
+
+test "a missing word is never spelled like one that's in the book" {
+  for opening in Opening.all {
+    for rhyme in Rhyme.all {
+      if find(opening, rhyme) is none { expect Noun.from_name(sound_out(opening, rhyme)) is none }
+    }
+  }
+}
+
+expect find(:n, :oat) == Noun.note
+expect find(:h, :oat) is none
+expect sound_out(:h, :oat) == "hoat"
+expect sound_out(:k, :air) == "cair"
+expect sound_out(:k, :edge) == "kedge"
+expect sound_out(:g, :ee) == "ghee"
+expect Noun.knight.halves() == ("kn", "ight")
