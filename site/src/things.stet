@@ -26,3 +26,5 @@ pub type Fate = here | sunk | eaten | opened
 pub data Thing { noun: Noun, at: Square, fate: Fate = :here }
 
 pub fn Thing.is_here(self) -> Bool { @fate == :here }
+
+pub fn Thing.is_on(self, square: Square) -> Bool { @is_here() and @at == square }
