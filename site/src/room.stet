@@ -1,0 +1,114 @@
+// A room in play, and the two things that the traveler can do in it: step, and cast a spell.
+import ./layout { Layout, Terrain }
+import ./physics { Hazard }
+import ./spells { Spell }
+import ./things { Direction, Square, Thing }
+import ./words { Noun }
+
+// Only a spell can get the traveler into trouble, as by sinking the boat that they're in.
+pub type Status = playing | escaped | in_trouble(Hazard)
+
+pub type Step = walked | rowed | pushed(Noun) | blocked(Hazard)
+
+// Other files can't write these fields, so only `step` and `cast` ever change a room.
+pub type Room {
+  pub readonly terrain: Frozen<Terrain>,
+  pub readonly things: List<Thing>,
+  pub readonly traveler: Square,
+  pub readonly spells: List<Spell> = [],
+}
+
+pub fn Room.new(layout: Layout) -> Room {
+  Room { terrain: Frozen.of(layout.terrain), things: layout.things, traveler: layout.start }
+}
+
+pub fn Room.hazard_at(self, square: Square) -> Hazard? {
+  physics.hazard_at(@terrain.value, @things, square)
+}
+
+pub fn Room.is_wet(self, square: Square) -> Bool { physics.is_wet(@terrain.value, @things, square) }
+
+pub fn Room.status(self) -> Status {
+  if @hazard_at(@traveler) is some(hazard) { return :in_trouble(hazard) }
+  if physics.has_at(@things, @traveler, :exit) { :escaped } else { :playing }
+}
+
+pub fn Room.cast(edit self, spell: Spell) {
+  // The spell goes ahead just when the book has every new word, and else a missing one is named.
+  claim succeeds == spells.is_allowed(spell, old @things)
+  claim if fails refusal { spells.is_fair(refusal, spell, old @things) }
+
+  // Either nothing changes, or the whole group takes the new ending and nothing else does.
+  claim if fails { identical(self, old self) }
+  claim @things.size == (old @things).size
+  claim if succeeds {
+    every i, before in old @things {
+      @things[i].noun.rhyme
+        == if spells.is_in_group(before, spell.from) { spell.to } else { before.noun.rhyme }
+    }
+  }
+
+  claim if succeeds { @spells == old @spells + [spell] }
+
+  // Whatever happens, nothing loses its opening sound or moves, and no rhyme is split.
+  claim @traveler == old @traveler
+  claim every i, before in old @things {
+    @things[i].noun.opening == before.noun.opening and @things[i].at == before.at
+  }
+
+  claim every i, a in old @things {
+    every j, b in old @things {
+      if a.fate == :here and b.fate == :here and a.noun.rhyme == b.noun.rhyme {
+        @things[i].noun.rhyme == @things[j].noun.rhyme
+      }
+    }
+  }
+
+  @things = physics.settle(@terrain.value, spell.rename(@things))
+  @spells.push(spell)
+}
+
+pub fn Room.step(edit self, direction: Direction) -> Step {
+  claim if result is :blocked(_) {
+    identical(self, old self)
+  } else {
+    @traveler == (old @traveler).next(direction) and @hazard_at(@traveler) is none
+  }
+
+  // Only a spell changes a name, and steps are free.
+  claim @things.size == (old @things).size
+  claim every i, before in old @things { @things[i].noun == before.noun }
+  claim @spells == old @spells
+
+  to = @traveler.next(direction)
+  (step, moved) = @things_after_step(direction)
+  things = if step == :walked { moved } else { physics.settle(@terrain.value, moved) }
+  if physics.hazard_at(@terrain.value, things, to) is some(hazard) { return :blocked(hazard) }
+
+  (@things, @traveler) = (things, to)
+  step
+}
+
+// What a step would push or row along, before asking whether the traveler would then be safe.
+fn Room.things_after_step(self, direction: Direction) -> (Step, List<Thing>) {
+  to = @traveler.next(direction)
+  match @hazard_at(to) {
+    some(:water) if @is_wet(@traveler) => (:rowed, @shifted(@traveler, direction))
+    some(:occupied(noun)) if @can_push(to, direction) => (:pushed(noun), @shifted(to, direction))
+    else => (:walked, @things)
+  }
+}
+
+fn Room.can_push(self, square: Square, direction: Direction) -> Bool {
+  @things.any(thing => is_movable_on(thing, square))
+    and physics.has_space(@terrain.value, @things, square.next(direction))
+}
+
+fn Room.shifted(self, from: Square, direction: Direction) -> List<Thing> {
+  to = from.next(direction)
+  @things.map(thing => if is_movable_on(thing, from) { Thing { ..thing, at: to } } else { thing })
+}
+
+fn is_movable_on(thing: Thing, square: Square) -> Bool {
+  thing.is_on(square) and physics.can_be_pushed(thing.noun.behavior)
+}
