@@ -3,14 +3,14 @@ import ./layout { Layout, Terrain }
 import ./physics { Hazard }
 import ./spells { Spell }
 import ./things { Direction, Square, Thing }
-import ./words { Noun }
+import ./words { Noun, Rhyme }
 
 // Only a spell can get the traveler into trouble, as by sinking the boat that they're in.
 pub type Status = playing | escaped | in_trouble(Hazard)
 
 pub type Step = walked | rowed | pushed(Noun) | blocked(Hazard)
 
-// Other files can't write these fields, so only `step` and `cast` ever change a room.
+// Other files can't write these fields, so only `step` and `cast` ever change a room's things.
 pub type Room {
   pub readonly terrain: Frozen<Terrain>,
   pub readonly things: List<Thing>,
@@ -32,6 +32,18 @@ pub fn Room.status(self) -> Status {
   if @hazard_at(@traveler) is some(hazard) { return :in_trouble(hazard) }
   if physics.has_at(@things, @traveler, :exit) { :escaped } else { :playing }
 }
+
+// The rhymes that a spell could change.
+pub fn Room.rhymes(self) -> List<Rhyme> {
+  claim every rhyme: Rhyme {
+    result.has(rhyme) == @things.any(thing => spells.is_in_group(thing, rhyme))
+  }
+
+  Rhyme.all.filter(rhyme => @things.any(thing => thing.is_here() and thing.noun.rhyme == rhyme))
+}
+
+// The same room, as it would be if the traveler had walked to `square`.
+pub fn Room.with_traveler_at(self, square: Square) -> Room { Room { ..self, traveler: square } }
 
 pub fn Room.cast(edit self, spell: Spell) {
   // The spell goes ahead just when the book has every new word, and else a missing one is named.

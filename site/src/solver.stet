@@ -1,0 +1,113 @@
+// Finds a way out that takes the fewest spells. It gives the hints, and tests hold each room's par
+// to it.
+import ./physics
+import ./room { Room }
+import ./spells { Spell }
+import ./things { Direction, Square, Thing }
+import ./words { Rhyme }
+
+// Walking is free and changes nothing, so a plan leaves it out, and says where to stand instead.
+pub type Deed = step(Direction) | cast(Spell) | leave
+pub data Move { from: Square, deed: Deed }
+
+pub type Verdict = solved(List<Move>) | hopeless
+
+// A way that the room can be, with all the squares that the traveler can then walk to.
+type Position { room: Room, region: List<Square>, moves: List<Move> }
+
+// A position is tried twice: for its steps, and later for its spells. There are many spells, and
+// this way none is tried until every way out that's a spell shorter has been ruled out.
+type Trial { position: Frozen<Position>, tries_spells: Bool }
+
+fn Trial.cost(self) -> (Int, Int) {
+  (@position.room.spells.size + if @tries_spells { 1 } else { 0 }, @position.moves.size)
+}
+
+fn is_cheaper(a: Trial, b: Trial) -> Bool { a.cost() < b.cost() }
+
+// A search goes a little at a time, so that a page can keep drawing while it thinks.
+pub type Search {
+  trials: Heap<Trial> = Heap(),
+  visited: Map<List<Thing>, Set<Square>> = Map(),
+  plan: List<Move>? = none,
+}
+
+pub fn Search.new(room: Room) -> Search {
+  var search = Search {}
+  search.visit(room, room.traveler, [])
+  search
+}
+
+// Makes up to `trials` more trials, and returns none if that wasn't enough to tell.
+pub fn Search.advance(edit self, trials: Int) -> Verdict? {
+  for _ in 0..trials {
+    if @plan is some(moves) { return :solved(moves) }
+    trial = @trials.pop(is_cheaper) else return :hopeless
+    if trial.tries_spells {
+      @try_spells(trial.position.value)
+    } else {
+      @try_steps(trial.position.value)
+    }
+  }
+
+  none
+}
+
+fn Search.try_steps(edit self, position: Position) {
+  for from in position.region {
+    for direction in Direction.all {
+      if position.region.has(from.next(direction)) { continue }
+      var room = position.room.with_traveler_at(from)
+      if room.step(direction) is :blocked(_) { continue }
+      @visit(room, room.traveler, position.moves + [Move { from, deed: :step(direction) }])
+    }
+  }
+}
+
+fn Search.try_spells(edit self, position: Position) {
+  for from in position.room.rhymes() {
+    for to in Rhyme.all {
+      if to == from { continue }
+      spell = Spell { from, to }
+      var room = copy position.room
+      room.cast(spell) catch _ { continue }
+
+      // A spell can cut the region in two, so it matters where the traveler stands.
+      for square in position.region {
+        @visit(room, square, position.moves + [Move { from: square, deed: :cast(spell) }])
+      }
+    }
+  }
+}
+
+// Takes note of the room with the traveler at `start`, unless that's unsafe or isn't new.
+fn Search.visit(edit self, room: Room, start: Square, moves: List<Move>) {
+  edit visited = @visited.get_or_insert(room.things.filter(thing => thing.is_here()), Set())
+  if @plan is not none or visited.has(start) or room.hazard_at(start) is not none { return }
+
+  region = region_around(room, start)
+  for square in region { visited.add(square) }
+  if region.first_where(square => physics.has_at(room.things, square, :exit)) is some(door) {
+    @plan = moves + [Move { from: door, deed: :leave }]
+    return
+  }
+
+  position = Frozen.of(Position { room: room.with_traveler_at(start), region, moves })
+  @trials.push(Trial { position, tries_spells: false }, is_cheaper)
+  @trials.push(Trial { position, tries_spells: true }, is_cheaper)
+}
+
+// The squares that can be reached without moving anything, nearest first.
+fn region_around(room: Room, start: Square) -> List<Square> {
+  var region: List<Square> = [start], done = 0
+  while done < region.size {
+    for direction in Direction.all {
+      next = region[done].next(direction)
+      if not region.has(next) and room.hazard_at(next) is none { region.push(next) }
+    }
+
+    done += 1
+  }
+
+  region
+}

@@ -1,0 +1,64 @@
+import ./helpers { room_of }
+import ./words { Noun }
+
+fn solve(room: Room) -> Verdict? {
+  var search = Search(room)
+  search.advance(1_000_000)
+}
+
+fn spells_needed(room: Room) -> Int? {
+  :solved(moves) = try solve(room) else return none
+  moves.count(move => move.deed is :cast(_))
+}
+
+// The slow and obvious way: try every step and every spell, from every square.
+fn model_spells_needed(start: Room) -> Int? {
+  var queue = Deque<Room>(), seen = Set<(List<Thing>, Square)>()
+  queue.push_back(start)
+  while queue.pop_front() is some(room) {
+    if seen.has((room.things, room.traveler)) or room.status() is :in_trouble(_) { continue }
+    if room.status() == :escaped { return room.spells.size }
+    seen.add((room.things, room.traveler))
+    for direction in Direction.all {
+      var next = copy room
+      _ = next.step(direction)
+      queue.push_front(next)
+    }
+
+    for thing in room.things {
+      for to in Rhyme.all {
+        var next = copy room
+        next.cast(Spell { from: thing.noun.rhyme, to }) catch _ { continue }
+        queue.push_back(next)
+      }
+    }
+  }
+
+  none
+}
+
+test "it needs as few spells as a search of every step does" (a: Noun, b: Noun, is_wet: Bool) {
+  gap = if is_wet { "~" } else { "." }
+  room = room_of(["@ . {a.name} {gap} {b.name} door"])
+  expect spells_needed(room) == model_spells_needed(room)
+}
+
+test "a plan says where to stand and what to do" {
+  plan = Verdict.solved([
+    Move { from: Square { x: 1, y: 0 }, deed: :step(:right) },
+    Move { from: Square { x: 2, y: 1 }, deed: :leave },
+  ])
+
+  expect solve(room_of(["@ . hat .", "# # door #"])) == plan
+}
+
+test "an open door takes no spells, and a walled one is hopeless" {
+  expect spells_needed(room_of(["@ . door"])) == 0
+  expect solve(room_of(["@ # door"])) == Verdict.hopeless
+}
+
+test "a search that's cut short gives no verdict, and can go on" {
+  var search = Search(room_of(["@ cat ~bat door"]))
+  expect search.advance(1) is none
+  expect search.advance(100) is some(:solved(_))
+}
