@@ -1,0 +1,16 @@
+// The journey: every room, in order.
+import ./layout
+import ./levels/first_words
+import ./levels/last_lines
+import ./levels/second_thoughts
+import ./room { Room }
+
+// `par` is the fewest spells that can solve it, and `drawing` is in the notation of layout.stet.
+// Scores are saved by title, so a room that's renamed starts afresh.
+pub data Level { title: Text, verse: List<Text>, tip: Text? = none, par: Int, drawing: Text }
+
+pub const all: List<Level> = first_words.rooms + second_thoughts.rooms + last_lines.rooms
+
+pub fn Level.room(self) -> Room {
+  Room(layout.parse(@drawing) else panic("a room's drawing can't be read"))
+}
