@@ -1,11 +1,30 @@
 import ./physics
-import ./solver { Search }
+import ./route
+import ./solver { Move, Search }
 
-test "each room's par is the fewest spells that solve it" {
+// Plays a move with real steps, so that a plan can't pass by jumping a wall.
+fn play(edit room: Room, move: Move) {
+  for direction in route.find(room, move.from) else panic("the square can't be reached") {
+    expect room.step(direction) == :walked
+  }
+
+  match move.deed {
+    :step(direction) => expect room.step(direction) is not :blocked(_)
+    :cast(spell) => room.cast(spell)
+    :leave => {}
+  }
+}
+
+test "the solver's shortest way out of each room can be played, and takes exactly par" {
   for level in all {
-    var search = Search(level.room())
+    var room = level.room(), search = Search(level.room())
     some(:solved(moves)) = search.advance(2000) else panic("no way out was found")
-    expect (level.title, moves.count(move => move.deed is :cast(_))) == (level.title, level.par)
+    for move in moves {
+      expect room.status() is :playing or move.deed == :leave
+      play(edit room, move)
+    }
+
+    expect (level.title, room.status(), room.spells.size) == (level.title, :escaped, level.par)
   }
 }
 
