@@ -1,0 +1,57 @@
+.page {
+  /* The board is as wide as it can be while the whole game still fits the window's height. */
+  --board-width: max(30rem, (100dvh - 15rem) * 1.5);
+  max-width: calc(var(--board-width) + 26.5rem);
+  margin-inline: auto;
+  padding: 0 1.5rem 1rem;
+  background: none;
+  color: inherit;
+  outline: none;
+}
+
+.masthead { display: flex; align-items: center; justify-content: space-between; padding-block: 0.7rem }
+h1 { margin: 0; font: italic bold 1.6rem var(--font-heading); white-space: nowrap }
+h1 span { color: var(--gold) }
+
+main {
+  display: grid;
+  grid-template: "heading panel" auto "stage panel" auto "notice panel" 1fr / minmax(0, 1fr) 22rem;
+  gap: 0.7rem 1.5rem;
+}
+
+.room-heading {
+  grid-area: heading;
+  display: flex;
+  align-items: end;
+  justify-content: space-between;
+  gap: 0.2rem 1.5rem;
+  margin: 0;
+}
+
+h2 { margin: 0; font: bold 1.55rem/1.15 var(--font-heading) }
+
+h2 small {
+  display: block;
+  color: var(--faded);
+  font: 600 0.72rem/1.6 var(--font-sans);
+  letter-spacing: 0.1em;
+  text-transform: uppercase;
+}
+
+.verse { margin: 0; color: var(--faded); font: italic 1.05rem/1.3 var(--font-heading); text-align: end }
+.verse span { display: block }
+
+.stage { grid-area: stage; position: relative }
+
+@media (max-width: 62rem) {
+  .room-heading { flex-direction: column; align-items: start }
+  .verse { text-align: start }
+}
+
+@media (max-width: 50rem) {
+  .page { padding-inline: 0.6rem }
+  main { grid-template: "heading" "stage" "notice" "panel" / minmax(0, 1fr); gap: 0.5rem }
+  h1 { font-size: 1.25rem }
+  h2 { font-size: 1.25rem }
+  .verse { font-size: 0.92rem }
+}

@@ -1,0 +1,81 @@
+// The picture of the room.
+import ./game
+import ./layout
+import ./scenery { Scenery }
+import ./things { Square, Thing }
+
+pub view Board() {
+  <svg class="board" viewBox="-20 -40 840 560" role="img" aria-label={@description}>
+    <Scenery terrain={game.room.terrain.value}/>
+    <GuardedSquares/>
+    <Traveler/>
+    for i, thing in game.room.things key i {
+      if thing.is_here() { <NameTag thing={thing} lift={things_under(i)}/> }
+    }
+  </svg>
+}
+
+live description = {
+  places = game.room.things
+    .filter(thing => thing.is_here())
+    .map(thing => "{thing.noun.name} at {place(thing.at)}")
+  "You are at {place(game.room.traveler)}. The room has: {places.join("; ")}."
+}
+
+fn place(square: Square) -> Text { "column {square.x + 1}, row {square.y + 1}" }
+
+// Things can share a square, and their names are then stacked.
+fn things_under(index: Int) -> Int {
+  things = game.room.things
+  things[..index].count(other => other.is_on(things[index].at))
+}
+
+// Puts its children on a square, and slides them when that changes.
+view Placed(at: Square, children: view(), ...g) {
+  <g class="placed" style.translate="{at.x * 100}px {at.y * 100}px" data-at="{at.x},{at.y}" ...>
+    children()
+  </g>
+}
+
+view GuardedSquares() {
+  for i, square in layout.squares key i {
+    if game.room.hazard_at(square) is some(:guarded(_)) {
+      <Placed at={square} class="guarded">
+        <rect x="5" y="5" width="90" height="90" rx="9"/>
+        <path d="M42 34q-2 18-10 30M55 34q-2 20-10 34M68 36q-2 18-10 30"/>
+      </Placed>
+    }
+  }
+}
+
+view Traveler() {
+  <Placed at={game.room.traveler} class="traveler">
+    <ellipse cx="50" cy="84" rx="24" ry="7" fill="#2b2033" opacity="0.2"/>
+    <g class="figure">
+      <path d="M40 76v8M58 76v8" stroke-width="8"/>
+      <path d="M78 84 81 26" stroke="#6b4429" stroke-width="5"/>
+      <circle class="staff-light" cx="81" cy="20" r="7" fill="#ffcf5c"/>
+      <path d="M25 78Q28 52 38 42H62Q72 52 74 78 50 84 25 78Z" fill="#7a4fc9"/>
+      <path
+        d="M29 32Q28 10 48 9 38 2 28 6 44-8 62 8 72 18 71 33 68 50 50 50T29 32Z"
+        fill="#8f62e0"
+      />
+      <ellipse cx="52" cy="32" rx="14" ry="12" fill="#ffdcb8"/>
+      <path d="M47 31v2M58 31v2" stroke-width="4"/>
+      <path d="M35 48Q50 56 66 47L64 54Q54 60 45 57L42 68 34 65Z" fill="#f0605a"/>
+      <circle cx="78" cy="58" r="5" fill="#ffdcb8"/>
+    </g>
+  </Placed>
+}
+
+view NameTag(thing: Thing, lift: Int) {
+  (opening, ending) = thing.noun.halves()
+  width = 22 + 12 * thing.noun.name.size
+
+  <Placed at={thing.at} class="tag" data-rhyme={thing.noun.rhyme.name}>
+    <g transform="translate(50 {87 - 27 * lift})">
+      <rect x={-width / 2} y="-13" width={width} height="26" rx="13"/>
+      <text y="7">{opening}<tspan>{ending}</tspan></text>
+    </g>
+  </Placed>
+}
