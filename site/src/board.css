@@ -10,6 +10,24 @@
 
 .placed { transition: translate 130ms ease-out }
 
+.body, .arrival, .arrival > g { transform-origin: 50px 60px }
+.body { transition: scale 450ms 300ms, opacity 450ms 300ms, translate 450ms 300ms }
+[data-fate="here"] .body { transition: none }
+[data-fate="sunk"] .body { scale: 0.4; translate: 0 24px; opacity: 0 }
+[data-fate="eaten"] .body { scale: 0; opacity: 0 }
+[data-fate="opened"] .body { scale: 0 1; opacity: 0 }
+
+.arrival { animation: arrive 380ms cubic-bezier(0.3, 1.7, 0.5, 1) }
+.moves-flies { animation: hover 1.1s ease-in-out infinite alternate }
+.moves-floats.wet { animation: bob 1.6s ease-in-out infinite alternate }
+.moves-fierce { animation: breathe 0.7s ease-in-out infinite alternate }
+.moves-exit { filter: drop-shadow(0 0 10px var(--gold)) }
+
+@keyframes arrive { from { scale: 0.2; rotate: -25deg } }
+@keyframes hover { to { translate: 0 -7px } }
+@keyframes bob { from { rotate: -3deg } to { rotate: 3deg; translate: 0 2px } }
+@keyframes breathe { to { scale: 1.04 } }
+
 .figure { stroke: var(--ink); stroke-width: 3; stroke-linecap: round; stroke-linejoin: round }
 .staff-light { filter: drop-shadow(0 0 7px var(--gold)) }
 

@@ -1,4 +1,5 @@
 // The picture of the room.
+import ./art/picture { Drawing }
 import ./game
 import ./layout
 import ./scenery { Scenery }
@@ -8,7 +9,9 @@ pub view Board() {
   <svg class="board" viewBox="-20 -40 840 560" role="img" aria-label={@description}>
     <Scenery terrain={game.room.terrain.value}/>
     <GuardedSquares/>
+    <Things are_underfoot={true}/>
     <Traveler/>
+    <Things are_underfoot={false}/>
     for i, thing in game.room.things key i {
       if thing.is_here() { <NameTag thing={thing} lift={things_under(i)}/> }
     }
@@ -46,6 +49,27 @@ view GuardedSquares() {
       </Placed>
     }
   }
+}
+
+// What's underfoot is drawn before the traveler, and the rest after, so that a boat hides their
+// legs.
+view Things(are_underfoot: Bool) {
+  for i, thing in game.room.things key i {
+    if (thing.noun.behavior is :water | :flat | :exit) == are_underfoot { <Piece thing={thing}/> }
+  }
+}
+
+// The style sheet animates a new name, a hover, a bob on the water and each way of going.
+view Piece(thing: Thing) {
+  <Placed at={thing.at} class="piece" data-noun={thing.noun.name} data-fate={thing.fate.name}>
+    <g class="body">
+      <g class="arrival" key={thing.noun}>
+        <g class="moves-{thing.noun.behavior.name}" class.wet={game.room.is_wet(thing.at)}>
+          <Drawing noun={thing.noun}/>
+        </g>
+      </g>
+    </g>
+  </Placed>
 }
 
 view Traveler() {
