@@ -14,6 +14,7 @@ pub const sky: Literal = "#bfe9f7"
 pub const green: Literal = "#55a94f"
 pub const lime: Literal = "#a5d65c"
 pub const pine: Literal = "#337d4c"
+pub const murk: Literal = "#5c8a80"
 pub const tan: Literal = "#d9a566"
 pub const wood: Literal = "#b4763f"
 pub const brown: Literal = "#7d5238"
