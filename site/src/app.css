@@ -1,6 +1,6 @@
 .page {
   /* The board is as wide as it can be while the whole game still fits the window's height. */
-  --board-width: max(30rem, (100dvh - 15rem) * 1.5);
+  --board-width: max(30rem, (100dvh - 12.5rem) * 1.5);
   max-width: calc(var(--board-width) + 26.5rem);
   margin-inline: auto;
   padding: 0 1.5rem 1rem;
@@ -43,6 +43,31 @@ h2 small {
 
 .stage { grid-area: stage; position: relative }
 
+.notice {
+  grid-area: notice;
+  min-height: 2.8rem;
+  margin: 0;
+  font: 1.15rem/1.25 var(--font-heading);
+  text-align: center;
+  text-wrap: balance;
+}
+
+.notice .tip { color: var(--faded) }
+.notice.refused { color: var(--alarm) }
+
+.panel {
+  grid-area: panel;
+  display: flex;
+  flex-direction: column;
+  gap: 0.85rem;
+  padding: 1rem;
+  border-radius: 18px;
+  background: var(--panel);
+}
+
+.tally { margin: 0; color: var(--faded); font: 1.05rem var(--font-heading) }
+.tally b { color: var(--cream); font-size: 1.4rem }
+
 @media (max-width: 62rem) {
   .room-heading { flex-direction: column; align-items: start }
   .verse { text-align: start }
@@ -54,4 +79,6 @@ h2 small {
   h1 { font-size: 1.25rem }
   h2 { font-size: 1.25rem }
   .verse { font-size: 0.92rem }
+  .notice { min-height: 2.5rem; font-size: 1rem }
+  .panel { gap: 0.6rem; padding: 0.7rem }
 }

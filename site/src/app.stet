@@ -2,6 +2,8 @@
 import ./board { Board }
 import ./game
 import ./levels
+import ./narration
+import ./spell_panel { Inventory, SpellPicker }
 import ./things { Direction }
 
 table direction_of(key: Str) -> Direction? {
@@ -26,6 +28,12 @@ view Page() {
     <main>
       <RoomHeading/>
       <div class="stage"><Board/></div>
+      <Notice/>
+      <aside class="panel" aria-label="Spells">
+        <Tally/>
+        <SpellPicker/>
+        <Inventory/>
+      </aside>
     </main>
   </div>
 }
@@ -37,4 +45,20 @@ view RoomHeading() {
       for i, line in game.level.verse key i { <span>"{line} "</span> }
     </p>
   </hgroup>
+}
+
+view Notice() {
+  <p class="notice" role="status" class.refused={game.notice is :refused(_)}>
+    match game.notice {
+      :tip => <span class="tip">{game.level.tip else ""}</span>
+      :told(news) => <span>{news}</span>
+      :refused(refusal) => <span key={game.notices_shown}>{narration.refusal(refusal)}</span>
+    }
+  </p>
+}
+
+view Tally() {
+  <p class="tally">
+    <b>{game.room.spells.size.with_noun("spell", "spells")}</b>" cast · par {game.level.par}"
+  </p>
 }

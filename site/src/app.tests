@@ -1,4 +1,4 @@
-import test_tabs { css, open_tab }
+import test_tabs { css, open_tab, role }
 
 with test_tabs
 
@@ -14,4 +14,49 @@ test "the arrow keys and WASD walk, until something is in the way" {
   tab = open_tab("/")
   for key in ["right", "d", "right", "w", "up", "s"] { tab.press(key) }
   expect tab.attribute(css(".traveler"), "data-at") == "2,1"
+}
+
+test "a spell turns the cat and the bat into a coat and a boat" {
+  tab = open_tab("/")
+  expect tab.texts(css(".tally")) == ["0 spells cast · par 1"]
+  tab.click("Cast -oat")
+  expect tab.texts(css(".tag")) == ["coat", "boat", "door"]
+  expect tab.attribute(css(".piece[data-at='4,2']"), "data-noun") == "boat"
+  expect tab.texts(role(:status)) == ["cat → coat, bat → boat."]
+  expect tab.texts(css(".tally")) == ["1 spell cast · par 1"]
+  expect tab.texts(css(".inventory li")) == [
+    "door way out Step on it to leave the room.",
+    "boat floats Push it on land. On water, step aboard and row.",
+    "coat lies flat You can walk over it.",
+  ]
+}
+
+test "a refused spell names the word that failed, changes nothing and costs nothing" {
+  tab = open_tab("/")
+  tab.click("Cast -air")
+  expect tab.texts(role(:status))
+    == ["The cat would become “cair”, which isn't in the book. Nothing changes."]
+  expect tab.texts(css(".missing[data-at='3,2']")) == ["cair?"]
+  expect tab.texts(css(".tag")) == ["cat", "bat", "door"]
+  expect tab.texts(css(".tally")) == ["0 spells cast · par 1"]
+}
+
+test "a double click casts one spell" {
+  tab = open_tab("/")
+  tab.double_click("Cast -oat")
+  expect tab.texts(css(".tally")) == ["1 spell cast · par 1"]
+}
+
+test "a rhyme is chosen in the panel or by a name tag, and groups that come to rhyme merge" {
+  tab = open_tab("/")
+  tab.click("Change -oar")
+  expect tab.texts(css(".inventory .chosen .name")) == ["door"]
+  tab.click("Cast -og")
+  expect tab.count(css(".guarded")) == 3
+  tab.click(css(".tag text", text: "cat"))
+  tab.click("Cast -og")
+  expect tab.texts(css(".groups button")) == ["-og"]
+  tab.click("Cast -oar")
+  expect tab.texts(role(:status)) == ["cog → core, bog → boar, dog → door. The boar sinks."]
+  expect tab.texts(css(".tag")) == ["core", "door"]
 }

@@ -37,3 +37,13 @@
 .tag rect { fill: var(--ink); stroke: var(--rhyme); stroke-width: 1.5 }
 .tag text { fill: var(--cream); font: bold 21px var(--font-heading); text-anchor: middle }
 .tag tspan { fill: var(--rhyme) }
+.tag { cursor: pointer }
+
+.halo { fill: rgb(255 255 255 / 0.28); stroke: var(--rhyme); stroke-width: 5 }
+
+.missing { pointer-events: none }
+.missing > * { animation: shake 400ms }
+.missing path { fill: #c9372f; stroke: var(--ink); stroke-width: 3 }
+.missing text { fill: white; font: italic bold 24px var(--font-heading); text-anchor: middle }
+
+@keyframes shake { 20%, 60% { translate: -6px 0 } 40%, 80% { translate: 6px 0 } }

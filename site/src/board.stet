@@ -3,6 +3,7 @@ import ./art/picture { Drawing }
 import ./game
 import ./layout
 import ./scenery { Scenery }
+import ./spells { Refusal }
 import ./things { Square, Thing }
 
 pub view Board() {
@@ -14,6 +15,9 @@ pub view Board() {
     <Things are_underfoot={false}/>
     for i, thing in game.room.things key i {
       if thing.is_here() { <NameTag thing={thing} lift={things_under(i)}/> }
+    }
+    if game.notice is :refused(refusal) {
+      <MissingWord refusal={refusal} key={game.notices_shown}/>
     }
   </svg>
 }
@@ -62,6 +66,17 @@ view Things(are_underfoot: Bool) {
 // The style sheet animates a new name, a hover, a bob on the water and each way of going.
 view Piece(thing: Thing) {
   <Placed at={thing.at} class="piece" data-noun={thing.noun.name} data-fate={thing.fate.name}>
+    if thing.is_here() and game.chosen == thing.noun.rhyme {
+      <rect
+        class="halo"
+        data-rhyme={thing.noun.rhyme.name}
+        x="4"
+        y="4"
+        width="92"
+        height="92"
+        rx="14"
+      />
+    }
     <g class="body">
       <g class="arrival" key={thing.noun}>
         <g class="moves-{thing.noun.behavior.name}" class.wet={game.room.is_wet(thing.at)}>
@@ -97,9 +112,25 @@ view NameTag(thing: Thing, lift: Int) {
   width = 22 + 12 * thing.noun.name.size
 
   <Placed at={thing.at} class="tag" data-rhyme={thing.noun.rhyme.name}>
-    <g transform="translate(50 {87 - 27 * lift})">
+    <g
+      transform="translate(50 {87 - 27 * lift})"
+      class.chosen={game.chosen == thing.noun.rhyme}
+      on.click={game.choose(thing.noun.rhyme)}
+    >
       <rect x={-width / 2} y="-13" width={width} height="26" rx="13"/>
       <text y="7">{opening}<tspan>{ending}</tspan></text>
     </g>
   </Placed>
+}
+
+// A speech bubble over each thing that spoiled the spell.
+view MissingWord(refusal: Refusal) {
+  for i, thing in game.room.things key i {
+    if thing.is_here() and thing.noun == refusal.noun {
+      <Placed at={thing.at} class="missing">
+        <path d="M8-32h84q10 0 10 10v18q0 10-10 10H60L50 17 40 6H8Q-2 6-2-4v-18q0-10 10-10Z"/>
+        <text x="50" y="-5">"{refusal.word}?"</text>
+      </Placed>
+    }
+  }
 }

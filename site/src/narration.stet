@@ -1,0 +1,60 @@
+// Puts what happened into words.
+import ./physics { Hazard }
+import ./room { Room }
+import ./spells { Refusal }
+import ./things { Thing }
+
+// Lists the new names, and then whatever sank, was eaten or opened. It's empty for a plain step.
+pub fn changes(before: Room, after: Room) -> Text {
+  var renamings = List<Text>(), sentences = List<Text>()
+  for i, was in before.things {
+    now = after.things[i]
+    if now.noun != was.noun { renamings.push("{was.noun.name} → {now.noun.name}") }
+    if now.fate != was.fate { sentences.push(departure(now)) }
+  }
+
+  if not renamings.is_empty() {
+    sentences.insert(0, "{without_repeats(renamings).join(", ")}.")
+  }
+
+  without_repeats(sentences).join(" ")
+}
+
+fn without_repeats(texts: [Text]) -> List<Text> { Set.of(texts).keys() }
+
+fn departure(thing: Thing) -> Text {
+  match thing.fate {
+    :sunk => "The {thing.noun.name} sinks."
+    :eaten => "The {thing.noun.name} is eaten."
+    :opened => "The {thing.noun.name} swings open."
+    :here => panic("a thing never comes back")
+  }
+}
+
+pub fn refusal(refused: Refusal) -> Text {
+  "The {refused.noun.name} would become “{refused.word}”, which isn't in the book. Nothing changes."
+}
+
+pub fn obstacle(hazard: Hazard) -> Text {
+  match hazard {
+    :wall => "That's a wall."
+    :water => "You can't swim. You need something that floats."
+    :guarded(noun) => "The {noun.name} won't let you that close."
+    :occupied(noun) if physics.can_be_pushed(noun.behavior) =>
+      "The {noun.name} can't be pushed that way."
+    :occupied(noun) if noun.behavior == :plant =>
+      "The {noun.name} is in the way. Something could eat it."
+    :occupied(noun) if noun.behavior == :locked =>
+      "The {noun.name} is locked. It needs a key beside it."
+    :occupied(noun) => "The {noun.name} is in the way, and won't be pushed."
+  }
+}
+
+pub fn trouble(hazard: Hazard) -> Text {
+  match hazard {
+    :water => "Splash! You're in the water."
+    :guarded(noun) => "The {noun.name} has caught you!"
+    :occupied(noun) => "The {noun.name} has knocked you off your feet!"
+    :wall => panic("a spell can't move a wall or the traveler")
+  }
+}

@@ -1,0 +1,27 @@
+import ./helpers { room_of, walk }
+import ./spells { Spell }
+
+fn told(rows: [Str], spell: Spell) -> Text {
+  var after = room_of(rows)
+  after.cast(spell)
+  changes(room_of(rows), after)
+}
+
+test "a spell is told with its consequences, and twins only once" {
+  expect told(["@ mat mat ~gnat"], Spell { from: :at, to: :oat })
+    == "mat → moat, gnat → note. The note sinks."
+  expect told(["@ gale hedge"], Spell { from: :ail, to: :oat })
+    == "gale → goat. The hedge is eaten."
+  expect told(["@ kite gate"], Spell { from: :ite, to: :ee }) == "kite → key. The gate swings open."
+}
+
+test "a plain step isn't told" {
+  var after = room_of(["@ . cat"])
+  walk(edit after, "r")
+  expect changes(room_of(["@ . cat"]), after) == ""
+}
+
+expect obstacle(:occupied(:hat)) == "The hat can't be pushed that way."
+expect obstacle(:occupied(:cat)) == "The cat is in the way, and won't be pushed."
+expect obstacle(:occupied(:hedge)) == "The hedge is in the way. Something could eat it."
+expect obstacle(:occupied(:gate)) == "The gate is locked. It needs a key beside it."
