@@ -1,6 +1,6 @@
 @import "stet/look";
 
-@palette { color: #a678e8 }
+@palette { color: #ffcf5c }
 
 :root {
   color-scheme: dark;
@@ -14,6 +14,17 @@
   --faded: #bcaed0;
   --gold: #ffcf5c;
   --alarm: #ff9a8c;
+}
+
+/* These give Stet's dialogs, tables and buttons the game's colors. */
+:root, .dark {
+  --background: var(--panel);
+  --card: var(--panel);
+  --popover: var(--panel);
+  --muted: var(--raised);
+  --border: #45375d;
+  --muted-foreground: var(--faded);
+  --foreground: var(--cream);
 }
 
 body {

@@ -68,6 +68,9 @@ h2 small {
 .tally { margin: 0; color: var(--faded); font: 1.05rem var(--font-heading) }
 .tally b { color: var(--cream); font-size: 1.4rem }
 
+.tools { display: flex; gap: 0.4rem }
+.tools button { flex: 1 }
+
 @media (max-width: 62rem) {
   .room-heading { flex-direction: column; align-items: start }
   .verse { text-align: start }

@@ -1,40 +1,31 @@
 // The Rhyming Curse: a puzzle in which things are whatever their names say.
+import icons { Icon }
+import widgets/tooltips
 import ./board { Board }
+import ./commands
 import ./game
 import ./levels
 import ./narration
+import ./outcome { Outcome }
 import ./spell_panel { Inventory, SpellPicker }
-import ./things { Direction }
-
-table direction_of(key: Str) -> Direction? {
-  "ArrowUp" or "w"    => :up
-  "ArrowDown" or "s"  => :down
-  "ArrowLeft" or "a"  => :left
-  "ArrowRight" or "d" => :right
-  else                => none
-}
-
-fn press(event: KeyEvent) {
-  direction = direction_of(event.key) else return
-  event.prevent_default()
-  game.step(direction)
-}
 
 view Page() {
-  <div class="page dark" on.keydown={press(event)}>
+  <div class="page dark" on.keydown={commands.press(event)}>
     <header class="masthead">
       <h1>"The Rhyming C" <span>"urse"</span></h1>
     </header>
     <main>
       <RoomHeading/>
-      <div class="stage"><Board/></div>
+      <div class="stage"><Board/><Outcome/></div>
       <Notice/>
       <aside class="panel" aria-label="Spells">
         <Tally/>
         <SpellPicker/>
+        <Tools/>
         <Inventory/>
       </aside>
     </main>
+    <tooltips.Tooltips/>
   </div>
 }
 
@@ -61,4 +52,25 @@ view Tally() {
   <p class="tally">
     <b>{game.room.spells.size.with_noun("spell", "spells")}</b>" cast · par {game.level.par}"
   </p>
+}
+
+view Tools() {
+  <div class="tools">
+    <button
+      disabled={not game.can_undo}
+      data-tip="Take back a move"
+      data-tip-keys="Z"
+      on.click={game.take_back()}
+    >
+      <Icon name={icons.undo_2}/>"Undo"
+    </button>
+    <button
+      disabled={not game.can_restart}
+      data-tip="Start this room again"
+      data-tip-keys="R"
+      on.click={game.restart()}
+    >
+      <Icon name={icons.rotate_ccw}/>"Restart"
+    </button>
+  </div>
 }

@@ -60,3 +60,45 @@ test "a rhyme is chosen in the panel or by a name tag, and groups that come to r
   expect tab.texts(role(:status)) == ["cog → core, bog → boar, dog → door. The boar sinks."]
   expect tab.texts(css(".tag")) == ["core", "door"]
 }
+
+test "Undo gives back steps and spells, and passes over what was refused" {
+  tab = open_tab("/")
+  tab.click("Cast -air")
+  tab.press("left")
+  expect tab.is_disabled("Undo") and tab.is_disabled("Restart")
+  tab.click("Change -oar")
+  tab.click("Cast -eer")
+  tab.press("right")
+  tab.press("z")
+  expect tab.attribute(css(".traveler"), "data-at") == "0,2"
+  expect tab.texts(css(".tag")) == ["cat", "bat", "deer"]
+  tab.click("Undo")
+  expect tab.texts(css(".tally")) == ["0 spells cast · par 1"]
+  expect tab.texts(css(".groups [aria-pressed=true]")) == ["-oar"]
+  expect tab.is_disabled("Undo")
+}
+
+test "Restart clears the room, and can be undone" {
+  tab = open_tab("/")
+  tab.click("Cast -oat")
+  tab.press("r")
+  tab.press("r")
+  expect tab.texts(css(".tag")) == ["cat", "bat", "door"]
+  tab.press("z")
+  expect tab.texts(css(".tag")) == ["coat", "boat", "door"]
+  expect tab.texts(css(".tally")) == ["1 spell cast · par 1"]
+}
+
+test "a traveler who sinks their own boat can only take it back" {
+  tab = open_tab("/")
+  tab.click("Cast -oat")
+  for _ in 0..4 { tab.press("right") }
+  tab.click("Cast -ail")
+  expect tab.is_visible("Splash! You're in the water.") and tab.is_disabled("Cast -oat")
+  tab.press("left")
+  expect tab.attribute(css(".traveler"), "data-at") == "4,2"
+  tab.press("enter")
+  expect tab.texts(css(".tag")) == ["coat", "boat", "door"]
+  tab.press("right")
+  expect tab.attribute(css(".piece[data-noun=boat]"), "data-at") == "5,2"
+}

@@ -1,6 +1,8 @@
 // The room that's being played, and what the player can do in it.
+import extra/undo
 import ./levels
 import ./narration
+import ./room { Room }
 import ./spells { Refusal, Spell }
 import ./things { Direction }
 import ./words { Rhyme }
@@ -12,6 +14,10 @@ pub live level = levels.all[@level_index]
 
 pub var room = levels.all[0].room()
 pub live status = @room.status()
+
+var history = undo.History<Room>.new()
+pub live can_undo = @history.can_undo()
+pub live can_restart = @room != @level.room()
 
 pub var notice = Notice.tip
 
@@ -41,6 +47,7 @@ pub fn cast(to: Rhyme) {
 
   @picked = to
   announce(:told(narration.changes(before, @room)))
+  @history.record(before)
 }
 
 pub fn step(direction: Direction) {
@@ -53,6 +60,24 @@ pub fn step(direction: Direction) {
   }
 
   announce(if news.is_empty() { :tip } else { :told(news) })
+  if @room != before { @history.record(before) }
+}
+
+pub fn take_back() {
+  cast_so_far = copy @room.spells
+  if not @history.undo(edit @room) { return }
+
+  // Someone who takes back a spell usually wants to try another on the same things.
+  if cast_so_far.get(@room.spells.size) is some(undone) { @picked = undone.from }
+  announce(:tip)
+}
+
+// This can be undone too, in case it was a slip of the finger.
+pub fn restart() {
+  if not @can_restart { return }
+  @history.record(@room)
+  (@room, @picked) = (@level.room(), none)
+  announce(:tip)
 }
 
 fn announce(news: Notice) {

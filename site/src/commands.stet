@@ -1,0 +1,34 @@
+// The keyboard.
+import widgets/shortcuts { Command }
+import ./game
+import ./things { Direction }
+
+type Order = walk(Direction) | undo | restart
+
+const listed: List<Command<Order>> = [
+  Command { id: :walk(:up), label: "Walk up", keys: "up" },
+  Command { id: :walk(:down), label: "Walk down", keys: "down" },
+  Command { id: :walk(:left), label: "Walk left", keys: "left" },
+  Command { id: :walk(:right), label: "Walk right", keys: "right" },
+  Command { id: :undo, label: "Undo", keys: "z" },
+  Command { id: :restart, label: "Restart the room", keys: "r" },
+]
+
+const alternatives: List<Command<Order>> = [
+  Command { id: :walk(:up), label: "Walk up", keys: "w" },
+  Command { id: :walk(:down), label: "Walk down", keys: "s" },
+  Command { id: :walk(:left), label: "Walk left", keys: "a" },
+  Command { id: :walk(:right), label: "Walk right", keys: "d" },
+  Command { id: :undo, label: "Undo", keys: "mod+z" },
+]
+
+var listener = shortcuts.Listener()
+
+pub fn press(event: KeyEvent) {
+  order = @listener.press(event, listed + alternatives) else return
+  match order {
+    :walk(direction) => game.step(direction)
+    :undo => game.take_back()
+    :restart => game.restart()
+  }
+}
