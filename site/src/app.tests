@@ -1,4 +1,4 @@
-import test_tabs { css, open_tab, role }
+import test_tabs { css, open_tab, role, wait }
 
 with test_tabs
 
@@ -101,4 +101,35 @@ test "a traveler who sinks their own boat can only take it back" {
   expect tab.texts(css(".tag")) == ["coat", "boat", "door"]
   tab.press("right")
   expect tab.attribute(css(".piece[data-noun=boat]"), "data-at") == "5,2"
+}
+
+test "a click walks and rows to a square, and is undone in one go" {
+  tab = open_tab("/")
+  tab.click(css(".target[data-at='6,0']"))
+  expect tab.texts(role(:status)) == ["You can't get there from here."]
+  tab.click("Cast -oat")
+  tab.click(css(".target[data-at='6,0']"))
+  wait(2s)
+  expect tab.attribute(css(".traveler"), "data-at") == "6,0"
+  tab.click("Undo")
+  expect tab.attribute(css(".traveler"), "data-at") == "0,2"
+  expect tab.attribute(css(".piece[data-noun=boat]"), "data-at") == "4,2"
+}
+
+test "a click on a thing that's out of reach chooses its rhyme" {
+  tab = open_tab("/")
+  tab.click(css(".target[data-at='7,2']"))
+  expect tab.texts(role(:status)) == ["You can't get to the door from here."]
+  expect tab.texts(css(".groups [aria-pressed=true]")) == ["-oar"]
+}
+
+test "a spell, a key or Undo cuts a walk short" {
+  for (interruption, stops_at) in [("spell", "1,2"), ("up", "1,1"), ("z", "0,2")] {
+    tab = open_tab("/")
+    tab.click("Cast -oat")
+    tab.click(css(".target[data-at='7,2']"))
+    if interruption == "spell" { tab.click("Cast -ole") } else { tab.press(interruption) }
+    wait(2s)
+    expect tab.attribute(css(".traveler"), "data-at") == stops_at
+  }
 }

@@ -6,6 +6,8 @@
   border-radius: 18px;
   box-shadow: 0 18px 50px rgb(0 0 0 / 0.45);
   user-select: none;
+  touch-action: manipulation;
+  -webkit-tap-highlight-color: transparent;
 }
 
 .placed { transition: translate 130ms ease-out }
@@ -30,6 +32,9 @@
 
 .figure { stroke: var(--ink); stroke-width: 3; stroke-linecap: round; stroke-linejoin: round }
 .staff-light { filter: drop-shadow(0 0 7px var(--gold)) }
+
+.target rect { fill: transparent; cursor: pointer }
+@media (hover: hover) { .target:hover rect { fill: rgb(255 255 255 / 0.22) } }
 
 .guarded rect { fill: rgb(226 70 60 / 0.26) }
 .guarded path { fill: none; stroke: rgb(170 35 35 / 0.5); stroke-width: 4; stroke-linecap: round }

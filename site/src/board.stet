@@ -13,6 +13,7 @@ pub view Board() {
     <Things are_underfoot={true}/>
     <Traveler/>
     <Things are_underfoot={false}/>
+    <Targets/>
     for i, thing in game.room.things key i {
       if thing.is_here() { <NameTag thing={thing} lift={things_under(i)}/> }
     }
@@ -42,6 +43,17 @@ view Placed(at: Square, children: view(), ...g) {
   <g class="placed" style.translate="{at.x * 100}px {at.y * 100}px" data-at="{at.x},{at.y}" ...>
     children()
   </g>
+}
+
+// An invisible button over each square. The keyboard has the arrow keys instead.
+view Targets() {
+  for i, square in layout.squares key i {
+    if game.room.terrain.value.at(square) != :wall {
+      <Placed at={square} class="target" on.click={game.go_to(square)}>
+        <rect x="1" y="1" width="98" height="98" rx="10"/>
+      </Placed>
+    }
+  }
 }
 
 view GuardedSquares() {

@@ -3,9 +3,12 @@ import extra/undo
 import ./levels
 import ./narration
 import ./room { Room }
+import ./route
 import ./spells { Refusal, Spell }
-import ./things { Direction }
+import ./things { Direction, Square }
 import ./words { Rhyme }
+
+const step_time = 110ms
 
 pub type Notice = tip | told(Text) | refused(Refusal)
 
@@ -63,6 +66,33 @@ pub fn step(direction: Direction) {
   if @room != before { @history.record(before) }
 }
 
+// A square beside the traveler gets one step, which may be a push. Any other is walked to.
+pub fn go_to(square: Square) {
+  if @status != :playing { return }
+
+  if Direction.all.first_where(way => @room.traveler.next(way) == square) is some(direction) {
+    step(direction)
+  } else if route.find(@room, square) is some(steps) {
+    if not steps.is_empty() { @history.record(@room) }
+    announce(:tip)
+    walk(steps)
+  } else if @room.things.last_where(thing => thing.is_on(square)) is some(thing) {
+    @picked = thing.noun.rhyme
+    announce(:told(narration.out_of_reach(thing.noun)))
+  } else {
+    announce(:told("You can't get there from here."))
+  }
+}
+
+action walk(steps: List<Direction>) {
+  restart if running
+
+  for direction in steps {
+    _ = @room.step(direction)
+    await sleep(step_time)
+  }
+}
+
 pub fn take_back() {
   cast_so_far = copy @room.spells
   if not @history.undo(edit @room) { return }
@@ -80,7 +110,9 @@ pub fn restart() {
   announce(:tip)
 }
 
+// Whatever the player does next cuts a walk short, since its route may no longer be right.
 fn announce(news: Notice) {
+  walk.stop()
   @notice = news
   @notices_shown += 1
 }

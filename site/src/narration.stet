@@ -3,6 +3,7 @@ import ./physics { Hazard }
 import ./room { Room }
 import ./spells { Refusal }
 import ./things { Thing }
+import ./words { Noun }
 
 // Lists the new names, and then whatever sank, was eaten or opened. It's empty for a plain step.
 pub fn changes(before: Room, after: Room) -> Text {
@@ -47,6 +48,14 @@ pub fn obstacle(hazard: Hazard) -> Text {
     :occupied(noun) if noun.behavior == :locked =>
       "The {noun.name} is locked. It needs a key beside it."
     :occupied(noun) => "The {noun.name} is in the way, and won't be pushed."
+  }
+}
+
+pub fn out_of_reach(noun: Noun) -> Text {
+  if physics.can_be_pushed(noun.behavior) {
+    "To move the {noun.name}, get beside it first."
+  } else {
+    "You can't get to the {noun.name} from here."
   }
 }
 
