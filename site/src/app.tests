@@ -1,4 +1,5 @@
 import test_tabs { css, open_tab, role, wait }
+import ./helpers { play }
 
 with test_tabs
 
@@ -132,4 +133,53 @@ test "a spell, a key or Undo cuts a walk short" {
     wait(2s)
     expect tab.attribute(css(".traveler"), "data-at") == stops_at
   }
+}
+
+test "leaving a room earns stars by its par, and leads to the next" {
+  tab = open_tab("/")
+  play(tab, "oar>ate ate>oar at>oat rrrrrrr")
+  expect tab.texts(css(".outcome p")) == ["You cast 3 spells. It can be done in 1."]
+  expect tab.attribute(css(".outcome .stars"), "aria-label") == "1 of 3 stars"
+  tab.click("Play again")
+  play(tab, "at>oat rrrrrrr")
+  expect tab.texts(css(".outcome p")) == ["You cast 1 spell. It can't be done in fewer."]
+  expect tab.count(css(".outcome .earned")) == 3
+  tab.press("enter")
+  expect tab.texts(css("h2")) == ["Room 2 of 18 Overgrown"]
+  expect tab.texts(css(".tally")) == ["0 spells cast · par 1"] and tab.is_disabled("Undo")
+  tab.reload()
+  expect tab.texts(css("h2")) == ["Room 2 of 18 Overgrown"]
+  expect tab.texts(css(".tag")) == ["sedge", "gale", "hedge", "door", "sedge", "ledge"]
+}
+
+const solutions: List<Text> = [
+  "at>oat rrrrrrr",
+  "ail>oat rrrurrdrr",
+  "uruu at>oat drrrrrur",
+  "at>oat rrrrrruur",
+  "air>og rrrrruurr",
+  "ite>ee rrrrurdrr",
+  "urrrrr og>oar drr",
+  "at>ole drdrrurr ole>air urrdddd",
+  "urrrrr ail>air og>edge drr",
+  "ail>oat drrrrrur oat>ate drddd",
+  "urrrr og>ate rdrrulu ate>oar r",
+  "at>ole ddrurur ole>og og>oat rdrruu",
+  "air>ole rd ole>air rrrr air>at dddll",
+  "ee>ail edge>ole rrrrd ail>ole ddllll",
+  "air>ail uurrrdr ail>air og>ail drrur",
+  "ee>ole rrr oar>eer drrr ole>ail eer>oar ur",
+  "ate>eer oar>og uurrrrru og>ate dlluru eer>oar l",
+  "ail>ole rrdddd ole>ail lu ail>ole rurd ole>at dlu at>oat ruurrrrddd",
+]
+
+test "every room can be played at par, and the last one lifts the curse" {
+  tab = open_tab("/")
+  for i, solution in solutions {
+    play(tab, solution)
+    expect (i, tab.count(css(".outcome .earned"))) == (i, 3)
+    if i < 17 { tab.click("Next room") }
+  }
+
+  expect tab.is_visible("The curse is lifted!") and tab.is_visible("You have 54 of 54 stars.")
 }

@@ -31,6 +31,9 @@
 @keyframes breathe { to { scale: 1.04 } }
 
 .figure { stroke: var(--ink); stroke-width: 3; stroke-linecap: round; stroke-linejoin: round }
+.figure { transform-origin: 50px 60px; transition: scale 400ms 130ms, opacity 400ms 130ms, rotate 300ms }
+.out .figure { scale: 0.5; opacity: 0 }
+.in-trouble .figure { rotate: -70deg }
 .staff-light { filter: drop-shadow(0 0 7px var(--gold)) }
 
 .target rect { fill: transparent; cursor: pointer }

@@ -7,7 +7,13 @@ import ./spells { Refusal }
 import ./things { Square, Thing }
 
 pub view Board() {
-  <svg class="board" viewBox="-20 -40 840 560" role="img" aria-label={@description}>
+  <svg
+    class="board"
+    key={game.level_index}
+    viewBox="-20 -40 840 560"
+    role="img"
+    aria-label={@description}
+  >
     <Scenery terrain={game.room.terrain.value}/>
     <GuardedSquares/>
     <Things are_underfoot={true}/>
@@ -100,7 +106,12 @@ view Piece(thing: Thing) {
 }
 
 view Traveler() {
-  <Placed at={game.room.traveler} class="traveler">
+  <Placed
+    at={game.room.traveler}
+    class="traveler"
+    class.out={game.status == :escaped}
+    class.in-trouble={game.status is :in_trouble(_)}
+  >
     <ellipse cx="50" cy="84" rx="24" ry="7" fill="#2b2033" opacity="0.2"/>
     <g class="figure">
       <path d="M40 76v8M58 76v8" stroke-width="8"/>

@@ -2,6 +2,7 @@
 import extra/undo
 import ./levels
 import ./narration
+import ./progress
 import ./room { Room }
 import ./route
 import ./spells { Refusal, Spell }
@@ -12,10 +13,10 @@ const step_time = 110ms
 
 pub type Notice = tip | told(Text) | refused(Refusal)
 
-pub var level_index = 0
+pub var level_index = progress.last_room()
 pub live level = levels.all[@level_index]
 
-pub var room = levels.all[0].room()
+pub var room = levels.all[@level_index].room()
 pub live status = @room.status()
 
 var history = undo.History<Room>.new()
@@ -36,6 +37,14 @@ pub live chosen: Rhyme? = {
   here.min_by(thing => (thing.noun.rhyme != @picked, thing.noun == :door))?.noun.rhyme
 }
 
+pub fn enter(index: Int) {
+  @level_index = index
+  (@room, @picked) = (@level.room(), none)
+  @history.clear()
+  announce(:tip)
+  progress.remember_room(@level)
+}
+
 pub fn choose(rhyme: Rhyme) { @picked = rhyme }
 
 pub fn cast(to: Rhyme) {
@@ -51,6 +60,7 @@ pub fn cast(to: Rhyme) {
   @picked = to
   announce(:told(narration.changes(before, @room)))
   @history.record(before)
+  score_if_out()
 }
 
 pub fn step(direction: Direction) {
@@ -64,6 +74,7 @@ pub fn step(direction: Direction) {
 
   announce(if news.is_empty() { :tip } else { :told(news) })
   if @room != before { @history.record(before) }
+  score_if_out()
 }
 
 // A square beside the traveler gets one step, which may be a push. Any other is walked to.
@@ -89,6 +100,7 @@ action walk(steps: List<Direction>) {
 
   for direction in steps {
     _ = @room.step(direction)
+    score_if_out()
     await sleep(step_time)
   }
 }
@@ -108,6 +120,10 @@ pub fn restart() {
   @history.record(@room)
   (@room, @picked) = (@level.room(), none)
   announce(:tip)
+}
+
+fn score_if_out() {
+  if @status == :escaped { progress.record(@level, @room.spells.size) }
 }
 
 // Whatever the player does next cuts a walk short, since its route may no longer be right.

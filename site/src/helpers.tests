@@ -1,3 +1,4 @@
+import test_tabs { BrowserTab }
 import ./layout
 import ./room { Room, Step }
 import ./things { Direction }
@@ -16,15 +17,27 @@ pub fn room_of(rows: [Str]) -> Room {
 // Takes a step for each letter, as in "rrd" for right, right and down. Returns the last one.
 pub fn walk(edit room: Room, letters: Str) -> ignorable Step {
   var last = Step.walked
-  for letter in letters.bytes {
-    direction = Direction.all.first_where(it => it.name[0] == letter) else panic("no such way")
-    last = room.step(direction)
-  }
-
+  for letter in letters.bytes { last = room.step(direction_of(letter)) }
   last
 }
 
 // Lists what's still in the room, as in "cat 1,0".
 pub fn contents(room: Room) -> List<Text> {
   room.things.filter(it => it.is_here()).map(it => "{it.noun.name} {it.at.x},{it.at.y}")
+}
+
+// Plays a script of words: "at>oat" casts a spell, and "rrd" presses right, right and down.
+pub fn play(tab: BrowserTab, script: Str) {
+  for word in script.words() {
+    if word.cut('>') is (from, some(to)) {
+      tab.click("Change -{from}")
+      tab.click("Cast -{to}")
+    } else {
+      for letter in word.bytes { tab.press(direction_of(letter).name) }
+    }
+  }
+}
+
+fn direction_of(letter: u8) -> Direction {
+  Direction.all.first_where(way => way.name[0] == letter) else panic("no such way")
 }

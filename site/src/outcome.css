@@ -20,6 +20,9 @@
 
 h3 { margin: 0; font: bold 1.6rem/1.15 var(--font-heading) }
 p { margin: 0; color: var(--faded); text-wrap: balance }
+.prize { font-size: 2.4rem }
+.farewell { color: var(--cream); font: italic 1.1rem/1.3 var(--font-heading) }
+.row { justify-content: center; gap: 0.4rem }
 
 @keyframes appear { from { opacity: 0; scale: 0.85 } }
 
@@ -27,5 +30,6 @@ p { margin: 0; color: var(--faded); text-wrap: balance }
   .outcome { left: 2%; width: 58%; gap: 0.4rem; padding: 0.7rem }
   .on-right { left: 40% }
   h3 { font-size: 1.15rem }
-  p { font-size: 0.85rem }
+  p, .farewell { font-size: 0.85rem }
+  .prize { font-size: 1.5rem }
 }

@@ -1,6 +1,10 @@
 // The card that's laid over the room when the traveler is out of it, or in trouble.
 import ./game
+import ./levels
 import ./narration
+import ./progress
+import ./scores
+import ./stars { Stars }
 
 pub view Outcome() {
   match game.status {
@@ -12,8 +16,39 @@ pub view Outcome() {
         <button class="primary" autofocus on.click={game.take_back()}>"Take it back"</button>
       </Card>
     }
-    :escaped => <Card><h3>"Through the door!"</h3></Card>
+    :escaped => <Escape/>
   }
+}
+
+view Escape() {
+  spells = game.room.spells.size
+  par = game.level.par
+  next = progress.all_scores.next_unsolved(levels.all, game.level_index)
+
+  <Card>
+    <div class="prize"><Stars earned={scores.stars(spells, par)}/></div>
+    <h3>
+      if next is none { "The curse is lifted!" } else { "Through the door!" }
+    </h3>
+    <p>
+      "You cast {spells.with_noun("spell", "spells")}. "
+      if spells <= par { "It can't be done in fewer." } else { "It can be done in {par}." }
+    </p>
+    if next is none { <Farewell/> }
+    <div class="row">
+      <button autofocus={next is none} on.click={game.restart()}>"Play again"</button>
+      if next is some(index) {
+        <button class="primary" autofocus on.click={game.enter(index)}>"Next room"</button>
+      }
+    </div>
+  </Card>
+}
+
+view Farewell() {
+  <p class="farewell">
+    "A cat is a cat now, for better or worse, and nothing is left of it all but the verse."
+  </p>
+  <p>"You have {progress.total_stars} of {levels.all.size * scores.max_stars} stars."</p>
 }
 
 // It keeps to the half of the room that the traveler isn't in, so they can see what happened.

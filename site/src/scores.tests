@@ -1,0 +1,11 @@
+expect [1, 2, 3, 4, 9].map(spells => stars(spells, 2)) == [3, 3, 2, 1, 1]
+
+test "the next room skips those that are solved, and wraps around" {
+  rooms = levels.all[..4]
+  var scores = Scores {}
+  for index in [1, 3] { scores.record(rooms[index].title, 1) }
+  expect scores.next_unsolved(rooms, 0) == 2
+  expect scores.next_unsolved(rooms, 3) == 0
+  for index in [0, 2] { scores.record(rooms[index].title, 1) }
+  expect scores.next_unsolved(rooms, 2) is none
+}
