@@ -22,6 +22,9 @@
   --card: var(--panel);
   --popover: var(--panel);
   --muted: var(--raised);
+  --secondary: var(--raised);
+  --accent: #45375d;
+  --input: #7d6c9b;
   --border: #45375d;
   --muted-foreground: var(--faded);
   --foreground: var(--cream);
@@ -46,6 +49,10 @@ body {
 [data-rhyme="oat"] { --rhyme: #62e6cf }
 [data-rhyme="og"] { --rhyme: #bfd6a0 }
 [data-rhyme="ole"] { --rhyme: #cda4ff }
+
+[data-chapter="first_words"] { --floor: #ead6ac; --wall: #65547f }
+[data-chapter="second_thoughts"] { --floor: #dfe0b4; --wall: #4c7066 }
+[data-chapter="last_lines"] { --floor: #ecd2c4; --wall: #83495c }
 
 @media (prefers-reduced-motion: reduce) {
   *, *::before, *::after { animation: none !important; transition: none !important }

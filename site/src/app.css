@@ -9,7 +9,8 @@
   outline: none;
 }
 
-.masthead { display: flex; align-items: center; justify-content: space-between; padding-block: 0.7rem }
+.masthead { display: flex; align-items: center; justify-content: space-between; padding-block: 0.5rem }
+nav { display: flex; gap: 0.2rem }
 h1 { margin: 0; font: italic bold 1.6rem var(--font-heading); white-space: nowrap }
 h1 span { color: var(--gold) }
 
@@ -45,6 +46,7 @@ h2 small {
 
 .notice {
   grid-area: notice;
+  position: relative;
   min-height: 2.8rem;
   margin: 0;
   font: 1.15rem/1.25 var(--font-heading);

@@ -3,6 +3,7 @@ import icons { Icon }
 import widgets/tooltips
 import ./board { Board }
 import ./commands
+import ./dialogs { Dialogs }
 import ./game
 import ./levels
 import ./narration
@@ -13,10 +14,17 @@ view Page() {
   <div class="page dark" on.keydown={commands.press(event)}>
     <header class="masthead">
       <h1>"The Rhyming C" <span>"urse"</span></h1>
+      <nav>
+        <button class="ghost" on.click={dialogs.open(:rooms)}>
+          <Icon name={icons.map}/><span>"Rooms"</span>
+        </button>
+      </nav>
     </header>
     <main>
       <RoomHeading/>
-      <div class="stage"><Board/><Outcome/></div>
+      <div class="stage" data-chapter={levels.chapter_of(game.level_index).name}>
+        <Board/><Outcome/>
+      </div>
       <Notice/>
       <aside class="panel" aria-label="Spells">
         <Tally/>
@@ -25,6 +33,7 @@ view Page() {
         <Inventory/>
       </aside>
     </main>
+    <Dialogs/>
     <tooltips.Tooltips/>
   </div>
 }

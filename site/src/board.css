@@ -1,6 +1,4 @@
 .board {
-  --floor: #ead6ac;
-  --wall: #65547f;
   display: block;
   width: 100%;
   border-radius: 18px;

@@ -1,9 +1,10 @@
 // The keyboard.
 import widgets/shortcuts { Command }
+import ./dialogs
 import ./game
 import ./things { Direction }
 
-type Order = walk(Direction) | undo | restart
+type Order = walk(Direction) | undo | restart | open(dialogs.Topic)
 
 const listed: List<Command<Order>> = [
   Command { id: :walk(:up), label: "Walk up", keys: "up" },
@@ -12,6 +13,7 @@ const listed: List<Command<Order>> = [
   Command { id: :walk(:right), label: "Walk right", keys: "right" },
   Command { id: :undo, label: "Undo", keys: "z" },
   Command { id: :restart, label: "Restart the room", keys: "r" },
+  Command { id: :open(:rooms), label: "Choose a room", keys: "m" },
 ]
 
 const alternatives: List<Command<Order>> = [
@@ -30,5 +32,6 @@ pub fn press(event: KeyEvent) {
     :walk(direction) => game.step(direction)
     :undo => game.take_back()
     :restart => game.restart()
+    :open(topic) => dialogs.open(topic)
   }
 }

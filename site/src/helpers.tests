@@ -1,4 +1,4 @@
-import test_tabs { BrowserTab }
+import test_tabs { BrowserTab, css }
 import ./layout
 import ./room { Room, Step }
 import ./things { Direction }
@@ -40,4 +40,9 @@ pub fn play(tab: BrowserTab, script: Str) {
 
 fn direction_of(letter: u8) -> Direction {
   Direction.all.first_where(way => way.name[0] == letter) else panic("no such way")
+}
+
+pub fn enter_room(tab: BrowserTab, heading: Str) {
+  tab.click("Rooms")
+  tab.click(css("dialog b", text: heading))
 }

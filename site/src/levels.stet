@@ -11,6 +11,17 @@ pub data Level { title: Text, verse: List<Text>, tip: Text? = none, par: Int, dr
 
 pub const all: List<Level> = first_words.rooms + second_thoughts.rooms + last_lines.rooms
 
+pub table Chapter | title: Str {
+  first_words     | "First Words"
+  second_thoughts | "Second Thoughts"
+  last_lines      | "Last Lines"
+}
+
+pub fn chapter_of(index: Int) -> Chapter {
+  if index < first_words.rooms.size { return :first_words }
+  if index < all.size - last_lines.rooms.size { :second_thoughts } else { :last_lines }
+}
+
 pub fn Level.room(self) -> Room {
   Room(layout.parse(@drawing) else panic("a room's drawing can't be read"))
 }

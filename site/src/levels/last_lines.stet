@@ -18,7 +18,7 @@ pub const rooms: List<Level> = [
       """,
   },
   Level {
-    title: "The Kitchen Garden",
+    title: "The Pea Patch",
     verse: [
       "Two hedges, a pea, and a sea down the hall.",
       "A very small vessel will do for them all.",

@@ -1,0 +1,28 @@
+// The dialogs that open over the game, one at a time.
+import icons { Icon }
+import widgets/dialog
+import ./room_map { RoomMap }
+
+pub table Topic | title: Str {
+  rooms         | "The rooms"
+}
+
+var shown: Topic? = none
+
+pub fn open(topic: Topic) { @shown = topic }
+
+pub view Dialogs() {
+  if @shown is some(topic) {
+    <dialog.Dialog class="topic-{topic.name}" aria-label={topic.title} on.close={@shown = none}>
+      <header>
+        <h2>{topic.title}</h2>
+        <button class="ghost icon" aria-label="Close" on.click={@shown = none}>
+          <Icon name={icons.x}/>
+        </button>
+      </header>
+      match topic {
+        :rooms => <RoomMap on.enter={@shown = none}/>
+      }
+    </dialog.Dialog>
+  }
+}

@@ -1,0 +1,30 @@
+.total { margin: 0 0.5rem; color: var(--gold) }
+section { margin: 0.5rem 0 0 }
+h3 { margin: 0 0.5rem 0.2rem; font: italic 1.15rem var(--font-heading) }
+ul { display: grid; grid-template-columns: repeat(6, minmax(0, 1fr)); gap: 0.3rem; margin: 0; padding: 0; list-style: none }
+li { margin: 0 }
+
+button {
+  display: grid;
+  align-content: start;
+  gap: 0.25rem;
+  width: 100%;
+  height: 100%;
+  padding: 0.35rem;
+  border: 2px solid transparent;
+  border-radius: 12px;
+  text-align: start;
+  cursor: pointer;
+}
+
+button:hover { background: var(--raised) }
+button[aria-current="true"] { border-color: var(--gold) }
+b { font: bold 0.95rem/1.15 var(--font-heading) }
+small { display: flex; justify-content: space-between; align-items: center; color: var(--faded) }
+
+svg { width: 100%; height: auto; border-radius: 8px; background: var(--wall) }
+.ground-wall { fill: var(--wall) }
+.ground-floor { fill: var(--floor) }
+.ground-water { fill: #3f9fc4 }
+
+@media (max-width: 56rem) { ul { grid-template-columns: repeat(3, minmax(0, 1fr)) } }
