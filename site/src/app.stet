@@ -15,6 +15,9 @@ view Page() {
     <header class="masthead">
       <h1>"The Rhyming C" <span>"urse"</span></h1>
       <nav>
+        <button class="ghost" on.click={dialogs.open(:book)}>
+          <Icon name={icons.book_open}/><span>"Book"</span>
+        </button>
         <button class="ghost" on.click={dialogs.open(:rooms)}>
           <Icon name={icons.map}/><span>"Rooms"</span>
         </button>

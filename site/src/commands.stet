@@ -13,6 +13,7 @@ const listed: List<Command<Order>> = [
   Command { id: :walk(:right), label: "Walk right", keys: "right" },
   Command { id: :undo, label: "Undo", keys: "z" },
   Command { id: :restart, label: "Restart the room", keys: "r" },
+  Command { id: :open(:book), label: "Open the book", keys: "b" },
   Command { id: :open(:rooms), label: "Choose a room", keys: "m" },
 ]
 

@@ -1,10 +1,12 @@
 // The dialogs that open over the game, one at a time.
 import icons { Icon }
 import widgets/dialog
+import ./book { Book }
 import ./room_map { RoomMap }
 
 pub table Topic | title: Str {
   rooms         | "The rooms"
+  book          | "The book"
 }
 
 var shown: Topic? = none
@@ -22,6 +24,7 @@ pub view Dialogs() {
       </header>
       match topic {
         :rooms => <RoomMap on.enter={@shown = none}/>
+        :book => <Book/>
       }
     </dialog.Dialog>
   }
