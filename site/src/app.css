@@ -55,6 +55,7 @@ h2 small {
 }
 
 .notice .tip { color: var(--faded) }
+.notice .hint { color: var(--gold) }
 .notice.refused { color: var(--alarm) }
 
 .panel {

@@ -55,6 +55,7 @@ view Notice() {
     match game.notice {
       :tip => <span class="tip">{game.level.tip else ""}</span>
       :told(news) => <span>{news}</span>
+      :hint(hint) => <span class="hint">{hint.wording(game.room)}</span>
       :refused(refusal) => <span key={game.notices_shown}>{narration.refusal(refusal)}</span>
     }
   </p>
@@ -83,6 +84,14 @@ view Tools() {
       on.click={game.restart()}
     >
       <Icon name={icons.rotate_ccw}/>"Restart"
+    </button>
+    <button
+      disabled={game.status != :playing}
+      data-tip="Show the next move"
+      data-tip-keys="H"
+      on.click={game.find_hint()}
+    >
+      <Icon name={icons.lightbulb}/>"Hint"
     </button>
   </div>
 }

@@ -37,6 +37,18 @@
 .target rect { fill: transparent; cursor: pointer }
 @media (hover: hover) { .target:hover rect { fill: rgb(255 255 255 / 0.22) } }
 
+.mark circle {
+  fill: rgb(255 207 92 / 0.5);
+  stroke: #7a4fc9;
+  stroke-width: 6;
+  stroke-dasharray: 12 10;
+  stroke-linecap: round;
+  transform-origin: 50px 50px;
+  animation: spin 9s linear infinite;
+}
+
+@keyframes spin { to { rotate: 1turn } }
+
 .guarded rect { fill: rgb(226 70 60 / 0.26) }
 .guarded path { fill: none; stroke: rgb(170 35 35 / 0.5); stroke-width: 4; stroke-linecap: round }
 

@@ -17,6 +17,7 @@ pub view Board() {
     <Scenery terrain={game.room.terrain.value}/>
     <GuardedSquares/>
     <Things are_underfoot={true}/>
+    if game.notice is :hint(hint) { <Mark at={hint.move.from}/> }
     <Traveler/>
     <Things are_underfoot={false}/>
     <Targets/>
@@ -60,6 +61,10 @@ view Targets() {
       </Placed>
     }
   }
+}
+
+view Mark(at: Square) {
+  <Placed at={at} class="mark"><circle cx="50" cy="50" r="42"/></Placed>
 }
 
 view GuardedSquares() {

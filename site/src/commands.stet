@@ -4,7 +4,7 @@ import ./dialogs
 import ./game
 import ./things { Direction }
 
-type Order = walk(Direction) | undo | restart | open(dialogs.Topic)
+type Order = walk(Direction) | undo | restart | hint | open(dialogs.Topic)
 
 const listed: List<Command<Order>> = [
   Command { id: :walk(:up), label: "Walk up", keys: "up" },
@@ -13,6 +13,7 @@ const listed: List<Command<Order>> = [
   Command { id: :walk(:right), label: "Walk right", keys: "right" },
   Command { id: :undo, label: "Undo", keys: "z" },
   Command { id: :restart, label: "Restart the room", keys: "r" },
+  Command { id: :hint, label: "Get a hint", keys: "h" },
   Command { id: :open(:book), label: "Open the book", keys: "b" },
   Command { id: :open(:rooms), label: "Choose a room", keys: "m" },
 ]
@@ -33,6 +34,7 @@ pub fn press(event: KeyEvent) {
     :walk(direction) => game.step(direction)
     :undo => game.take_back()
     :restart => game.restart()
+    :hint => game.find_hint()
     :open(topic) => dialogs.open(topic)
   }
 }

@@ -1,17 +1,23 @@
 // The room that's being played, and what the player can do in it.
 import extra/undo
+import ./hints { Hint }
 import ./levels
 import ./narration
 import ./progress
 import ./room { Room }
 import ./route
+import ./solver { Search }
 import ./spells { Refusal, Spell }
 import ./things { Direction, Square }
 import ./words { Rhyme }
 
 const step_time = 110ms
 
-pub type Notice = tip | told(Text) | refused(Refusal)
+// A hint is looked for in short bursts, so that the page stays lively, and not for ever.
+const trials_per_burst = 25
+const max_bursts = 400
+
+pub type Notice = tip | told(Text) | refused(Refusal) | hint(Hint)
 
 pub var level_index = progress.last_room()
 pub live level = levels.all[@level_index]
@@ -67,12 +73,15 @@ pub fn step(direction: Direction) {
   if @status != :playing { return }
 
   before = copy @room
-  news = match @room.step(direction) {
-    :blocked(hazard) => narration.obstacle(hazard)
-    else => narration.changes(before, @room)
+  match @room.step(direction) {
+    :walked => announce(notice_while_walking())
+    :blocked(hazard) => announce(:told(narration.obstacle(hazard)))
+    :pushed(_) | :rowed => {
+      news = narration.changes(before, @room)
+      announce(if news.is_empty() { :tip } else { :told(news) })
+    }
   }
 
-  announce(if news.is_empty() { :tip } else { :told(news) })
   if @room != before { @history.record(before) }
   score_if_out()
 }
@@ -85,7 +94,7 @@ pub fn go_to(square: Square) {
     step(direction)
   } else if route.find(@room, square) is some(steps) {
     if not steps.is_empty() { @history.record(@room) }
-    announce(:tip)
+    announce(notice_while_walking())
     walk(steps)
   } else if @room.things.last_where(thing => thing.is_on(square)) is some(thing) {
     @picked = thing.noun.rhyme
@@ -99,7 +108,7 @@ action walk(steps: List<Direction>) {
   restart if running
 
   for direction in steps {
-    _ = @room.step(direction)
+    if @room.step(direction) == :rowed { @notice = :tip }
     score_if_out()
     await sleep(step_time)
   }
@@ -122,13 +131,47 @@ pub fn restart() {
   announce(:tip)
 }
 
+pub action find_hint() {
+  skip if running
+
+  if @status != :playing { return }
+  if @notice is :hint(shown) {
+    @notice = :hint(Hint { ..shown, tells_ending: true })
+    return
+  }
+
+  walk.stop()
+  @notice = :told("Thinking…")
+  var search = Search(@room)
+  for _ in 0..max_bursts {
+    if search.advance(trials_per_burst) is some(verdict) {
+      @notice = match verdict {
+        :solved(plan) => :hint(hints.from_plan(plan))
+        :hopeless => :told("There's no way out from here. Undo, or restart the room.")
+      }
+
+      return
+    }
+
+    await sleep(1ms)
+  }
+
+  @notice = :told("No way out can be seen from here. Try Undo, or restart the room.")
+}
+
+// A hint stays up while the traveler walks to the square that it marks.
+fn notice_while_walking() -> Notice {
+  if @notice is :hint(_) { @notice } else { :tip }
+}
+
 fn score_if_out() {
   if @status == :escaped { progress.record(@level, @room.spells.size) }
 }
 
-// Whatever the player does next cuts a walk short, since its route may no longer be right.
+// Whatever the player does next stops a walk or a search, which may no longer fit the room.
 fn announce(news: Notice) {
   walk.stop()
+  find_hint.stop()
   @notice = news
   @notices_shown += 1
 }

@@ -28,6 +28,21 @@ test "the solver's shortest way out of each room can be played, and takes exactl
   }
 }
 
+test "someone who follows one hint after another gets out at par" {
+  set_time_limit(120s)
+  for level in all {
+    var room = level.room()
+    for _ in 0..40 {
+      var search = Search(room)
+      some(:solved(moves)) = search.advance(2000) else panic("no way out was found")
+      play(edit room, moves[0])
+      if room.status() != :playing { break }
+    }
+
+    expect (level.title, room.status(), room.spells.size) == (level.title, :escaped, level.par)
+  }
+}
+
 test "each room starts at rest, with the traveler safe" {
   for level in all {
     room = level.room()

@@ -1,0 +1,49 @@
+import test_tabs { BrowserTab, becomes_true, css, open_tab, role, wait }
+import ./helpers { enter_room, play }
+
+with test_tabs
+
+fn ask(tab: BrowserTab) -> Text {
+  tab.click("Hint")
+  expect becomes_true(10s, () => not tab.is_visible("Thinking…"))
+  tab.texts(role(:status)).join("")
+}
+
+test "a hint names the rhyme first, and the ending when it's asked again" {
+  tab = open_tab("/")
+  expect ask(tab) == "It takes 1 more spell. From here, change -at. Ask again for the ending."
+  expect ask(tab) == "It takes 1 more spell. From here, change -at to -oat."
+  play(tab, "at>oat")
+  expect ask(tab) == "You need no more spells. From the marked square, row right."
+  play(tab, "rrrrr")
+  expect ask(tab) == "You need no more spells. Walk to the door."
+}
+
+test "a hint marks where to stand, and lasts until something moves" {
+  tab = open_tab("/")
+  enter_room(tab, "3. No Such Word")
+  expect ask(tab) == "It takes 1 more spell. From the marked square, push the hat up."
+  expect tab.attribute(css(".mark"), "data-at") == "1,3"
+  play(tab, "ur")
+  expect tab.texts(role(:status)) == ["It takes 1 more spell. From here, push the hat up."]
+  play(tab, "u")
+  expect tab.count(css(".mark")) == 0
+}
+
+test "a hint says when the room can't be left any more" {
+  tab = open_tab("/")
+  enter_room(tab, "8. The Far Shore")
+  play(tab, "at>air")
+  expect ask(tab) == "There's no way out from here. Undo, or restart the room."
+}
+
+test "a hint that's still being looked for is dropped when the room changes" {
+  tab = open_tab("/")
+  enter_room(tab, "18. The Last Nail")
+  tab.press("h")
+  expect tab.is_visible("Thinking…")
+  play(tab, "ail>ole")
+  wait(10s)
+  expect tab.count(css(".mark")) == 0
+  expect ask(tab).starts_with("It takes 4 more spells.")
+}
