@@ -82,7 +82,9 @@ h2 small {
 @media (max-width: 50rem) {
   .page { padding-inline: 0.6rem }
   main { grid-template: "heading" "stage" "notice" "panel" / minmax(0, 1fr); gap: 0.5rem }
-  h1 { font-size: 1.25rem }
+  h1 { font-size: 1.15rem }
+  nav { gap: 0 }
+  nav button { padding-inline: 0.4rem }
   h2 { font-size: 1.25rem }
   .verse { font-size: 0.92rem }
   .notice { min-height: 2.5rem; font-size: 1rem }

@@ -21,6 +21,14 @@ view Page() {
         <button class="ghost" on.click={dialogs.open(:rooms)}>
           <Icon name={icons.map}/><span>"Rooms"</span>
         </button>
+        <button
+          class="ghost icon"
+          aria-label="How to play"
+          data-tip="How to play"
+          on.click={dialogs.open(:help)}
+        >
+          <Icon name={icons.circle_question_mark}/>
+        </button>
       </nav>
     </header>
     <main>

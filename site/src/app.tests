@@ -183,3 +183,14 @@ test "every room can be played at par, and the last one lifts the curse" {
 
   expect tab.is_visible("The curse is lifted!") and tab.is_visible("You have 54 of 54 stars.")
 }
+
+test "the help opens from the keyboard, and Escape gives the keys back to the game" {
+  tab = open_tab("/")
+  tab.press("?")
+  expect tab.is_visible(role(:dialog, "How to play"))
+  tab.press("right")
+  expect tab.attribute(css(".traveler"), "data-at") == "0,2"
+  tab.press("escape")
+  tab.press("right")
+  expect tab.attribute(css(".traveler"), "data-at") == "1,2"
+}

@@ -17,12 +17,24 @@
 [data-fate="eaten"] .body { scale: 0; opacity: 0 }
 [data-fate="opened"] .body { scale: 0 1; opacity: 0 }
 
+.burst {
+  fill: none;
+  stroke: var(--rhyme);
+  stroke-width: 10;
+  stroke-dasharray: 0 23;
+  stroke-linecap: round;
+  opacity: 0;
+  transform-origin: 50px 50px;
+  animation: burst 600ms ease-out;
+}
+
 .arrival { animation: arrive 380ms cubic-bezier(0.3, 1.7, 0.5, 1) }
 .moves-flies { animation: hover 1.1s ease-in-out infinite alternate }
 .moves-floats.wet { animation: bob 1.6s ease-in-out infinite alternate }
 .moves-fierce { animation: breathe 0.7s ease-in-out infinite alternate }
 .moves-exit { filter: drop-shadow(0 0 10px var(--gold)) }
 
+@keyframes burst { from { scale: 0.5; opacity: 1 } 60% { opacity: 1 } to { scale: 1.6; rotate: 40deg } }
 @keyframes arrive { from { scale: 0.2; rotate: -25deg } }
 @keyframes hover { to { translate: 0 -7px } }
 @keyframes bob { from { rotate: -3deg } to { rotate: 3deg; translate: 0 2px } }

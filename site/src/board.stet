@@ -101,6 +101,14 @@ view Piece(thing: Thing) {
       />
     }
     <g class="body">
+      <circle
+        class="burst"
+        key={thing.noun}
+        data-rhyme={thing.noun.rhyme.name}
+        cx="50"
+        cy="50"
+        r="44"
+      />
       <g class="arrival" key={thing.noun}>
         <g class="moves-{thing.noun.behavior.name}" class.wet={game.room.is_wet(thing.at)}>
           <Drawing noun={thing.noun}/>

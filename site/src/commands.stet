@@ -4,9 +4,9 @@ import ./dialogs
 import ./game
 import ./things { Direction }
 
-type Order = walk(Direction) | undo | restart | hint | open(dialogs.Topic)
+pub type Order = walk(Direction) | undo | restart | hint | open(dialogs.Topic)
 
-const listed: List<Command<Order>> = [
+pub const listed: List<Command<Order>> = [
   Command { id: :walk(:up), label: "Walk up", keys: "up" },
   Command { id: :walk(:down), label: "Walk down", keys: "down" },
   Command { id: :walk(:left), label: "Walk left", keys: "left" },
@@ -16,6 +16,7 @@ const listed: List<Command<Order>> = [
   Command { id: :hint, label: "Get a hint", keys: "h" },
   Command { id: :open(:book), label: "Open the book", keys: "b" },
   Command { id: :open(:rooms), label: "Choose a room", keys: "m" },
+  Command { id: :open(:help), label: "How to play", keys: "?" },
 ]
 
 const alternatives: List<Command<Order>> = [

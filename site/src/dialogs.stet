@@ -2,11 +2,13 @@
 import icons { Icon }
 import widgets/dialog
 import ./book { Book }
+import ./help { Help }
 import ./room_map { RoomMap }
 
 pub table Topic | title: Str {
   rooms         | "The rooms"
   book          | "The book"
+  help          | "How to play"
 }
 
 var shown: Topic? = none
@@ -25,6 +27,7 @@ pub view Dialogs() {
       match topic {
         :rooms => <RoomMap on.enter={@shown = none}/>
         :book => <Book/>
+        :help => <Help/>
       }
     </dialog.Dialog>
   }

@@ -8,7 +8,7 @@ pub const rooms: List<Level> = [
       "A cat in the doorway, a bat on the stream.",
       "Now change how they end, and they aren't what they seem.",
     ],
-    tip: "Pick the -at things, then try a new ending on them. What could carry you over the water?",
+    tip: "Pick a new ending for the cat and the bat. Then walk to the door, with the arrow keys or by tapping a square.",
     par: 1,
     drawing: """
       #  .  .  #    ~     ~  .  #
