@@ -9,7 +9,7 @@
   outline: none;
 }
 
-.masthead { display: flex; align-items: center; justify-content: space-between; padding-block: 0.5rem }
+.masthead { display: flex; flex-wrap: wrap; align-items: center; justify-content: space-between; padding-block: 0.5rem }
 nav { display: flex; gap: 0.2rem }
 h1 { margin: 0; font: italic bold 1.6rem var(--font-heading); white-space: nowrap }
 h1 span { color: var(--gold) }

@@ -61,7 +61,7 @@ view RoomHeading() {
 view Notice() {
   <p class="notice" role="status" class.refused={game.notice is :refused(_)}>
     match game.notice {
-      :tip => <span class="tip">{game.level.tip else ""}</span>
+      :tip => if game.status == :playing { <span class="tip">{game.level.tip else ""}</span> }
       :told(news) => <span>{news}</span>
       :hint(hint) => <span class="hint">{hint.wording(game.room)}</span>
       :refused(refusal) => <span key={game.notices_shown}>{narration.refusal(refusal)}</span>

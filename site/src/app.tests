@@ -1,5 +1,5 @@
 import test_tabs { css, open_tab, role, wait }
-import ./helpers { play }
+import ./helpers { enter_room, play }
 
 with test_tabs
 
@@ -193,4 +193,26 @@ test "the help opens from the keyboard, and Escape gives the keys back to the ga
   tab.press("escape")
   tab.press("right")
   expect tab.attribute(css(".traveler"), "data-at") == "1,2"
+}
+
+test "a room that's left by a click is scored too" {
+  tab = open_tab("/")
+  tab.click("Cast -oat")
+  tab.click(css(".target[data-at='7,2']"))
+  wait(2s)
+  tab.click("Rooms")
+  expect tab.texts(css(".total")) == ["3 of 54 stars"]
+}
+
+test "the busiest room fits a small phone" {
+  tab = open_tab("/")
+  tab.resize(320, 640)
+  enter_room(tab, "17. The Gatehouse")
+  expect not tab.overflows_horizontally(css("html"))
+}
+
+test "nothing that a player does breaks the page" {
+  set_time_limit(120s)
+  tab = open_tab("/")
+  tab.run_random_steps(80)
 }

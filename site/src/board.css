@@ -3,6 +3,7 @@
   width: 100%;
   border-radius: 18px;
   box-shadow: 0 18px 50px rgb(0 0 0 / 0.45);
+  overflow: visible;
   user-select: none;
   touch-action: manipulation;
   -webkit-tap-highlight-color: transparent;
@@ -42,9 +43,10 @@
 
 .figure { stroke: var(--ink); stroke-width: 3; stroke-linecap: round; stroke-linejoin: round }
 .figure { transform-origin: 50px 60px; transition: scale 400ms 130ms, opacity 400ms 130ms, rotate 300ms }
+.afloat .figure { translate: -6px -14px }
+.afloat > ellipse, .out > ellipse { display: none }
 .out .figure { scale: 0.5; opacity: 0 }
 .in-trouble .figure { rotate: -70deg }
-.staff-light { filter: drop-shadow(0 0 7px var(--gold)) }
 
 .target rect { fill: transparent; cursor: pointer }
 @media (hover: hover) { .target:hover rect { fill: rgb(255 255 255 / 0.22) } }
@@ -69,7 +71,11 @@
 .tag tspan { fill: var(--rhyme) }
 .tag { cursor: pointer }
 
-.halo { fill: rgb(255 255 255 / 0.28); stroke: var(--rhyme); stroke-width: 5 }
+/* A finger can't tell a tag from its square, so there a tap always means the square. */
+@media (pointer: coarse) { .tag { pointer-events: none } }
+@media (max-width: 34rem) { .tag rect, .tag text { scale: 1.2 } }
+
+.halo rect { fill: none; stroke: var(--rhyme); stroke-width: 5; filter: drop-shadow(0 0 2px var(--ink)) }
 
 .missing { pointer-events: none }
 .missing > * { animation: shake 400ms }

@@ -1,5 +1,6 @@
 // The picture of the room.
 import ./art/picture { Drawing }
+import ./art/traveler
 import ./game
 import ./layout
 import ./scenery { Scenery }
@@ -15,14 +16,15 @@ pub view Board() {
     aria-label={@description}
   >
     <Scenery terrain={game.room.terrain.value}/>
-    <GuardedSquares/>
     <Things are_underfoot={true}/>
+    <GuardedSquares/>
+    <Halos/>
     if game.notice is :hint(hint) { <Mark at={hint.move.from}/> }
     <Traveler/>
     <Things are_underfoot={false}/>
     <Targets/>
     for i, thing in game.room.things key i {
-      if thing.is_here() { <NameTag thing={thing} lift={things_under(i)}/> }
+      if thing.is_here() { <NameTag thing={thing} row={tags_before(i)}/> }
     }
     if game.notice is :refused(refusal) {
       <MissingWord refusal={refusal} key={game.notices_shown}/>
@@ -40,7 +42,7 @@ live description = {
 fn place(square: Square) -> Text { "column {square.x + 1}, row {square.y + 1}" }
 
 // Things can share a square, and their names are then stacked.
-fn things_under(index: Int) -> Int {
+fn tags_before(index: Int) -> Int {
   things = game.room.things
   things[..index].count(other => other.is_on(things[index].at))
 }
@@ -58,6 +60,17 @@ view Targets() {
     if game.room.terrain.value.at(square) != :wall {
       <Placed at={square} class="target" on.click={game.go_to(square)}>
         <rect x="1" y="1" width="98" height="98" rx="10"/>
+      </Placed>
+    }
+  }
+}
+
+// Rings the things that the next spell would change.
+view Halos() {
+  for i, thing in game.room.things key i {
+    if thing.is_here() and game.chosen == thing.noun.rhyme {
+      <Placed at={thing.at} class="halo" data-rhyme={thing.noun.rhyme.name}>
+        <rect x="4" y="4" width="92" height="92" rx="14"/>
       </Placed>
     }
   }
@@ -89,17 +102,6 @@ view Things(are_underfoot: Bool) {
 // The style sheet animates a new name, a hover, a bob on the water and each way of going.
 view Piece(thing: Thing) {
   <Placed at={thing.at} class="piece" data-noun={thing.noun.name} data-fate={thing.fate.name}>
-    if thing.is_here() and game.chosen == thing.noun.rhyme {
-      <rect
-        class="halo"
-        data-rhyme={thing.noun.rhyme.name}
-        x="4"
-        y="4"
-        width="92"
-        height="92"
-        rx="14"
-      />
-    }
     <g class="body">
       <circle
         class="burst"
@@ -122,37 +124,21 @@ view Traveler() {
   <Placed
     at={game.room.traveler}
     class="traveler"
+    class.afloat={game.room.is_wet(game.room.traveler)}
     class.out={game.status == :escaped}
     class.in-trouble={game.status is :in_trouble(_)}
   >
     <ellipse cx="50" cy="84" rx="24" ry="7" fill="#2b2033" opacity="0.2"/>
-    <g class="figure">
-      <path d="M40 76v8M58 76v8" stroke-width="8"/>
-      <path d="M78 84 81 26" stroke="#6b4429" stroke-width="5"/>
-      <circle class="staff-light" cx="81" cy="20" r="7" fill="#ffcf5c"/>
-      <path d="M25 78Q28 52 38 42H62Q72 52 74 78 50 84 25 78Z" fill="#7a4fc9"/>
-      <path
-        d="M29 32Q28 10 48 9 38 2 28 6 44-8 62 8 72 18 71 33 68 50 50 50T29 32Z"
-        fill="#8f62e0"
-      />
-      <ellipse cx="52" cy="32" rx="14" ry="12" fill="#ffdcb8"/>
-      <path d="M47 31v2M58 31v2" stroke-width="4"/>
-      <path d="M35 48Q50 56 66 47L64 54Q54 60 45 57L42 68 34 65Z" fill="#f0605a"/>
-      <circle cx="78" cy="58" r="5" fill="#ffdcb8"/>
-    </g>
+    <g class="figure"><traveler.Traveler/></g>
   </Placed>
 }
 
-view NameTag(thing: Thing, lift: Int) {
+view NameTag(thing: Thing, row: Int) {
   (opening, ending) = thing.noun.halves()
   width = 22 + 12 * thing.noun.name.size
 
   <Placed at={thing.at} class="tag" data-rhyme={thing.noun.rhyme.name}>
-    <g
-      transform="translate(50 {87 - 27 * lift})"
-      class.chosen={game.chosen == thing.noun.rhyme}
-      on.click={game.choose(thing.noun.rhyme)}
-    >
+    <g transform="translate(50 {87 + 27 * row})" on.click={game.choose(thing.noun.rhyme)}>
       <rect x={-width / 2} y="-13" width={width} height="26" rx="13"/>
       <text y="7">{opening}<tspan>{ending}</tspan></text>
     </g>

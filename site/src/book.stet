@@ -26,9 +26,9 @@ pub view Book() {
   var is_narrowed = false
   live entries = Noun.all.filter(noun => not @is_narrowed or is_within_reach(noun)).map(entry_for)
   live columns = [
-    data_table.column("noun", "Word", width: 112),
-    data_table.column("opening", "Opening", sortable: false, filter: true, width: 80),
-    data_table.column("rhyme", "Rhyme", sortable: false, filter: true, width: 70),
+    data_table.column("noun", "Word", width: 98),
+    data_table.column("opening", "Opening", sortable: false, filter: true, width: 76),
+    data_table.column("rhyme", "Rhyme", sortable: false, filter: true, width: 66),
     data_table.column("behavior", "Behavior", filter: true),
   ]
   live table = data_table.table(@entries, entry => entry.noun.name, @columns, is_paged: false)

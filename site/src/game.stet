@@ -9,7 +9,7 @@ import ./route
 import ./solver { Search }
 import ./spells { Refusal, Spell }
 import ./things { Direction, Square }
-import ./words { Rhyme }
+import ./words { Noun, Rhyme }
 
 const step_time = 110ms
 
@@ -37,10 +37,12 @@ pub var notices_shown = 0
 var picked: Rhyme? = none
 
 // The rhyme that the next spell will change. If the one that was picked has left the room, it's
-// that of some thing other than the door.
+// one that leaves the door alone, where there's a choice.
 pub live chosen: Rhyme? = {
   here = @room.things.filter(thing => thing.is_here())
-  here.min_by(thing => (thing.noun.rhyme != @picked, thing.noun == :door))?.noun.rhyme
+  here.min_by(
+    thing => (thing.noun.rhyme != @picked, thing.noun.rhyme == Noun.door.rhyme)
+  )?.noun.rhyme
 }
 
 pub fn enter(index: Int) {

@@ -6,7 +6,8 @@ li { margin: 0 }
 
 button {
   display: grid;
-  align-content: start;
+  grid-template-rows: auto 1fr auto;
+  align-items: start;
   gap: 0.25rem;
   width: 100%;
   height: 100%;
@@ -23,6 +24,7 @@ b { font: bold 0.95rem/1.15 var(--font-heading) }
 small { display: flex; justify-content: space-between; align-items: center; color: var(--faded) }
 
 svg { width: 100%; height: auto; border-radius: 8px; background: var(--wall) }
+rect { shape-rendering: crispEdges }
 .ground-wall { fill: var(--wall) }
 .ground-floor { fill: var(--floor) }
 .ground-water { fill: #3f9fc4 }

@@ -51,8 +51,8 @@ view Miniature(room: Room) {
         class="ground-{room.terrain.value.at(square).name}"
         x={square.x * 100}
         y={square.y * 100}
-        width="104"
-        height="104"
+        width="100"
+        height="100"
       />
     }
     for i, thing in room.things key i {

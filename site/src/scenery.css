@@ -1,3 +1,5 @@
+.grout, .water, .bank, .wall-face, .shadow { shape-rendering: crispEdges }
+
 .wall-top { fill: var(--wall) }
 .wall-face { fill: color-mix(in srgb, var(--wall), black 32%) }
 .wall-lip { stroke: color-mix(in srgb, var(--wall), white 22%); stroke-width: 3 }

@@ -28,7 +28,7 @@ pub view Scenery(terrain: Terrain) {
 fn variety(square: Square) -> Int { (square.x * 3 + square.y * 5 + square.x * square.y) % 7 }
 
 view Flagstone(square: Square) {
-  <rect class="grout" width="100.5" height="100.5"/>
+  <rect class="grout" width="100" height="100"/>
   <rect
     class="flagstone"
     class.darker={(square.x + square.y) % 2 == 0}
@@ -47,8 +47,8 @@ view Flagstone(square: Square) {
 }
 
 view Water(square: Square, has_bank: Bool) {
-  <rect class="water" width="100.5" height="100.5"/>
-  if has_bank { <rect class="bank" width="100.5" height="12"/> }
+  <rect class="water" width="100" height="100"/>
+  if has_bank { <rect class="bank" width="100" height="12"/> }
   <path
     class="ripples"
     style.animation-delay="{variety(square) * -600}ms"
@@ -58,8 +58,8 @@ view Water(square: Square, has_bank: Bool) {
 
 // The side of the wall above a square, and the shadow that it casts.
 view WallFace() {
-  <rect class="wall-face" y="-26" width="100.5" height="26"/>
+  <rect class="wall-face" y="-26" width="100" height="26"/>
   <path class="mortar" d="M0-13H100M30-26v13M80-26v13M5-13V0M55-13V0"/>
-  <path class="wall-lip" d="M0-26H100.5"/>
+  <path class="wall-lip" d="M0-26H100"/>
   <rect class="shadow" width="100" height="10"/>
 }

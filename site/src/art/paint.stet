@@ -9,6 +9,7 @@ pub const orange: Literal = "#f29a45"
 pub const red: Literal = "#e5574f"
 pub const pink: Literal = "#f7a9b0"
 pub const plum: Literal = "#76589e"
+pub const violet: Literal = "#8657d6"
 pub const blue: Literal = "#3f9fc4"
 pub const sky: Literal = "#bfe9f7"
 pub const green: Literal = "#55a94f"

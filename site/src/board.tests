@@ -1,0 +1,54 @@
+import test_tabs { BrowserTab, css, open_tab }
+import ./helpers { enter_room, play }
+
+with test_tabs
+
+fn is_at(tab: BrowserTab, kind: Str, square: Str) -> Bool {
+  tab.count(css(".{kind}[data-at='{square}']")) == 1
+}
+
+test "the squares that a bear guards are marked, until it's a bog" {
+  tab = open_tab("/")
+  enter_room(tab, "5. Trust Your Ear")
+  expect tab.count(css(".guarded")) == 2
+  expect is_at(tab, "guarded", "2,2") and is_at(tab, "guarded", "4,2")
+  play(tab, "air>og")
+  expect tab.count(css(".guarded")) == 0
+}
+
+test "the things that rhyme by sound are ringed, and the one that only looks alike isn't" {
+  tab = open_tab("/")
+  enter_room(tab, "5. Trust Your Ear")
+  tab.click("Change -air")
+  expect tab.count(css(".halo")) == 3
+  expect ["1,2", "3,2", "6,3"].all(square => is_at(tab, "halo", square))
+  play(tab, "air>og")
+  expect tab.texts(css(".tag")) == ["gear", "door", "log", "bog", "hog"]
+}
+
+test "a hat that has sunk leaves the room, the panel and its rhyme" {
+  tab = open_tab("/")
+  enter_room(tab, "3. No Such Word")
+  play(tab, "at>oat")
+  expect tab.texts(css(".missing[data-at='1,2']")) == ["hoat?"]
+  play(tab, "uruu")
+  expect tab.attribute(css(".piece[data-noun=hat]"), "data-fate") == "sunk"
+  expect tab.texts(css(".tag")) == ["door", "cat", "bat"]
+  expect tab.texts(css(".inventory .name")) == ["bat", "cat", "door"]
+  expect tab.count(css(".halo")) == 2 and tab.count(css(".missing")) == 0
+}
+
+test "a boat in a moat shows both names, one below the other" {
+  tab = open_tab("/")
+  enter_room(tab, "4. Mind the Mats")
+  play(tab, "at>oat rrr")
+  expect tab.texts(css(".tag[data-at='4,2']")) == ["boat", "moat"]
+  expect tab.count(css(".tag[data-at='4,2'] [transform='translate(50 114)']")) == 1
+}
+
+test "a screen reader is told where everything is" {
+  tab = open_tab("/")
+  play(tab, "ru")
+  expect tab.attribute(css(".board"), "aria-label")
+    == "You are at column 2, row 2. The room has: cat at column 4, row 3; bat at column 5, row 3; door at column 8, row 3."
+}
