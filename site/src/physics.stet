@@ -27,6 +27,16 @@ pub fn has_space(terrain: Terrain, things: [Thing], square: Square) -> Bool {
 }
 
 pub fn hazard_at(terrain: Terrain, things: [Thing], square: Square) -> Hazard? {
+  // A safe square is no wall, has a boat if it has water, and has nothing fierce beside it.
+  spec here = things.filter(thing => thing.fate == :here and thing.at == square)
+  claim if result is none {
+    terrain.at(square) != :wall
+      and (if terrain.at(square) == :water or here.any(thing => thing.noun.behavior == :water) {
+        here.any(thing => thing.noun.behavior == :floats)
+      })
+      and not things.any(thing => is_near(thing, square) and thing.noun.behavior == :fierce)
+  }
+
   if terrain.at(square) == :wall { return :wall }
 
   wet = is_wet(terrain, things, square)
@@ -37,6 +47,11 @@ pub fn hazard_at(terrain: Terrain, things: [Thing], square: Square) -> Hazard? {
 
   guard = try things.first_where(thing => acts_on(thing, square, :fierce))
   :guarded(guard.noun)
+}
+
+spec fn is_near(thing: Thing, square: Square) -> Bool {
+  (across, down) = ((thing.at.x - square.x).abs(), (thing.at.y - square.y).abs())
+  thing.fate == :here and across <= 1 and down <= 1 and (across == 0 or down == 0)
 }
 
 table is_obstacle(behavior: Behavior, is_in_water: Bool) -> Bool {
@@ -57,6 +72,21 @@ pub fn settle(terrain: Terrain, things: [Thing]) -> List<Thing> {
     result[i].noun == before.noun
       and result[i].at == before.at
       and (before.fate == :here or result[i].fate == before.fate)
+  }
+
+  // Boats float, and no plant is left standing beside a goat.
+  claim every i, before in things {
+    if before.noun.behavior == :floats { result[i].fate == before.fate }
+  }
+
+  claim every plant in result {
+    every goat in result {
+      if plant.noun.behavior == :plant
+          and goat.noun.behavior == :grazes
+          and is_near(goat, plant.at) {
+        plant.fate != :here
+      }
+    }
   }
 
   afloat = things.map(thing => Thing { ..thing, fate: fate_in_water(terrain, things, thing) })
