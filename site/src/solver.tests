@@ -1,4 +1,5 @@
 import ./helpers { room_of }
+import ./levels
 import ./words { Noun }
 
 fn solve(room: Room) -> Verdict? {
@@ -41,6 +42,13 @@ test "it needs as few spells as a search of every step does" (a: Noun, b: Noun, 
   gap = if is_wet { "~" } else { "." }
   room = room_of(["@ . {a.name} {gap} {b.name} door"])
   expect spells_needed(room) == model_spells_needed(room)
+}
+
+test "a search of every step and spell agrees with each room's par" {
+  set_time_limit(120s)
+  for level in levels.all {
+    expect (level.title, model_spells_needed(level.room())) == (level.title, some(level.par))
+  }
 }
 
 test "a plan says where to stand and what to do" {
