@@ -17,7 +17,7 @@
 }
 
 /* These give Stet's dialogs, tables and buttons the game's colors. */
-:root, .dark {
+.dark {
   --background: var(--panel);
   --card: var(--panel);
   --popover: var(--panel);

@@ -58,7 +58,7 @@ view Placed(at: Square, children: view(), ...g) {
 view Targets() {
   for i, square in layout.squares key i {
     if game.room.terrain.value.at(square) != :wall {
-      <Placed at={square} class="target" on.click={game.go_to(square)}>
+      <Placed at={square} class="target" role="presentation" on.click={game.go_to(square)}>
         <rect x="1" y="1" width="98" height="98" rx="10"/>
       </Placed>
     }
@@ -138,7 +138,11 @@ view NameTag(thing: Thing, row: Int) {
   width = 22 + 12 * thing.noun.name.size
 
   <Placed at={thing.at} class="tag" data-rhyme={thing.noun.rhyme.name}>
-    <g transform="translate(50 {87 + 27 * row})" on.click={game.choose(thing.noun.rhyme)}>
+    <g
+      transform="translate(50 {87 + 27 * row})"
+      role="presentation"
+      on.click={game.choose(thing.noun.rhyme)}
+    >
       <rect x={-width / 2} y="-13" width={width} height="26" rx="13"/>
       <text y="7">{opening}<tspan>{ending}</tspan></text>
     </g>

@@ -15,6 +15,10 @@ pub type Verdict = solved(List<Move>) | hopeless
 // A way that the room can be, with all the squares that the traveler can then walk to.
 type Position { room: Room, region: List<Square>, moves: List<Move> }
 
+fn Position.followed_by(self, from: Square, deed: Deed) -> List<Move> {
+  (copy @moves) + [Move { from, deed }]
+}
+
 // A position is tried twice: for its steps, and later for its spells. There are many spells, and
 // this way none is tried until every way out that's a spell shorter has been ruled out.
 type Trial { position: Frozen<Position>, tries_spells: Bool }
@@ -59,7 +63,7 @@ fn Search.try_steps(edit self, position: Position) {
       if position.region.has(from.next(direction)) { continue }
       var room = position.room.with_traveler_at(from)
       if room.step(direction) is :blocked(_) { continue }
-      @visit(room, room.traveler, position.moves + [Move { from, deed: :step(direction) }])
+      @visit(room, room.traveler, position.followed_by(from, :step(direction)))
     }
   }
 }
@@ -74,7 +78,7 @@ fn Search.try_spells(edit self, position: Position) {
 
       // A spell can cut the region in two, so it matters where the traveler stands.
       for square in position.region {
-        @visit(room, square, position.moves + [Move { from: square, deed: :cast(spell) }])
+        @visit(room, square, position.followed_by(square, :cast(spell)))
       }
     }
   }

@@ -6,7 +6,7 @@ pub const rooms: List<Level> = [
     title: "The Menagerie",
     verse: [
       "A bear and a hare and a pear and a mare:",
-      "you'll not get a mat while they all remain there.",
+      "too many by half. There are two you can spare.",
     ],
     par: 3,
     drawing: """
@@ -35,8 +35,8 @@ pub const rooms: List<Level> = [
   Level {
     title: "The Ford",
     verse: [
-      "The hare will hop on, but the cog stops it dead.",
-      "It might clear the way if the cog got it fed.",
+      "The hare would hop on, but a cog's up ahead.",
+      "Now what could a cog be, to get a hare fed?",
     ],
     par: 3,
     drawing: """

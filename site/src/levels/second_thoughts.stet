@@ -53,7 +53,7 @@ pub const rooms: List<Level> = [
     title: "Out to Pasture",
     verse: [
       "A goat is a friend till its dinner is done.",
-      "Then what is a key for, when locks there are none?",
+      "A key gets it gone, once the right spell is spun.",
     ],
     par: 2,
     drawing: """
@@ -67,8 +67,8 @@ pub const rooms: List<Level> = [
   Level {
     title: "Bad Company",
     verse: [
-      "Wherever a door is, a boar will be too.",
-      "So part them beforehand, or else it gets you.",
+      "A door from the dog brings a boar along too,",
+      "so first move the bog, or there's no getting through.",
     ],
     par: 2,
     drawing: """
