@@ -52,3 +52,20 @@ test "a screen reader is told where everything is" {
   expect tab.attribute(css(".board"), "aria-label")
     == "You are at column 2, row 2. The room has: cat at column 4, row 3; bat at column 5, row 3; door at column 8, row 3."
 }
+
+test "the river and the bat are drawn in the columns and rows that the room gives" {
+  tab = open_tab("/")
+  expect tab.count(css(".board [transform='translate(400 200)'] > .water")) == 1
+  expect tab.count(css(".board [transform='translate(200 400)'] > .flagstone")) == 1
+  expect tab.count(css(".board [transform='translate(300 0)'] > .flagstone")) == 0
+  expect tab.attribute(css(".piece[data-noun=bat]"), "style") is some(style)
+    and style.contains("400px 200px")
+}
+
+test "the ring stays on the things that were just changed" {
+  tab = open_tab("/")
+  enter_room(tab, "8. The Far Shore")
+  play(tab, "at>ole")
+  expect tab.count(css(".halo")) == 2
+  expect is_at(tab, "halo", "6,1") and is_at(tab, "halo", "1,2")
+}

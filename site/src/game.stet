@@ -68,7 +68,6 @@ pub fn cast(to: Rhyme) {
   @picked = to
   announce(:told(narration.changes(before, @room)))
   @history.record(before)
-  score_if_out()
 }
 
 pub fn step(direction: Direction) {

@@ -52,3 +52,11 @@ test "the game starts afresh if what's saved can't be used" {
   tab.click("Rooms")
   expect tab.texts(css(".total")) == ["0 of 54 stars"]
 }
+
+test "each miniature shows its own room" {
+  tab = open_tab("/")
+  tab.click("Rooms")
+  puddles =
+    [1, 2, 6].map(n => tab.count(css("[data-chapter=first_words] li:nth-child({n}) .ground-water")))
+  expect puddles == [10, 0, 2]
+}
