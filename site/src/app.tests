@@ -182,6 +182,8 @@ test "every room can be played at par, and the last one lifts the curse" {
   }
 
   expect tab.is_visible("The curse is lifted!") and tab.is_visible("You have 54 of 54 stars.")
+  tab.click("See all rooms")
+  expect tab.count(css("dialog .earned")) == 54
 }
 
 test "the help opens from the keyboard, and Escape gives the keys back to the game" {

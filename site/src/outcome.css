@@ -1,5 +1,6 @@
 .outcome {
   position: absolute;
+  z-index: 1;
   top: 50%;
   left: 5%;
   display: grid;
@@ -29,6 +30,7 @@ p { margin: 0; color: var(--faded); text-wrap: balance }
 @media (max-width: 34rem) {
   .outcome { left: 2%; width: 58%; gap: 0.4rem; padding: 0.7rem }
   .on-right { left: 40% }
+  .outcome:has(.farewell) { left: 4%; width: 92% }
   h3 { font-size: 1.15rem }
   p, .farewell { font-size: 0.85rem }
   .prize { font-size: 1.5rem }

@@ -1,4 +1,5 @@
 // The card that's laid over the room when the traveler is out of it, or in trouble.
+import ./dialogs
 import ./game
 import ./levels
 import ./narration
@@ -36,9 +37,11 @@ view Escape() {
     </p>
     if next is none { <Farewell/> }
     <div class="row">
-      <button autofocus={next is none} on.click={game.restart()}>"Play again"</button>
+      <button on.click={game.restart()}>"Play again"</button>
       if next is some(index) {
         <button class="primary" autofocus on.click={game.enter(index)}>"Next room"</button>
+      } else {
+        <button class="primary" autofocus on.click={dialogs.open(:rooms)}>"See all rooms"</button>
       }
     </div>
   </Card>
