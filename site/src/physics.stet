@@ -1,4 +1,5 @@
 // What things do, now that they are whatever their names say.
+import ./laws { is_near }
 import ./layout { Terrain }
 import ./things { Fate, Square, Thing }
 import ./words { Behavior, Noun }
@@ -49,11 +50,6 @@ pub fn hazard_at(terrain: Terrain, things: [Thing], square: Square) -> Hazard? {
   :guarded(guard.noun)
 }
 
-spec fn is_near(thing: Thing, square: Square) -> Bool {
-  (across, down) = ((thing.at.x - square.x).abs(), (thing.at.y - square.y).abs())
-  thing.fate == :here and across <= 1 and down <= 1 and (across == 0 or down == 0)
-}
-
 table is_obstacle(behavior: Behavior, is_in_water: Bool) -> Bool {
   :exit or :flat or :water | _    => false
   :floats                  | true => false
@@ -67,11 +63,23 @@ pub fn acts_on(thing: Thing, square: Square, behavior: Behavior) -> Bool {
 
 // Lets things sink, eat and unlock. Sinking comes first, so a goat gets no last bite.
 pub fn settle(terrain: Terrain, things: [Thing]) -> List<Thing> {
+  // A thing goes just when there's a reason for it to.
+  claim result == laws.settled(terrain, things)
+
+  // Nothing is renamed, moved or brought back.
   claim result.size == things.size
   claim every i, before in things {
     result[i].noun == before.noun
       and result[i].at == before.at
       and (before.fate == :here or result[i].fate == before.fate)
+  }
+
+  // Away from water, nothing is ever lost but a plant or a gate.
+  claim every i, before in things {
+    if before.noun.behavior is not :plant | :locked
+        and not laws.has_water(terrain, things, before.at) {
+      result[i].fate == before.fate
+    }
   }
 
   // Boats float, and no plant is left standing beside a goat.

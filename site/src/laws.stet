@@ -1,0 +1,53 @@
+// How things have to behave, in the words that the claims use. None of this runs, and it's kept
+// apart from physics.stet and room.stet on purpose, so that a slip there can't change it too.
+import ./layout { Terrain }
+import ./things { Fate, Square, Thing }
+import ./words { Behavior }
+
+pub spec fn stands_on(thing: Thing, square: Square) -> Bool {
+  thing.fate == :here and thing.at == square
+}
+
+// The thing is on the square, or on one of the four beside it.
+pub spec fn is_near(thing: Thing, square: Square) -> Bool {
+  (across, down) = ((thing.at.x - square.x).abs(), (thing.at.y - square.y).abs())
+  thing.fate == :here and across <= 1 and down <= 1 and (across == 0 or down == 0)
+}
+
+// The square is part of a river, or has something like a moat on it.
+pub spec fn has_water(terrain: Terrain, things: [Thing], square: Square) -> Bool {
+  terrain.at(square) == :water
+    or things.any(thing => stands_on(thing, square) and thing.noun.behavior == :water)
+}
+
+pub spec fn sinks(terrain: Terrain, things: [Thing], thing: Thing) -> Bool {
+  thing.noun.behavior is not :floats | :flies | :water and has_water(terrain, things, thing.at)
+}
+
+// Something with this behavior is near the square, and isn't about to sink.
+pub spec fn is_in_reach(
+  terrain: Terrain,
+  things: [Thing],
+  square: Square,
+  behavior: Behavior,
+) -> Bool {
+  things.any(thing => {
+    thing.noun.behavior == behavior and is_near(thing, square) and not sinks(terrain, things, thing)
+  })
+}
+
+// There are three reasons for a thing to go, and it stays if it has none of them.
+pub spec fn due_fate(terrain: Terrain, things: [Thing], thing: Thing) -> Fate {
+  if thing.fate != :here { return thing.fate }
+  if sinks(terrain, things, thing) { return :sunk }
+
+  match thing.noun.behavior {
+    :plant if is_in_reach(terrain, things, thing.at, :grazes) => :eaten
+    :locked if is_in_reach(terrain, things, thing.at, :unlocks) => :opened
+    else => :here
+  }
+}
+
+pub spec fn settled(terrain: Terrain, things: [Thing]) -> [Thing] {
+  things.map(thing => Thing { ..thing, fate: due_fate(terrain, things, thing) })
+}
