@@ -46,7 +46,7 @@ pub fn Room.rhymes(self) -> List<Rhyme> {
 pub fn Room.with_traveler_at(self, square: Square) -> Room { Room { ..self, traveler: square } }
 
 pub fn Room.cast(edit self, spell: Spell) {
-  // The spell goes ahead just when the book has every new word, and else a missing one is named.
+  // The spell goes ahead just when the book has every new word, or the first missing one is named.
   claim succeeds == spells.is_allowed(spell, old @things)
   claim if fails refusal { spells.is_fair(refusal, spell, old @things) }
 

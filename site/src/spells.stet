@@ -21,11 +21,13 @@ pub spec fn is_allowed(spell: Spell, things: [Thing]) -> Bool {
   }
 }
 
-// The refusal is about a thing in the group that has no word to become, and spells that word.
+// The refusal is about the first thing in the group that has no word to become, and spells that
+// word.
 pub spec fn is_fair(refusal: Refusal, spell: Spell, things: [Thing]) -> Bool {
-  things.any(thing => is_in_group(thing, spell.from) and thing.noun == refusal.noun)
-    and not can_become(refusal.noun, spell.to)
-    and refusal.word == words.sound_out(refusal.noun.opening, spell.to)
+  first = things.first_where(
+    thing => is_in_group(thing, spell.from) and not can_become(thing.noun, spell.to)
+  ) else return false
+  refusal.noun == first.noun and refusal.word == words.sound_out(first.noun.opening, spell.to)
 }
 
 pub fn Spell.reaches(self, thing: Thing) -> Bool { thing.is_here() and thing.noun.rhyme == @from }

@@ -21,6 +21,11 @@ test "one missing word refuses the whole spell, and is named" {
   expect after(:at, :oat, [:cat, :hat, :bat]) fails Refusal { noun: :hat, word: "hoat" }
 }
 
+test "of several missing words, the first is named" {
+  expect after(:at, :ite, [:cat, :mat, :hat, :rat]) fails Refusal { noun: :mat, word: "mite" }
+  expect after(:at, :ite, [:door, :rat, :hat, :mat]) fails Refusal { noun: :rat, word: "rite" }
+}
+
 test "a thing that's gone neither changes nor stops a spell" {
   var things = things_named([:cat, :hat])
   things[1].fate = :sunk
