@@ -1,4 +1,5 @@
 // A room in play, and the two things that the traveler can do in it: step, and cast a spell.
+import ./laws
 import ./layout { Layout, Terrain }
 import ./physics { Hazard }
 import ./spells { Spell }
@@ -62,8 +63,13 @@ pub fn Room.cast(edit self, spell: Spell) {
 
   claim if succeeds { @spells == old @spells + [spell] }
 
+  // Things then settle under their new names, and nothing goes for any other reason.
+  claim if succeeds {
+    @things == laws.settled(@terrain.value, spells.renamed(spell, old @things))
+  }
+
   // Whatever happens, nothing loses its opening sound or moves, and no rhyme is split.
-  claim @traveler == old @traveler
+  claim @traveler == old @traveler and @terrain == old @terrain
   claim every i, before in old @things {
     @things[i].noun.opening == before.noun.opening and @things[i].at == before.at
   }

@@ -30,12 +30,21 @@ pub spec fn is_fair(refusal: Refusal, spell: Spell, things: [Thing]) -> Bool {
   refusal.noun == first.noun and refusal.word == words.sound_out(first.noun.opening, spell.to)
 }
 
+// The things under their new names, before any of them has had time to sink or be eaten.
+pub spec fn renamed(spell: Spell, things: [Thing]) -> [Thing] {
+  things.map(thing => match words.find(thing.noun.opening, spell.to) {
+    some(noun) if is_in_group(thing, spell.from) => Thing { ..thing, noun }
+    else => thing
+  })
+}
+
 pub fn Spell.reaches(self, thing: Thing) -> Bool { thing.is_here() and thing.noun.rhyme == @from }
 
 // Returns the things under their new names.
 pub fn Spell.rename(self, things: [Thing]) -> List<Thing> {
   claim succeeds == is_allowed(self, things)
   claim if fails refusal { is_fair(refusal, self, things) }
+  claim if succeeds { result == renamed(self, things) }
   claim if succeeds {
     result.size == things.size and every i, before in things {
       after = result[i]
