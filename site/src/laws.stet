@@ -1,6 +1,7 @@
 // How things have to behave, in the words that the claims use. None of this runs, and it's kept
 // apart from physics.stet and room.stet on purpose, so that a slip there can't change it too.
 import ./layout { Terrain }
+import ./physics { Hazard }
 import ./things { Fate, Square, Thing }
 import ./words { Behavior }
 
@@ -50,4 +51,38 @@ pub spec fn due_fate(terrain: Terrain, things: [Thing], thing: Thing) -> Fate {
 
 pub spec fn settled(terrain: Terrain, things: [Thing]) -> [Thing] {
   things.map(thing => Thing { ..thing, fate: due_fate(terrain, things, thing) })
+}
+
+// Only a door, something flat, water, or a boat that's on water can share the traveler's square.
+pub spec fn is_in_the_way(terrain: Terrain, things: [Thing], thing: Thing) -> Bool {
+  match thing.noun.behavior {
+    :exit | :flat | :water => false
+    :floats => not has_water(terrain, things, thing.at)
+    else => true
+  }
+}
+
+pub spec fn is_open_water(terrain: Terrain, things: [Thing], square: Square) -> Bool {
+  has_water(terrain, things, square)
+    and not things.any(thing => stands_on(thing, square) and thing.noun.behavior == :floats)
+}
+
+pub spec fn is_safe(terrain: Terrain, things: [Thing], square: Square) -> Bool {
+  terrain.at(square) != :wall
+    and not is_open_water(terrain, things, square)
+    and not things.any(thing => stands_on(thing, square) and is_in_the_way(terrain, things, thing))
+    and not things.any(thing => is_near(thing, square) and thing.noun.behavior == :fierce)
+}
+
+// The square really has this hazard, though it may have others too.
+pub spec fn has_hazard(terrain: Terrain, things: [Thing], square: Square, hazard: Hazard) -> Bool {
+  match hazard {
+    :wall => terrain.at(square) == :wall
+    :water => is_open_water(terrain, things, square)
+    :occupied(noun) => things.any(thing => {
+      thing.noun == noun and stands_on(thing, square) and is_in_the_way(terrain, things, thing)
+    })
+    :guarded(noun) => noun.behavior == :fierce
+      and things.any(thing => thing.noun == noun and is_near(thing, square))
+  }
 }

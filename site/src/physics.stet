@@ -28,6 +28,9 @@ pub fn has_space(terrain: Terrain, things: [Thing], square: Square) -> Bool {
 }
 
 pub fn hazard_at(terrain: Terrain, things: [Thing], square: Square) -> Hazard? {
+  claim (result is none) == laws.is_safe(terrain, things, square)
+  claim if result is some(hazard) { laws.has_hazard(terrain, things, square, hazard) }
+
   // A safe square is no wall, has a boat if it has water, and has nothing fierce beside it.
   spec here = things.filter(thing => thing.fate == :here and thing.at == square)
   claim if result is none {

@@ -30,6 +30,12 @@ pub fn Room.hazard_at(self, square: Square) -> Hazard? {
 pub fn Room.is_wet(self, square: Square) -> Bool { physics.is_wet(@terrain.value, @things, square) }
 
 pub fn Room.status(self) -> Status {
+  spec is_safe = laws.is_safe(@terrain.value, @things, @traveler)
+  spec is_at_door =
+    @things.any(thing => laws.stands_on(thing, @traveler) and thing.noun.behavior == :exit)
+  claim (result == :playing) == (is_safe and not is_at_door)
+  claim (result == :escaped) == (is_safe and is_at_door)
+
   if @hazard_at(@traveler) is some(hazard) { return :in_trouble(hazard) }
   if physics.has_at(@things, @traveler, :exit) { :escaped } else { :playing }
 }
@@ -91,6 +97,15 @@ pub fn Room.step(edit self, direction: Direction) -> Step {
     identical(self, old self)
   } else {
     @traveler == (old @traveler).next(direction) and @hazard_at(@traveler) is none
+  }
+
+  // The traveler never ends up on a hedge, a gate, a cat or anything else that's solid.
+  claim if result is not :blocked(_) {
+    every thing in @things {
+      if laws.stands_on(thing, @traveler) {
+        thing.noun.behavior is :exit | :flat | :water | :floats
+      }
+    }
   }
 
   // Only a spell changes a name, and steps are free.
