@@ -86,3 +86,32 @@ pub spec fn has_hazard(terrain: Terrain, things: [Thing], square: Square, hazard
       and things.any(thing => thing.noun == noun and is_near(thing, square))
   }
 }
+
+pub spec fn is_movable_on(thing: Thing, square: Square) -> Bool {
+  stands_on(thing, square) and thing.noun.behavior is :loose | :floats | :grazes | :unlocks
+}
+
+// What's movable on `from` has gone to `to`, all else has stayed put, and things have settled.
+pub spec fn moved(terrain: Terrain, things: [Thing], from: Square, to: Square) -> [Thing] {
+  settled(terrain, things.map(thing => if is_movable_on(thing, from) {
+    Thing { ..thing, at: to }
+  } else {
+    thing
+  }))
+}
+
+// A boat is rowed from water to water that has nothing solid in it, if that leaves the rower safe.
+pub spec fn can_row(terrain: Terrain, things: [Thing], from: Square, to: Square) -> Bool {
+  has_water(terrain, things, from)
+    and is_open_water(terrain, things, to)
+    and not things.any(thing => stands_on(thing, to) and is_in_the_way(terrain, things, thing))
+    and is_safe(terrain, moved(terrain, things, from, to), to)
+}
+
+// A thing is pushed onto bare floor, something flat or water, if the square that it leaves is safe.
+pub spec fn can_push(terrain: Terrain, things: [Thing], from: Square, to: Square) -> Bool {
+  things.any(thing => is_movable_on(thing, from) and is_in_the_way(terrain, things, thing))
+    and terrain.at(to) != :wall
+    and things.all(thing => not stands_on(thing, to) or thing.noun.behavior is :flat | :water)
+    and is_safe(terrain, moved(terrain, things, from, to), from)
+}

@@ -93,6 +93,24 @@ pub fn Room.cast(edit self, spell: Spell) {
 }
 
 pub fn Room.step(edit self, direction: Direction) -> Step {
+  spec terrain = old @terrain.value
+  spec found = old @things
+  spec here = old @traveler
+  spec ahead = here.next(direction)
+  spec beyond = ahead.next(direction)
+
+  // The traveler walks, rows or pushes whenever they can, so a step is only blocked if they can't.
+  claim (result == :walked) == laws.is_safe(terrain, found, ahead)
+  claim (result == :rowed) == laws.can_row(terrain, found, here, ahead)
+  claim (result is :pushed(_)) == laws.can_push(terrain, found, ahead, beyond)
+
+  // Only what's rowed or pushed moves, and nothing goes except by settling afterward.
+  claim match result {
+    :walked | :blocked(_) => @things == found
+    :rowed => @things == laws.moved(terrain, found, here, ahead)
+    :pushed(_) => @things == laws.moved(terrain, found, ahead, beyond)
+  }
+
   claim if result is :blocked(_) {
     identical(self, old self)
   } else {
@@ -111,7 +129,7 @@ pub fn Room.step(edit self, direction: Direction) -> Step {
   // Only a spell changes a name, and steps are free.
   claim @things.size == (old @things).size
   claim every i, before in old @things { @things[i].noun == before.noun }
-  claim @spells == old @spells
+  claim @spells == old @spells and @terrain == old @terrain
 
   to = @traveler.next(direction)
   (step, moved) = @things_after_step(direction)

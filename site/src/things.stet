@@ -12,6 +12,13 @@ pub table Direction | dx: Int | dy: Int {
 pub data Square { x: Int, y: Int }
 
 pub fn Square.next(self, direction: Direction) -> Square {
+  claim match direction {
+    :up => result.x == @x and result.y == @y - 1
+    :down => result.x == @x and result.y == @y + 1
+    :left => result.x == @x - 1 and result.y == @y
+    :right => result.x == @x + 1 and result.y == @y
+  }
+
   Square { x: @x + direction.dx, y: @y + direction.dy }
 }
 
