@@ -53,6 +53,10 @@ pub spec fn settled(terrain: Terrain, things: [Thing]) -> [Thing] {
   things.map(thing => Thing { ..thing, fate: due_fate(terrain, things, thing) })
 }
 
+pub spec fn is_at_rest(terrain: Terrain, things: [Thing]) -> Bool {
+  every thing in things { due_fate(terrain, things, thing) == thing.fate }
+}
+
 // Only a door, something flat, water, or a boat that's on water can share the traveler's square.
 pub spec fn is_in_the_way(terrain: Terrain, things: [Thing], thing: Thing) -> Bool {
   match thing.noun.behavior {

@@ -66,8 +66,9 @@ pub fn acts_on(thing: Thing, square: Square, behavior: Behavior) -> Bool {
 
 // Lets things sink, eat and unlock. Sinking comes first, so a goat gets no last bite.
 pub fn settle(terrain: Terrain, things: [Thing]) -> List<Thing> {
-  // A thing goes just when there's a reason for it to.
+  // A thing goes just when there's a reason for it to, and one round leaves no more to go.
   claim result == laws.settled(terrain, things)
+  claim laws.is_at_rest(terrain, result)
 
   // Nothing is renamed, moved or brought back.
   claim result.size == things.size

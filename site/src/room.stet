@@ -74,6 +74,8 @@ pub fn Room.cast(edit self, spell: Spell) {
     @things == laws.settled(@terrain.value, spells.renamed(spell, old @things))
   }
 
+  claim if succeeds { laws.is_at_rest(@terrain.value, @things) }
+
   // Whatever happens, nothing loses its opening sound or moves, and no rhyme is split.
   claim @traveler == old @traveler and @terrain == old @terrain
   claim every i, before in old @things {
@@ -123,6 +125,14 @@ pub fn Room.step(edit self, direction: Direction) -> Step {
       if laws.stands_on(thing, @traveler) {
         thing.noun.behavior is :exit | :flat | :water | :floats
       }
+    }
+  }
+
+  // Nothing across the room is touched. The farthest is a plant beyond a goat that's been pushed.
+  claim if laws.is_at_rest(terrain, found) { laws.is_at_rest(terrain, @things) }
+  claim if laws.is_at_rest(terrain, found) {
+    every i, before in found {
+      if (before.at.x - here.x).abs() + (before.at.y - here.y).abs() > 3 { @things[i] == before }
     }
   }
 
