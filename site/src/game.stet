@@ -165,6 +165,7 @@ fn notice_while_walking() -> Notice {
   if @notice is :hint(_) { @notice } else { :tip }
 }
 
+// Only a step needs this, since `Room.cast` claims that a spell never gets the traveler out.
 fn score_if_out() {
   if @status == :escaped { progress.record(@level, @room.spells.size) }
 }

@@ -90,8 +90,23 @@ pub fn Room.cast(edit self, spell: Spell) {
     }
   }
 
+  // Only a step can get the traveler out.
+  claim if (old self).status() == :playing { @status() != :escaped }
+
+  proof nothing_underfoot_becomes_a_door()
   @things = physics.settle(@terrain.value, spell.rename(@things))
   @spells.push(spell)
+}
+
+// If a new noun makes this false, a spell can win a room, and `game.cast` has to score that.
+proof fn nothing_underfoot_becomes_a_door() {
+  claim every noun: Noun {
+    if noun.behavior == :exit { noun.opening == :d }
+  }
+
+  claim every noun: Noun {
+    if noun.behavior is :flat | :water | :floats { noun.opening != :d }
+  }
 }
 
 pub fn Room.step(edit self, direction: Direction) -> Step {
