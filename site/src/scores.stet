@@ -12,22 +12,46 @@ pub fn Scores.record(edit self, title: Str, spells: Size) {
   // Playing a room never loses or worsens a score, for that room or another.
   claim every room, before in old @best { @best.get(room) is some(now) and now <= before }
 
+  // No other room's score changes, so none appears for a room that was never played.
+  claim every room: Text {
+    if room != title { @best.get(room) == (old @best).get(room) }
+  }
+
   @best[title] = min(spells, @best.get(title) else spells)
 }
 
 pub const max_stars = 3
 
 pub fn stars(spells: Int, par: Int) -> Int {
+  // Each spell over par costs a star, but any way out earns one.
+  claim result == max(1, 3 - max(0, spells - par))
+
   if spells <= par { 3 } else if spells - 1 == par { 2 } else { 1 }
 }
 
 pub fn Scores.stars_for(self, level: Level) -> Int {
+  claim (result == 0) == not @best.has(level.title)
+  claim if @best.get(level.title) is some(spells) { result == stars(spells, level.par) }
+
   stars(@best.get(level.title) else return 0, level.par)
 }
 
 // The first room after `current` that hasn't been solved, going around to the start if need be.
 pub fn Scores.next_unsolved(self, rooms: [Level], current: Int) -> Int? {
+  require 0 <= current < rooms.size
+
+  // The curse is lifted just when every room has a score.
+  claim (result is none) == rooms.all(room => @best.has(room.title))
+  claim if result is some(index) {
+    0 <= index < rooms.size and not @best.has(rooms[index].title)
+  }
+
   for offset in 1..=rooms.size {
+    invariant every i, room in rooms {
+      ahead = if i > current { i - current } else { i - current + rooms.size }
+      if ahead < offset { @best.has(room.title) }
+    }
+
     index = (current + offset) % rooms.size
     if not @best.has(rooms[index].title) { return index }
   }
