@@ -1,0 +1,75 @@
+// Each test tries one thing on every noun in the book, and lists those that it worked on. None of
+// them reads the book's column of behaviors.
+import ./helpers { room_of, walk }
+import ./room { Room }
+import ./things { Fate }
+import ./words { Noun }
+
+// Each noun in turn takes the place of the "?" in `row`, and the traveler takes `steps`.
+fn nouns_where(row: Str, steps: Str, holds: fn(Room) -> Bool) -> Text {
+  var names = List<Text>()
+  for noun in Noun.all {
+    var room = room_of([row.replace("?", noun.name), "hat", "."])
+    walk(edit room, steps)
+    if holds(room) { names.push(noun.name) }
+  }
+
+  names.sorted().join(" ")
+}
+
+// Pushing the hat that's below the traveler lets things settle.
+fn nouns_that_leave_first(row: Str, fate: Fate) -> Text {
+  nouns_where(row, "d", room => room.things[0].fate == fate)
+}
+
+test "only a door is a way out" {
+  expect nouns_where("@ ?", "r", room => room.status() == :escaped) == "door"
+}
+
+test "these can be walked over" {
+  expect nouns_where("@ ?", "r", room => room.traveler.x == 1)
+    == "coat door ledge mat note sole trail"
+}
+
+test "these can be pushed" {
+  expect nouns_where("@ ? .", "r", room => room.things[0].at.x == 2)
+    == "bait beer boat bowl coal cog deer gear goat hare hat hog key log mail mare pail pea pier roll"
+}
+
+test "these can be rowed across a river" {
+  expect nouns_where("@ ~? ~ .", "rrr", room => room.traveler.x == 3) == "boat bowl log pail pier"
+}
+
+test "these don't sink" {
+  expect nouns_that_leave_first("@ ~?", :here)
+    == "bat bee boat bog bowl gale gnat hail hole kite light log moat pail pier sea"
+}
+
+test "these are water, which swallows what's pushed in" {
+  expect nouns_where("@ ?", "", room => room.hazard_at(room.things[0].at) is some(:water))
+    == "bog hole moat sea"
+  expect nouns_where("@ cog ?", "r", room => room.things[0].fate == :sunk) == "bog hole moat sea"
+}
+
+test "these eat a hedge" {
+  expect nouns_that_leave_first("@ hedge ?", :eaten) == "deer goat hare hog mare"
+}
+
+test "a goat eats these" {
+  expect nouns_that_leave_first("@ ? goat", :eaten) == "bale core date hedge kale pear sedge tree"
+}
+
+test "only a key opens a gate, and it opens nothing else" {
+  expect nouns_that_leave_first("@ gate ?", :opened) == "key"
+  expect nouns_that_leave_first("@ ? key", :opened) == "gate"
+}
+
+test "these keep the traveler at a distance" {
+  expect nouns_where("@ . ?", "r", room => room.traveler.x == 0) == "bear boar dog knight rat troll"
+}
+
+test "these block the way, and can't be pushed" {
+  expect nouns_where("@ . ? .", "rr", room => room.traveler.x == 1)
+    == "bale bat bee bog cat core date gale gate gnat goal hail hedge hole kale kite knoll lair "
+      + "light moat mole nail pear pole rail sail sea sedge tree"
+}
