@@ -47,3 +47,24 @@ test "a hint that's still being looked for is dropped when the room changes" {
   expect tab.count(css(".mark")) == 0
   expect ask(tab).starts_with("It takes 4 more spells.")
 }
+
+// From here a way out takes some 23,000 trials to find.
+test "a search that reaches its limit gives up, and doesn't say that there's no way out" {
+  set_time_limit(120s)
+  tab = open_tab("/")
+  enter_room(tab, "10. Out to Pasture")
+  play(tab, "ail>ole ee>oat oar>ate")
+  expect ask(tab) == "No way out can be seen from here. Try Undo, or restart the room."
+  expect tab.count(css(".mark")) == 0
+  tab.click("Restart")
+  expect ask(tab).starts_with("It takes 2 more spells.")
+}
+
+// This one takes some 6,600.
+test "a long search that's within the limit gives its hint" {
+  set_time_limit(120s)
+  tab = open_tab("/")
+  enter_room(tab, "6. Locked Out")
+  play(tab, "ate>ail ite>og oar>ate")
+  expect ask(tab) == "It takes 3 more spells. From the marked square, push the cog right."
+}

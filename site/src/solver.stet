@@ -45,7 +45,7 @@ pub fn Search.new(room: Room) -> Search {
 // Makes up to `trials` more trials, and returns none if that wasn't enough to tell.
 pub fn Search.advance(edit self, trials: Int) -> Verdict? {
   for _ in 0..trials {
-    if @plan is some(moves) { return :solved(moves) }
+    if @plan is not none { break }
     trial = @trials.pop(is_cheaper) else return :hopeless
     if trial.tries_spells {
       @try_spells(trial.position.value)
@@ -54,7 +54,7 @@ pub fn Search.advance(edit self, trials: Int) -> Verdict? {
     }
   }
 
-  none
+  :solved(try @plan)
 }
 
 fn Search.try_steps(edit self, position: Position) {

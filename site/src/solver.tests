@@ -70,3 +70,8 @@ test "a search that's cut short gives no verdict, and can go on" {
   expect search.advance(1) is none
   expect search.advance(100) is some(:solved(_))
 }
+
+test "a way out that's found by the very last trial is given" {
+  var search = Search(room_of(["@ hat .", "# door #"]))
+  expect search.advance(1) is some(:solved(_))
+}
