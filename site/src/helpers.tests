@@ -1,7 +1,10 @@
+import random
 import test_tabs { BrowserTab, css }
 import ./layout
 import ./room { Room, Step }
+import ./spells { Spell }
 import ./things { Direction }
+import ./words { Rhyme }
 
 // A room that has up to five short rows at its top left, and is otherwise all wall.
 pub fn room_of(rows: [Str]) -> Room {
@@ -19,6 +22,37 @@ pub fn walk(edit room: Room, letters: Str) -> ignorable Step {
   var last = Step.walked
   for letter in letters.bytes { last = room.step(direction_of(letter)) }
   last
+}
+
+// Where a player has got to, and the script for `play` that leads there.
+pub data Detour { room: Room, script: Text }
+
+// Wanders at random until that many spells, pushes or rows have changed the room. It leaves out any
+// move that would end the game.
+pub fn stray(start: Room, seed: u32, changes: Int) -> Detour {
+  var room = start, script = "", dice = random.new(seed), made = 0
+  for _ in 0..1000 {
+    if made == changes { break }
+    var next = copy room
+    rhymes = room.rhymes()
+    word = if dice.below(8) == 0 and not rhymes.is_empty() {
+      (from, to) = (rhymes[dice.below(rhymes.size)], Rhyme.all[dice.below(Rhyme.all.size)])
+      if from == to { continue }
+      next.cast(Spell { from, to }) catch _ { continue }
+      " {from.name}>{to.name} "
+    } else {
+      direction = Direction.all[dice.below(4)]
+      if next.step(direction) is :blocked(_) { continue }
+      "{direction.name[..1]}"
+    }
+
+    if next.status() != :playing { continue }
+    if next.things != room.things { made += 1 }
+    room = next
+    script.add(word)
+  }
+
+  Detour { room, script }
 }
 
 // Lists what's still in the room, as in "cat 1,0".

@@ -1,5 +1,7 @@
 import test_tabs { BrowserTab, becomes_true, css, open_tab, role, wait }
-import ./helpers { enter_room, play }
+import ./helpers { enter_room, play, stray }
+import ./layout
+import ./levels { Level }
 
 with test_tabs
 
@@ -67,4 +69,80 @@ test "a long search that's within the limit gives its hint" {
   enter_room(tab, "6. Locked Out")
   play(tab, "ate>ail ite>og oar>ate")
   expect ask(tab) == "It takes 3 more spells. From the marked square, push the cog right."
+}
+
+fn first_number(text: Str) -> Int? {
+  text.words().list().filter_map(word => word.to_int()).first()
+}
+
+fn spells_cast(tab: BrowserTab) -> Int {
+  first_number(tab.texts(css(".tally"))[0]) else panic("the tally has no count")
+}
+
+// Does what the hint says, going only by its words and its mark.
+fn obey(tab: BrowserTab, hint: Str) {
+  if not hint.contains("From here") {
+    mark = tab.attribute(css(".mark"), "data-at") else panic("the mark has no square")
+    tab.click(css(".target[data-at='{mark}']"))
+    expect becomes_true(5s, () => tab.attribute(css(".traveler"), "data-at") == mark)
+  }
+
+  (_, some(order)) = hint.cut(',') else return
+  match order.replace("-", "").replace(".", "").words().list() {
+    ["change", from, "to", to] => play(tab, "{from}>{to}")
+    ["push", "the", noun, direction] => {
+      pieces = ".piece[data-noun={noun}][data-fate=here]"
+      ahead = square_ahead(tab, direction)
+      expect tab.count(css("{pieces}[data-at='{ahead}']")) > 0
+      tab.press(direction)
+      expect tab.count(css("{pieces}[data-at='{ahead}']")) == 0
+    }
+    ["row", direction] => {
+      expect tab.count(css(".traveler.afloat")) == 1
+      tab.press(direction)
+      expect tab.count(css(".traveler.afloat")) == 1
+    }
+    else => panic("a hint that can't be followed")
+  }
+}
+
+fn square_ahead(tab: BrowserTab, direction: Str) -> Text {
+  at = tab.attribute(css(".traveler"), "data-at")
+  here = layout.squares.first_where(it => at == "{it.x},{it.y}") else panic("no such square")
+  ahead = here.next(Direction.from_name(direction) else panic("no such way"))
+  "{ahead.x},{ahead.y}"
+}
+
+// Strays again and again, until it's in a way that still leaves a way out.
+fn get_lost(tab: BrowserTab, level: Level) {
+  for seed in 0..20 {
+    play(tab, stray(level.room(), u32(seed), 2).script)
+    if not ask(tab).contains("way out") { return }
+    tab.click("Restart")
+  }
+
+  panic("every detour was hopeless")
+}
+
+test "someone who has strayed and then obeys the hints gets out in the spells that each promised" {
+  set_time_limit(300s)
+  tab = open_tab("/")
+  for index, level in levels.all {
+    enter_room(tab, "{index + 1}. {level.title}")
+    get_lost(tab, level)
+
+    var promised = Set<Int>()
+    for _ in 0..60 {
+      if tab.count(css(".outcome")) > 0 { break }
+
+      // It takes a second asking to be told the ending.
+      _ = ask(tab)
+      hint = ask(tab)
+      promised.add(spells_cast(tab) + (first_number(hint) else 0))
+      obey(tab, hint)
+    }
+
+    expect (level.title, tab.count(css(".traveler.out"))) == (level.title, 1)
+    expect promised.keys() == [spells_cast(tab)]
+  }
 }

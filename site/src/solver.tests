@@ -1,4 +1,4 @@
-import ./helpers { room_of }
+import ./helpers { room_of, stray }
 import ./levels
 import ./words { Noun }
 
@@ -49,6 +49,22 @@ test "a search of every step and spell agrees with each room's par" {
   for level in levels.all {
     expect (level.title, model_spells_needed(level.room())) == (level.title, some(level.par))
   }
+}
+
+test "it agrees with that search in each room after the player has strayed" {
+  set_time_limit(300s)
+  var solved = 0, hopeless = 0
+  for level in levels.all {
+    for changes in 1..=4 {
+      room = stray(level.room(), u32(changes), changes).room
+      total = spells_needed(room).map(more => room.spells.size + more)
+      expect (level.title, changes, total) == (level.title, changes, model_spells_needed(room))
+      if total is none { hopeless += 1 } else { solved += 1 }
+    }
+  }
+
+  // The detours have to try both verdicts.
+  expect solved >= 30 and hopeless >= 15
 }
 
 test "a plan says where to stand and what to do" {
