@@ -218,3 +218,12 @@ test "nothing that a player does breaks the page" {
   tab = open_tab("/")
   tab.run_random_steps(80)
 }
+
+test "a step says what blocked it, and what a push did" {
+  tab = open_tab("/")
+  enter_room(tab, "3. No Such Word")
+  play(tab, "rruur")
+  expect tab.texts(role(:status)) == ["The cat is in the way, and won't be pushed."]
+  play(tab, "dluu")
+  expect tab.texts(role(:status)) == ["The hat sinks."]
+}

@@ -25,3 +25,9 @@ expect obstacle(:occupied(:hat)) == "The hat can't be pushed that way."
 expect obstacle(:occupied(:cat)) == "The cat is in the way, and won't be pushed."
 expect obstacle(:occupied(:hedge)) == "The hedge is in the way. Something could eat it."
 expect obstacle(:occupied(:gate)) == "The gate is locked. It needs a key beside it."
+expect obstacle(:wall) == "That's a wall."
+expect obstacle(:water) == "You can't swim. You need something that floats."
+expect obstacle(:guarded(:bear)) == "The bear won't let you that close."
+expect out_of_reach(:hat) == "To move the hat, get beside it first."
+expect trouble(:guarded(:bear)) == "The bear has caught you!"
+expect trouble(:occupied(:cat)) == "The cat has knocked you off your feet!"
