@@ -14,6 +14,14 @@ pub type Terrain { cells: List<Ground> } where cells.size == width * height
 
 // Everything outside the room is wall.
 pub fn Terrain.at(self, square: Square) -> Ground {
+  claim every i, cell in @cells {
+    if square.x == i % width and square.y == i / width { result == cell }
+  }
+
+  claim if square.x < 0 or square.y < 0 or square.x >= width or square.y >= height {
+    result == :wall
+  }
+
   is_inside = 0 <= square.x < width and 0 <= square.y < height
   if is_inside { @cells[square.y * width + square.x] } else { :wall }
 }
