@@ -227,3 +227,13 @@ test "a step says what blocked it, and what a push did" {
   play(tab, "dluu")
   expect tab.texts(role(:status)) == ["The hat sinks."]
 }
+
+test "once the traveler is out or in trouble, a click or the hint's key does nothing" {
+  tab = open_tab("/")
+  play(tab, each("at>oat rrrrrrr", "at>oat rrrr oat>ail"))
+  before = tab.screen()
+  tab.click(css(".target[data-at='0,2']"))
+  tab.press("h")
+  wait(2s)
+  expect tab.screen() == before
+}
