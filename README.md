@@ -22,27 +22,49 @@ The brief left the rest open, and these are the choices that were made.
 - After each spell or push, whatever can't float or hover sinks in water. Then grazers eat the plants beside them, and keys open the gates beside them. A thing that's gone no longer belongs to a rhyme group.
 - The door is a noun like any other, so it can be changed, moved, sunk or made.
 - A step into danger is refused, but a spell isn't. One that sinks your boat or puts a bear beside you has to be undone.
-- Only spells are counted, and Undo gives them back. Par earns three stars, one more spell earns two, and any other way out earns one. Hints are free, and every room is open from the start.
+- Only spells are counted, and Undo gives them back, for up to 1,000 moves. Par earns three stars, one more spell earns two, and any other way out earns one. Hints are free, and every room is open from the start.
 
 ## What's proved
 
-These hold for every room that could be drawn, and not just the eighteen. They're about calls that return, and don't say that nothing panics.
+These hold for every room that could be drawn, and not just the eighteen. They're about calls that return, and don't say that nothing panics. They take the book's sounds and behaviors as given, and they stop at the rules' functions: that the page calls those and shows their answers is only tested.
 
-- A spell goes ahead exactly when the book has a word for every thing in the group. Then all of those take the new ending, no other thing is renamed, and one spell is counted.
-- A refused spell changes nothing, and the refusal is about a thing in the group whose new word is really missing. How that missing word is spelled is only tested.
-- No spell changes an opening sound, moves anything, or splits two things that rhymed. No two nouns in the book sound alike.
-- A step never renames anything or costs a spell, and one that's blocked changes nothing.
-- A step never ends in a wall, in water with nothing afloat, or beside something fierce. That holds because each step is checked for those as it's taken.
-- When things settle, nothing that floats is lost, and no plant is left beside a grazer.
-- Recording a score keeps the lower count, and never loses or worsens another.
+Spells:
+
+- A spell goes ahead exactly when the book has a word for every thing in the group. Then all of those take the new ending, no other thing is renamed, one spell is counted, and things settle under their new names.
+- A refused spell changes nothing. The refusal is about the first thing in the group whose new word is missing, in the order that the room lists its things. How that word is spelled is only tested.
+- No spell changes an opening sound or the ground, moves anything, or splits two things that rhymed. No two nouns in the book sound alike.
+- No spell takes a traveler who's in play out of the room, which is why only steps are scored. A new noun that allowed it would fail the proof.
+
+Settling:
+
+- A thing sinks exactly when it's in water and doesn't float or hover, and isn't water itself. Of what's left, a plant is eaten exactly when a grazer is on or beside its square, and a gate opens exactly when a key is.
+- Nothing else goes, nothing comes back, and one round leaves the room at rest.
+
+Steps:
+
+- A square is safe exactly when it has no wall, nothing solid, no water without something afloat, and nothing fierce beside it. Everything is solid but a door, something flat, water, and a thing that's afloat. The traveler is out exactly when they're safe on a door.
+- A step onto a safe square is always taken, and moves no thing. A step from water to open water rows the boat along, and a step into something pushable pushes it if there's space beyond, provided that the traveler is safe afterward. Every other step is blocked, and changes nothing.
+- Only what's rowed or pushed moves, by one square, and then things settle. A room at rest stays at rest, and there a step touches nothing that's over three squares away. That the eighteen rooms start at rest is only tested.
+- A step that's taken never ends on an unsafe square, such as a hedge's, a gate's or a cat's. That holds because each step is checked as it's taken.
+- A step never renames anything, changes the ground or costs a spell.
+
+Scores:
+
+- Recording a score keeps the lower count, and adds, drops or changes no other room's.
+- A room has stars exactly when it has a score, and as many as the rules above give.
+- The next room that's offered has no score, and there's none to offer exactly when every room has one. That it's the nearest such room is only tested.
 
 ## What's only tested
 
 - That the book's listed sounds are the right ones. They follow a general American accent.
-- The rest of how things behave: sinking, pushing, rowing, gates, which things block the way, and that a safe step is allowed.
-- That each par is the fewest spells possible. The solver and a plain search of every step and spell agree on all eighteen, and a page test plays them all at par.
-- The hints, which come from that solver. It gives up after 10,000 trials, and says so, though no test reaches that limit.
-- Everything on the page: what's drawn, the keys, clicks and Undo, the stars and what's saved. The pictures and animations were only looked at.
+- That each noun has the right behavior. All 62 are walked into, pushed, rowed, sunk and put beside a goat, a hedge, a key and a gate, and the results are compared with lists written by hand.
+- That each noun gets the drawing that's named for it, and that no two drawings have the same shapes. Whether a drawing looks like its noun, and the animations, were only looked at.
+- How a room's drawing is read, and that each par is the fewest spells possible. The solver and a plain search of every step and spell agree on all eighteen, and a page test plays them all at par.
+- The hints, which come from that solver. It agrees with the plain search after four random detours in each room, and in each room a page test strays and then gets out by obeying the hints, in the spells that they promised.
+- That the search for a hint gives up after 10,000 trials, and says that it can't see a way out. That can happen in room 10, even when there is one. Tests show that the limit lies between about 6,600 and 23,000.
+- The route that a click takes, which is compared with a plain search.
+- The messages, including which thing a blocked step or a push is said to have met.
+- Everything on the page. Random play in each room is compared with a plain model after every move: the names and squares shown, the count of spells, refusals, wins, the saved scores, and what Undo and Restart bring back.
 
 A screen reader is told where the traveler and each thing are, and what each move did, but not where the walls and the river are.
 
@@ -54,6 +76,7 @@ It's all in site/src.
 |-|-|
 | words, spells | The book, and what a spell does to names |
 | things, layout, physics, room | A room, and what steps and spells do in it |
+| laws | How things have to behave, for the claims. None of it runs |
 | solver, route, hints | The shortest way out, and the way to a square |
 | levels, levels/, scores, narration | The rooms, the stars and the messages |
 | game, progress, commands | The page's state, what's saved, and the keys |
