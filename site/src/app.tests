@@ -48,6 +48,14 @@ test "a double click casts one spell" {
   expect tab.texts(css(".tally")) == ["1 spell cast · par 1"]
 }
 
+test "a double click that sinks the last of a rhyme doesn't go on to change the door" {
+  tab = open_tab("/")
+  play(tab, "rr at>og r")
+  tab.double_click("Cast -ate")
+  expect tab.texts(css(".tag")) == ["door"]
+  expect tab.texts(css(".tally")) == ["2 spells cast · par 1"]
+}
+
 test "a rhyme is chosen in the panel or by a name tag, and groups that come to rhyme merge" {
   tab = open_tab("/")
   tab.click("Change -oar")
