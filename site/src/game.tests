@@ -3,7 +3,7 @@
 import json
 import random
 import test_tabs { BrowserTab, css, open_tab, role, wait }
-import ./helpers { enter_room }
+import ./helpers { enter_room, play, stray }
 import ./layout
 import ./scores { Scores }
 
@@ -140,7 +140,7 @@ fn pick<T: Copy>(edit dice: random.Rng, choices: [T]) -> List<T> {
 
 // Blind play would seldom cast a spell that works or reach a door, so some choices lean that way.
 fn choose_acts(edit dice: random.Rng, now: Room) -> List<Act> {
-  every_spell = now.rhymes().flat_map(from => Rhyme.all.map(to => Spell { from, to }))
+  every_spell = spells_in(now)
   squares = layout.squares.filter(square => now.terrain.value.at(square) != :wall)
   match dice.below(20) {
     0..=4 => pick(edit dice, Direction.all).map(it => Act.press(it))
@@ -154,6 +154,10 @@ fn choose_acts(edit dice: random.Rng, now: Room) -> List<Act> {
     17 => pick(edit dice, [Act.ask_for_hint, :reload, :enter(dice.below(levels.all.size))])
     else => way_out(now)
   }
+}
+
+fn spells_in(now: Room) -> List<Spell> {
+  now.rhymes().flat_map(from => Rhyme.all.map(to => Spell { from, to }))
 }
 
 fn works(take trial: Room, spell: Spell) -> Bool {
@@ -189,4 +193,49 @@ test "in every room, the page shows what the model has after each move and each 
   set_time_limit(300s)
   index = each(0..levels.all.size)
   play_at_random(index, u32(index))
+}
+
+// What a spell does to its rhyme group. It has vanished if everything in it sank or was eaten.
+type Upshot = renamed | merged | vanished
+
+// A detour from `start`, and then a spell, for each upshot that some random detours lead to.
+fn sample_spells(start: Room) -> Map<Upshot, (Text, Spell)> {
+  var samples = Map<Upshot, (Text, Spell)>()
+  for seed in 0..60 {
+    detour = stray(start, u32(seed), 8)
+    for spell in spells_in(detour.room) {
+      var after = copy detour.room
+      after.cast(spell) catch _ { continue }
+      if spell.from == spell.to or after.status() != :playing { continue }
+      upshot = match (detour.room.rhymes().has(spell.to), after.rhymes().has(spell.to)) {
+        (_, false) => Upshot.vanished
+        (true, true) => :merged
+        (false, true) => :renamed
+      }
+
+      if not samples.has(upshot) { samples[upshot] = (detour.script, spell) }
+    }
+  }
+
+  samples
+}
+
+test "pressing an ending twice does just what pressing it once does" with test_tabs {
+  set_time_limit(300s)
+  tab = open_tab("/")
+  var tried = List<Upshot>()
+  for index, played in levels.all {
+    enter_room(tab, "{index + 1}. {played.title}")
+    for upshot, (script, spell) in sample_spells(played.room()) {
+      play(tab, script)
+      perform(tab, :cast(spell))
+      once = tab.screen()
+      tab.press_in("Cast -{spell.to.name}", "enter")
+      expect tab.screen() == once
+      tab.press("r")
+      tried.push(upshot)
+    }
+  }
+
+  for upshot in Upshot.all { expect tried.count(other => other == upshot) >= 5 }
 }
