@@ -54,6 +54,11 @@ test "a double click that sinks the last of a rhyme doesn't go on to change the 
   tab.double_click("Cast -ate")
   expect tab.texts(css(".tag")) == ["door"]
   expect tab.texts(css(".tally")) == ["2 spells cast · par 1"]
+
+  // The endings are dimmed until another rhyme is chosen.
+  expect tab.count(css(".endings [aria-disabled=true]")) == 12
+  play(tab, "oar>og")
+  expect tab.texts(css(".tag")) == ["dog"]
 }
 
 test "a rhyme is chosen in the panel or by a name tag, and groups that come to rhyme merge" {

@@ -36,13 +36,15 @@ pub var notices_shown = 0
 
 var picked: Rhyme? = none
 
-// The rhyme that the next spell will change. If the one that was picked has left the room, it's
-// one that leaves the door alone, where there's a choice.
+// The rhyme that the next spell will change. Until one is picked, it's one that leaves the door
+// alone, where there's a choice. If the picked one has left the room, none takes its place, or the
+// second half of a double click would cast a spell on that.
 pub live chosen: Rhyme? = {
-  here = @room.things.filter(thing => thing.is_here())
-  here.min_by(
-    thing => (thing.noun.rhyme != @picked, thing.noun.rhyme == Noun.door.rhyme)
-  )?.noun.rhyme
+  on_offer = @room.things.filter(thing => {
+    thing.is_here() and (@picked is none or thing.noun.rhyme == @picked)
+  })
+
+  on_offer.min_by(thing => thing.noun.rhyme == Noun.door.rhyme)?.noun.rhyme
 }
 
 pub fn enter(index: Int) {

@@ -21,7 +21,7 @@ pub view SpellPicker() {
         class="plain"
         data-rhyme={rhyme.name}
         aria-label="Cast -{rhyme.name}"
-        aria-disabled={game.chosen == rhyme}
+        aria-disabled={game.chosen is none or game.chosen == rhyme}
         on.click={game.cast(rhyme)}
       >
         "-{rhyme.name}"
