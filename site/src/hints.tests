@@ -51,13 +51,13 @@ test "a hint that's still being looked for is dropped when the room changes" {
 }
 
 // From here a way out takes some 23,000 trials to find.
-test "a search that reaches its limit gives up, and doesn't say that there's no way out" {
+test "a way out that takes a very long search is still found" {
   set_time_limit(120s)
   tab = open_tab("/")
   enter_room(tab, "10. Out to Pasture")
   play(tab, "ail>ole ee>oat oar>ate")
-  expect ask(tab) == "No way out can be seen from here. Try Undo, or restart the room."
-  expect tab.count(css(".mark")) == 0
+  expect ask(tab) == "It takes 4 more spells. From here, change -ate. Ask again for the ending."
+  expect tab.attribute(css(".mark"), "data-at") == "0,0"
   tab.click("Restart")
   expect ask(tab).starts_with("It takes 2 more spells.")
 }
