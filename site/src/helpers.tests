@@ -3,7 +3,7 @@ import test_tabs { BrowserTab, css }
 import ./layout
 import ./room { Room, Step }
 import ./spells { Spell }
-import ./things { Direction }
+import ./things { Direction, Square, Thing }
 import ./words { Rhyme }
 
 // A room that has up to five short rows at its top left, and is otherwise all wall.
@@ -53,6 +53,33 @@ pub fn stray(start: Room, seed: u32, changes: Int) -> Detour {
   }
 
   Detour { room, script }
+}
+
+// The fewest spells in all with which the room can be left, found the slow and obvious way: by
+// trying every step and every spell, from every square.
+pub fn model_spells_needed(start: Room) -> Int? {
+  var queue = Deque<Room>(), seen = Set<(List<Thing>, Square)>()
+  queue.push_back(start)
+  while queue.pop_front() is some(room) {
+    if seen.has((room.things, room.traveler)) or room.status() is :in_trouble(_) { continue }
+    if room.status() == :escaped { return room.spells.size }
+    seen.add((room.things, room.traveler))
+    for direction in Direction.all {
+      var next = copy room
+      _ = next.step(direction)
+      queue.push_front(next)
+    }
+
+    for thing in room.things {
+      for to in Rhyme.all {
+        var next = copy room
+        next.cast(Spell { from: thing.noun.rhyme, to }) catch _ { continue }
+        queue.push_back(next)
+      }
+    }
+  }
+
+  none
 }
 
 // Lists what's still in the room, as in "cat 1,0".

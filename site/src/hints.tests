@@ -1,7 +1,9 @@
 import test_tabs { BrowserTab, becomes_true, css, open_tab, role, wait }
-import ./helpers { enter_room, play, stray }
+import ./helpers { enter_room, model_spells_needed, play, stray }
 import ./layout
 import ./levels { Level }
+import ./spells { Spell }
+import ./words { Rhyme }
 
 with test_tabs
 
@@ -79,6 +81,33 @@ fn spells_cast(tab: BrowserTab) -> Int {
   first_number(tab.texts(css(".tally"))[0]) else panic("the tally has no count")
 }
 
+test "whatever spell a room is begun with, the hint gives the verdict of a plain search" {
+  set_time_limit(300s)
+  index = each(0..levels.all.size)
+  level = levels.all[index]
+  tab = open_tab("/")
+  enter_room(tab, "{index + 1}. {level.title}")
+  for from in level.room().rhymes() {
+    for to in Rhyme.all {
+      var after = level.room()
+      after.cast(Spell { from, to }) catch _ { continue }
+      if from == to or after.status() != :playing { continue }
+
+      play(tab, "{from.name}>{to.name}")
+      hint = ask(tab)
+      if model_spells_needed(after) is some(total) {
+        expect hint.starts_with(
+          if total == 1 { "You need no more" } else { "It takes {total - 1} " }
+        )
+      } else {
+        expect hint == "There's no way out from here. Undo, or restart the room."
+      }
+
+      tab.click("Undo")
+    }
+  }
+}
+
 // Does what the hint says, going only by its words and its mark.
 fn obey(tab: BrowserTab, hint: Str) {
   if not hint.contains("From here") {
@@ -117,7 +146,7 @@ fn square_ahead(tab: BrowserTab, direction: Str) -> Text {
 fn get_lost(tab: BrowserTab, level: Level) {
   for seed in 0..20 {
     play(tab, stray(level.room(), u32(seed), 2).script)
-    if not ask(tab).contains("way out") { return }
+    if not ask(tab).starts_with("There's no way out") { return }
     tab.click("Restart")
   }
 

@@ -1,4 +1,4 @@
-import ./helpers { room_of, stray }
+import ./helpers { model_spells_needed, room_of, stray }
 import ./levels
 import ./words { Noun }
 
@@ -10,32 +10,6 @@ fn solve(room: Room) -> Verdict? {
 fn spells_needed(room: Room) -> Int? {
   :solved(moves) = try solve(room) else return none
   moves.count(move => move.deed is :cast(_))
-}
-
-// The slow and obvious way: try every step and every spell, from every square.
-fn model_spells_needed(start: Room) -> Int? {
-  var queue = Deque<Room>(), seen = Set<(List<Thing>, Square)>()
-  queue.push_back(start)
-  while queue.pop_front() is some(room) {
-    if seen.has((room.things, room.traveler)) or room.status() is :in_trouble(_) { continue }
-    if room.status() == :escaped { return room.spells.size }
-    seen.add((room.things, room.traveler))
-    for direction in Direction.all {
-      var next = copy room
-      _ = next.step(direction)
-      queue.push_front(next)
-    }
-
-    for thing in room.things {
-      for to in Rhyme.all {
-        var next = copy room
-        next.cast(Spell { from: thing.noun.rhyme, to }) catch _ { continue }
-        queue.push_back(next)
-      }
-    }
-  }
-
-  none
 }
 
 test "it needs as few spells as a search of every step does" (a: Noun, b: Noun, is_wet: Bool) {
