@@ -62,7 +62,7 @@ Scores:
 - That each noun gets the drawing that's named for it, and that no two drawings have the same shapes. Whether a drawing looks like its noun, and the animations, were only looked at.
 - How a room's drawing is read, and that each par is the fewest spells possible. The solver and a plain search of every step and spell agree on all eighteen, and a page test plays them all at par.
 - The hints, which come from that solver. It agrees with the plain search after four random detours in each room, and in each room a page test strays and then gets out by obeying the hints, in the spells that they promised.
-- That the search for a hint gives up after 10,000 trials, and says that it can't see a way out. That can happen in room 10, even when there is one. Tests show that the limit lies between about 6,600 and 23,000.
+- That a hint always finds a way out or says that there's none. The page's verdict agrees with the plain search after every spell that a room can be begun with.
 - The route that a click takes, which is compared with a plain search.
 - The messages, including which thing a blocked step or a push is said to have met.
 - Everything on the page. Random play in each room is compared with a plain model after every move: the names and squares shown, the count of spells, refusals, wins, the saved scores, and what Undo and Restart bring back.

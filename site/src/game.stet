@@ -13,9 +13,9 @@ import ./words { Noun, Rhyme }
 
 const step_time = 110ms
 
-// A hint is looked for in short bursts, so that the page stays lively, and not for ever.
-const trials_per_burst = 25
-const max_bursts = 400
+// A hint is looked for in short bursts, so that the page stays lively. The search needs no limit,
+// since it visits each position once, and the player's next move stops it.
+const trials_per_burst = 100
 
 pub type Notice = tip | told(Text) | refused(Refusal) | hint(Hint)
 
@@ -146,7 +146,7 @@ pub action find_hint() {
   walk.stop()
   @notice = :told("Thinking…")
   var search = Search(@room)
-  for _ in 0..max_bursts {
+  loop {
     if search.advance(trials_per_burst) is some(verdict) {
       @notice = match verdict {
         :solved(plan) => :hint(hints.from_plan(plan))
@@ -158,8 +158,6 @@ pub action find_hint() {
 
     await sleep(1ms)
   }
-
-  @notice = :told("No way out can be seen from here. Try Undo, or restart the room.")
 }
 
 // A hint stays up while the traveler walks to the square that it marks.

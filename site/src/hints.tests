@@ -65,7 +65,7 @@ test "a way out that takes a very long search is still found" {
 }
 
 // This one takes some 6,600.
-test "a long search that's within the limit gives its hint" {
+test "a long search that begins with a push gives its hint" {
   set_time_limit(120s)
   tab = open_tab("/")
   enter_room(tab, "6. Locked Out")
