@@ -34,6 +34,15 @@ test "a hint marks where to stand, and lasts until something moves" {
   expect tab.count(css(".mark")) == 0
 }
 
+test "the hint to walk to the door goes once the traveler is out" {
+  tab = open_tab("/")
+  play(tab, "at>oat rrrrr")
+  expect ask(tab) == "You need no more spells. Walk to the door."
+  if each(false, true) { tab.click(css(".target[data-at='7,2']")) } else { play(tab, "rr") }
+  expect becomes_true(2s, () => tab.is_visible("Through the door!"))
+  expect not tab.has_text(css("main"), "Walk to the door") and tab.count(css(".mark")) == 0
+}
+
 test "a hint says when the room can't be left any more" {
   tab = open_tab("/")
   enter_room(tab, "8. The Far Shore")
