@@ -31,6 +31,9 @@ pub live can_restart = @room != @level.room()
 
 pub var notice = Notice.tip
 
+// A hint is only ever shown to someone who can follow it.
+tested claim if @notice is :hint(_) { @status == :playing }
+
 // This counts the notices, so that the page can animate one that's the same as the last.
 pub var notices_shown = 0
 
