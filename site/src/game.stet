@@ -89,7 +89,7 @@ pub fn step(direction: Direction) {
   }
 
   if @room != before { @history.record(before) }
-  score_if_out()
+  finish_if_out()
 }
 
 // A square beside the traveler gets one step, which may be a push. Any other is walked to.
@@ -115,7 +115,7 @@ action walk(steps: List<Direction>) {
 
   for direction in steps {
     if @room.step(direction) == :rowed { @notice = :tip }
-    score_if_out()
+    finish_if_out()
     await sleep(step_time)
   }
 }
@@ -169,8 +169,11 @@ fn notice_while_walking() -> Notice {
 }
 
 // Only a step needs this, since `Room.cast` claims that a spell never gets the traveler out.
-fn score_if_out() {
-  if @status == :escaped { progress.record(@level, @room.spells.size) }
+fn finish_if_out() {
+  if @status != :escaped { return }
+
+  progress.record(@level, @room.spells.size)
+  if @notice is :hint(_) { @notice = :tip }
 }
 
 // Whatever the player does next stops a walk or a search, which may no longer fit the room.
