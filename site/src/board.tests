@@ -16,6 +16,14 @@ test "the squares that a bear guards are marked, until it's a bog" {
   expect tab.count(css(".guarded")) == 0
 }
 
+test "water that a troll guards is marked, since it can't be rowed to" {
+  tab = open_tab("/")
+  enter_room(tab, "16. The Troll's Lake")
+  play(tab, "r ee>ole rurrr")
+  expect is_at(tab, "traveler", "4,1") and tab.is_visible("The troll won't let you that close.")
+  expect is_at(tab, "guarded", "5,1")
+}
+
 test "the things that rhyme by sound are ringed, and the one that only looks alike isn't" {
   tab = open_tab("/")
   enter_room(tab, "5. Trust Your Ear")
