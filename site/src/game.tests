@@ -102,6 +102,13 @@ fn expect_board_to_show(tab: BrowserTab, now: Room) {
       == twins
   }
 
+  guarded = here
+    .filter(thing => thing.noun.behavior == :fierce)
+    .flat_map(thing => Direction.all.map(direction => thing.at.next(direction)))
+    .filter(square => now.terrain.value.at(square) != :wall)
+  expect tab.count(css(".guarded")) == Set.of(guarded).size
+  for square in guarded { expect tab.count(css(".guarded{at(square)}")) == 1 }
+
   expect tab.count(css(".traveler{at(now.traveler)}")) == 1
   expect tab.is_visible("Play again") == (now.status() == :escaped)
   expect tab.is_visible("Take it back") == (now.status() is :in_trouble(_))
