@@ -82,7 +82,7 @@ view Mark(at: Square) {
 
 view GuardedSquares() {
   for i, square in layout.squares key i {
-    if game.room.hazard_at(square) is some(:guarded(_)) {
+    if game.room.is_guarded(square) {
       <Placed at={square} class="guarded">
         <rect x="5" y="5" width="90" height="90" rx="9"/>
         <path d="M42 34q-2 18-10 30M55 34q-2 20-10 34M68 36q-2 18-10 30"/>

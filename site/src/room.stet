@@ -29,6 +29,12 @@ pub fn Room.hazard_at(self, square: Square) -> Hazard? {
 
 pub fn Room.is_wet(self, square: Square) -> Bool { physics.is_wet(@terrain.value, @things, square) }
 
+// Whether something fierce is beside the square. `hazard_at` may name another hazard first.
+pub fn Room.is_guarded(self, square: Square) -> Bool {
+  @terrain.value.at(square) != :wall
+    and @things.any(thing => thing.at != square and physics.acts_on(thing, square, :fierce))
+}
+
 pub fn Room.status(self) -> Status {
   spec is_safe = laws.is_safe(@terrain.value, @things, @traveler)
   spec is_at_door =
