@@ -92,6 +92,19 @@ test "Undo gives back steps and spells, and passes over what was refused" {
   expect tab.is_disabled("Undo")
 }
 
+test "Undo goes back 1,000 moves, and Restart still gives back a spell from before those" {
+  set_time_limit(120s)
+  tab = open_tab("/")
+  tab.click("Cast -oat")
+  play(tab, "rl".repeat(500))
+  for _ in 0..999 { tab.press("z") }
+  expect tab.is_enabled("Undo")
+  tab.press("z")
+  expect tab.is_disabled("Undo") and tab.texts(css(".tally")) == ["1 spell cast · par 1"]
+  tab.click("Restart")
+  expect tab.texts(css(".tally")) == ["0 spells cast · par 1"]
+}
+
 test "Restart clears the room, and can be undone" {
   tab = open_tab("/")
   tab.click("Cast -oat")
