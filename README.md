@@ -11,6 +11,14 @@ Choose a rhyme that's in the room, and then a new ending for it. Walk with the a
 
 It's written in Stet, whose pages are experimental. It needs Node 22.15 or later to build, and has only been tried in Chromium.
 
+## Questions for the owner
+
+The brief doesn't settle these, so they were left as they are.
+
+- Should the moves in a room be kept? A reload, or a visit to another room, starts it afresh without warning, and Undo can't bring them back. They could be saved for each room.
+- Should Undo go back further than 1,000 moves? Every step counts as one, so after that many only Restart gives an earlier spell back. It could have no limit.
+- Should the game be playable by screen reader alone? The room's description has the traveler and each thing, and spells, refusals and blocked steps are announced. A plain step, push or row isn't, and nothing says where the walls, the river, the guarded squares or a hint's marked square are. They could all be put into words.
+
 ## The rules
 
 - A spell changes every thing in its rhyme group, or none. Each thing keeps its opening sound.
@@ -62,12 +70,11 @@ Scores:
 - That each noun gets the drawing that's named for it, and that no two drawings have the same shapes. Whether a drawing looks like its noun, and the animations, were only looked at.
 - How a room's drawing is read, and that each par is the fewest spells possible. The solver and a plain search of every step and spell agree on all eighteen, and a page test plays them all at par.
 - The hints, which come from that solver. It agrees with the plain search after four random detours in each room, and in each room a page test strays and then gets out by obeying the hints, in the spells that they promised.
-- That a hint always finds a way out or says that there's none. The page's verdict agrees with the plain search after every spell that a room can be begun with.
+- That a hint always finds a way out or says that there's none. The page's verdict agrees with the plain search after each spell that can be cast as a room's first move. The search has no limit, and the longest that has been timed, in room 10, took 7 seconds. A new room with more things to push could take far longer.
 - The route that a click takes, which is compared with a plain search.
 - The messages, including which thing a blocked step or a push is said to have met.
-- Everything on the page. Random play in each room is compared with a plain model after every move: the names and squares shown, the count of spells, refusals, wins, the saved scores, and what Undo and Restart bring back.
-
-A screen reader is told where the traveler and each thing are, and what each move did, but not where the walls and the river are.
+- That a spell which would change nothing isn't counted, and that a second press of an ending casts nothing.
+- Everything on the page. Random play in each room is compared with a plain model after every move: the names and squares shown, the marks on guarded squares, the count of spells, refusals, wins, the saved scores, and what Undo and Restart bring back.
 
 ## The code
 
