@@ -13,11 +13,14 @@ It's written in Stet, whose pages are experimental. It needs Node 22.15 or later
 
 ## Questions for the owner
 
-The brief doesn't settle these, so they were left as they are.
+- What should happen when an edit of one saved room is given the very layout of another? The ticket says both that an edit replaces its room and that a listed layout only gets the new title. The second was followed, since it loses nothing: the other room is renamed, and the edited one stays as it was.
+- Should a deleted room's best score be kept, in case the same layout is saved again? It's deleted with the room, and the question that's asked first says so.
 
-- Should the moves in a room be kept? A reload, or a visit to another room, starts it afresh without warning, and Undo can't bring them back. They could be saved for each room.
-- Should Undo go back further than 1,000 moves? Every step counts as one, so after that many only Restart gives an earlier spell back. It could have no limit.
-- Should the game be playable by screen reader alone? The room's description has the traveler and each thing, and spells, refusals and blocked steps are announced. A plain step, push or row isn't, and nothing says where the walls, the river, the guarded squares or a hint's marked square are. They could all be put into words.
+## Limits
+
+- Moves in a room aren't kept. A reload, or a visit to another room, starts it afresh.
+- Undo goes back 1,000 moves. Every step counts as one, so after that many only Restart gives an earlier spell back.
+- Play by screen reader alone isn't promised. The room's description has the traveler and each thing, and spells, refusals and blocked steps are announced. A plain step, push or row isn't, and nothing says where the walls, the river, the guarded squares or a hint's marked square are.
 
 ## The rules
 
@@ -32,6 +35,40 @@ The brief left the rest open, and these are the choices that were made.
 - The door is a noun like any other, so it can be changed, moved, sunk or made.
 - A step into danger is refused, but a spell isn't. One that sinks your boat or puts a bear beside you has to be undone.
 - Only spells are counted, and Undo gives them back, for up to 1,000 moves. Par earns three stars, one more spell earns two, and any other way out earns one. Hints are free, and every room is open from the start.
+
+## Made rooms
+
+These must always hold:
+
+- A made room can be played, saved or shared only if it has a way out, and its par is the fewest spells possible.
+- A link opens exactly the room that was shared.
+- Nothing done with made rooms changes the eighteen rooms or their scores.
+
+Making:
+
+- The list of rooms leads to the Workshop. A draft starts from an empty floor or a copy of any room, and survives a reload. Undo takes back any edit since the page was loaded, including a fresh start.
+- Each square is floor, wall or water. A room has up to eight things, one to a square and none in a wall, and one traveler, on empty floor.
+- A noun replaces the thing on its square, and so does a wall. Floor or water goes under it. Nothing can be put on the traveler.
+- A title has 1 to 40 characters, as a reader would count them, and can't be all spaces.
+
+Checking:
+
+- Check refuses a room where something would sink, be eaten or open before the first move, or where the traveler starts in danger. It names the thing and marks its square. It also refuses a room that needs no spell. Otherwise it gives the par, or says that there's no way out.
+- A change to any square drops the verdict, and stops a check that's running. A new title does neither.
+- A check gives up after a fixed amount of work, and then says that the room is too tangled to check. Hints in a made room give up in the same way, and those in the eighteen never do.
+
+Keeping:
+
+- A room with a par can be played, and saved under "My rooms". It doesn't count toward the 54 stars, and is never offered as the next room.
+- Saving an edit replaces the room, and a draft that has been saved is from then on an edit of that room. Saving a layout that's already listed only gives it the new title.
+- A best score belongs to the layout, whether or not the room has been saved yet. Renaming keeps it, and changing any square starts afresh.
+- A room is deleted once the player confirms. If it was being played, the page goes back to one of the eighteen.
+
+Sharing:
+
+- A link holds the whole room and its title. Opening it leaves the draft alone, and lists the room only if the player saves it.
+- A link that's cut short or can't be read, or whose room fails the check, gets a message that says why, and changes nothing.
+- Links and saved rooms hold nouns by name, so they keep working if the book gains more. A new noun could lower a par, so a saved room is checked afresh whenever it's opened, just as a link is.
 
 ## What's proved
 
