@@ -3,6 +3,7 @@ import extra/undo
 import ./hints { Hint }
 import ./levels
 import ./narration
+import ./pacing
 import ./progress
 import ./room { Room }
 import ./route
@@ -12,10 +13,6 @@ import ./things { Direction, Square }
 import ./words { Noun, Rhyme }
 
 const step_time = 110ms
-
-// A hint is looked for in short bursts, so that the page stays lively. The search needs no limit,
-// since it visits each position once, and the player's next move stops it.
-const trials_per_burst = 100
 
 pub type Notice = tip | told(Text) | refused(Refusal) | hint(Hint)
 
@@ -148,18 +145,14 @@ pub action find_hint() {
 
   walk.stop()
   @notice = :told("Thinking…")
+
+  // The search needs no limit, since it visits each position once, and the next move stops it.
   var search = Search(@room)
-  loop {
-    if search.advance(trials_per_burst) is some(verdict) {
-      @notice = match verdict {
-        :solved(plan) => :hint(hints.from_plan(plan))
-        :hopeless => :told("There's no way out from here. Undo, or restart the room.")
-      }
-
-      return
-    }
-
-    await sleep(1ms)
+  verdict = await pacing.until_answered(() => search.advance(1))
+  @notice = match verdict {
+    :solved(plan) => :hint(hints.from_plan(plan))
+    :hopeless => :told("There's no way out from here. Undo, or restart the room.")
+    :too_tangled => :told("It's too tangled from here for a hint. Undo, or restart the room.")
   }
 }
 

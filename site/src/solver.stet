@@ -1,5 +1,5 @@
-// Finds a way out that takes the fewest spells. It gives the hints, and tests hold each room's par
-// to it.
+// Finds a way out that takes the fewest spells. It gives the hints and the pars of made rooms, and
+// tests hold the other pars to it.
 import ./physics
 import ./room { Room }
 import ./spells { Spell }
@@ -10,7 +10,7 @@ import ./words { Rhyme }
 pub type Deed = step(Direction) | cast(Spell) | leave
 pub data Move { from: Square, deed: Deed }
 
-pub type Verdict = solved(List<Move>) | hopeless
+pub type Verdict = solved(List<Move>) | hopeless | too_tangled
 
 // A way that the room can be, with all the squares that the traveler can then walk to.
 type Position { room: Room, region: List<Square>, moves: List<Move> }
@@ -34,10 +34,14 @@ pub type Search {
   trials: Heap<Trial> = Heap(),
   visited: Map<List<Thing>, Set<Square>> = Map(),
   plan: List<Move>? = none,
+  positions_found: Int = 0,
+  max_positions: Int?,
 }
 
-pub fn Search.new(room: Room) -> Search {
-  var search = Search {}
+// It gives up once it has found `max_positions`. Each is tried twice at most, so that bounds both
+// its time and its memory.
+pub fn Search.new(room: Room, max_positions: Int? = none) -> Search {
+  var search = Search { max_positions }
   search.visit(room, room.traveler, [])
   search
 }
@@ -46,6 +50,7 @@ pub fn Search.new(room: Room) -> Search {
 pub fn Search.advance(edit self, trials: Int) -> Verdict? {
   for _ in 0..trials {
     if @plan is not none { break }
+    if @max_positions is some(limit) and @positions_found >= limit { return :too_tangled }
     trial = @trials.pop(is_cheaper) else return :hopeless
     if trial.tries_spells {
       @try_spells(trial.position.value)
@@ -96,6 +101,7 @@ fn Search.visit(edit self, room: Room, start: Square, moves: List<Move>) {
     return
   }
 
+  @positions_found += 1
   position = Frozen.of(Position { room: room.with_traveler_at(start), region, moves })
   @trials.push(Trial { position, tries_spells: false }, is_cheaper)
   @trials.push(Trial { position, tries_spells: true }, is_cheaper)

@@ -65,3 +65,21 @@ test "a way out that's found by the very last trial is given" {
   var search = Search(room_of(["@ hat .", "# door #"]))
   expect search.advance(1) is some(:solved(_))
 }
+
+test "a search that reaches its limit gives up, and never calls the room hopeless" {
+  room = room_of(["@ . . . # door", ". hat . . # #", ". . . ."])
+  expect solve(room) == Verdict.hopeless
+
+  var search = Search(room, max_positions: 10)
+  expect search.advance(1_000_000) == Verdict.too_tangled
+  expect search.advance(1) == Verdict.too_tangled
+}
+
+// The trial that finds this room's way out also finds its 83rd position.
+test "a limit gives the full verdict or none, however the work is split up" {
+  room = levels.all[5].room()
+  (max_positions, burst) = (each(1, 40, 82, 83, 84, 500), each(1, 7, 1000))
+  var search = Search(room, max_positions: max_positions), verdict: Verdict? = none
+  while verdict is none { verdict = search.advance(burst) }
+  expect verdict == if max_positions >= 83 { solve(room) } else { some(Verdict.too_tangled) }
+}
