@@ -12,6 +12,8 @@ pub type Ground = floor | wall | water
 
 pub type Terrain { cells: List<Ground> } where cells.size == width * height
 
+pub fn Terrain.new(take cells: List<Ground>) -> Terrain { Terrain { cells } }
+
 // Everything outside the room is wall.
 pub fn Terrain.at(self, square: Square) -> Ground {
   claim every i, cell in @cells {

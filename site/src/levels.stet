@@ -1,5 +1,5 @@
 // The journey: every room, in order.
-import ./layout
+import ./layout { Layout }
 import ./levels/first_words
 import ./levels/last_lines
 import ./levels/second_thoughts
@@ -22,6 +22,8 @@ pub fn chapter_of(index: Int) -> Chapter {
   if index < all.size - last_lines.rooms.size { :second_thoughts } else { :last_lines }
 }
 
-pub fn Level.room(self) -> Room {
-  Room(layout.parse(@drawing) else panic("a room's drawing can't be read"))
+pub fn Level.layout(self) -> Layout {
+  layout.parse(@drawing) else panic("a room's drawing can't be read")
 }
+
+pub fn Level.room(self) -> Room { Room(@layout()) }

@@ -1,4 +1,5 @@
 // The book: every noun that can exist in a room, with its two sounds and its behavior.
+import json { Json }
 
 // The sound that a word opens with, however it's spelled. "Knight" and "note" share one.
 pub type Opening = b | d | g | h | k | l | m | n | p | r | s | tr
@@ -85,6 +86,9 @@ pub table Noun | opening: Opening | rhyme: Rhyme | behavior: Behavior {
   sole         | :s               | :ole         | :flat
   troll        | :tr              | :ole         | :fierce
 }
+
+// Links and saved rooms hold nouns by name, so one can be added anywhere, but not renamed.
+pub Noun is Json
 
 // No two nouns sound the same, so a spell never has to choose between them.
 claim every a: Noun {
