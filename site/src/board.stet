@@ -3,6 +3,7 @@ import ./art/picture { Drawing }
 import ./art/traveler
 import ./game
 import ./layout
+import ./narration { place }
 import ./scenery { Scenery }
 import ./spells { Refusal }
 import ./things { Square, Thing }
@@ -38,8 +39,6 @@ live description = {
     .map(thing => "{thing.noun.name} at {place(thing.at)}")
   "You are at {place(game.room.traveler)}. The room has: {places.join("; ")}."
 }
-
-fn place(square: Square) -> Text { "column {square.x + 1}, row {square.y + 1}" }
 
 // Things can share a square, and their names are then stacked.
 fn tags_before(index: Int) -> Int {

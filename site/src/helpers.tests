@@ -1,7 +1,11 @@
 import random
 import test_tabs { BrowserTab, css }
+import ./blueprint { Blueprint, Brush }
 import ./layout
+import ./levels
 import ./room { Room, Step }
+import ./route
+import ./solver { Move }
 import ./spells { Spell }
 import ./things { Direction, Square, Thing }
 import ./words { Rhyme }
@@ -23,6 +27,50 @@ pub fn walk(edit room: Room, letters: Str) -> ignorable Step {
   for letter in letters.bytes { last = room.step(direction_of(letter)) }
   last
 }
+
+// Plays a move with real steps, so that a plan can't pass by jumping a wall.
+pub fn follow(edit room: Room, move: Move) {
+  for direction in route.find(room, move.from) else panic("the square can't be reached") {
+    expect room.step(direction) == :walked
+  }
+
+  match move.deed {
+    :step(direction) => expect room.step(direction) is not :blocked(_)
+    :cast(spell) => room.cast(spell)
+    :leave => {}
+  }
+}
+
+// A copy of one of the eighteen, or an empty floor for 0, with some squares painted. Columns and
+// rows count from 1.
+pub fn made_from(number: Int, strokes: [(Brush, Int, Int)]) -> Blueprint {
+  var made = if number == 0 {
+    blueprint.empty_floor
+  } else {
+    blueprint.copy_of(levels.all[number - 1].layout())
+  }
+
+  for (brush, column, row) in strokes {
+    made = made.painted((row - 1) * 8 + column - 1, brush) catch _ { panic("it doesn't fit") }
+  }
+
+  made
+}
+
+// Seven things to push around an open floor, and a door that's walled in.
+pub const tangle: List<(Brush, Int, Int)> = [
+  (:traveler, 1, 1),
+  (:thing(:door), 8, 5),
+  (:ground(:wall), 7, 5),
+  (:ground(:wall), 8, 4),
+  (:thing(:hat), 2, 2),
+  (:thing(:cog), 3, 2),
+  (:thing(:coal), 4, 2),
+  (:thing(:roll), 5, 2),
+  (:thing(:pea), 2, 4),
+  (:thing(:gear), 3, 4),
+  (:thing(:beer), 4, 4),
+]
 
 // Where a player has got to, and the script for `play` that leads there.
 pub data Detour { room: Room, script: Text }

@@ -1,19 +1,6 @@
+import ./helpers { follow }
 import ./physics
-import ./route
-import ./solver { Move, Search }
-
-// Plays a move with real steps, so that a plan can't pass by jumping a wall.
-fn play(edit room: Room, move: Move) {
-  for direction in route.find(room, move.from) else panic("the square can't be reached") {
-    expect room.step(direction) == :walked
-  }
-
-  match move.deed {
-    :step(direction) => expect room.step(direction) is not :blocked(_)
-    :cast(spell) => room.cast(spell)
-    :leave => {}
-  }
-}
+import ./solver { Search }
 
 test "the solver's shortest way out of each room can be played, and takes exactly par" {
   for level in all {
@@ -21,7 +8,7 @@ test "the solver's shortest way out of each room can be played, and takes exactl
     some(:solved(moves)) = search.advance(2000) else panic("no way out was found")
     for move in moves {
       expect room.status() is :playing or move.deed == :leave
-      play(edit room, move)
+      follow(edit room, move)
     }
 
     expect (level.title, room.status(), room.spells.size) == (level.title, :escaped, level.par)
@@ -35,7 +22,7 @@ test "someone who follows one hint after another gets out at par" {
     for _ in 0..40 {
       var search = Search(room)
       some(:solved(moves)) = search.advance(2000) else panic("no way out was found")
-      play(edit room, moves[0])
+      follow(edit room, moves[0])
       if room.status() != :playing { break }
     }
 

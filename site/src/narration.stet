@@ -1,8 +1,9 @@
 // Puts what happened into words.
+import ./checking { Flaw }
 import ./physics { Hazard }
 import ./room { Room }
 import ./spells { Refusal }
-import ./things { Thing }
+import ./things { Square, Thing }
 import ./words { Noun }
 
 // Lists the new names, and then whatever sank, was eaten or opened. It's empty for a plain step.
@@ -65,5 +66,26 @@ pub fn trouble(hazard: Hazard) -> Text {
     :guarded(noun) => "The {noun.name} has caught you!"
     :occupied(noun) => "The {noun.name} has knocked you off your feet!"
     :wall => panic("a spell can't move a wall or the traveler")
+  }
+}
+
+pub fn place(square: Square) -> Text { "column {square.x + 1}, row {square.y + 1}" }
+
+pub fn flaw(found: Flaw) -> Text {
+  match found {
+    :unsettled(thing) => {
+      end = match thing.fate {
+        :sunk => "sink"
+        :eaten => "be eaten"
+        :opened => "swing open"
+        :here => panic("a thing that stays isn't unsettled")
+      }
+
+      "The {thing.noun.name} at {place(thing.at)} would {end} before the first move."
+    }
+    :danger(thing) => "The {thing.noun.name} at {place(thing.at)} puts the traveler in danger."
+    :needs_no_spell => "This room needs no spell, so it isn't a puzzle yet."
+    :no_way_out => "There's no way out of this room."
+    :too_tangled => "This room is too tangled to check. Fewer things to push, or more walls, would help."
   }
 }

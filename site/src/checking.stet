@@ -1,0 +1,59 @@
+// Decides whether a made room can be played, and what its par is.
+import ./blueprint { Blueprint }
+import ./laws
+import ./layout { Layout }
+import ./physics
+import ./room { Room }
+import ./solver { Search }
+import ./things { Thing }
+
+// The work after which a check gives up. The most that one of the eighteen takes is under 600.
+pub const max_positions = 50_000
+
+// Only a check can make one of these, and it's never read from a link or from storage. Playing,
+// saving and sharing all need one.
+pub type Passed { pub readonly blueprint: Blueprint, pub readonly par: Int }
+
+// An unsettled thing has the fate that it would meet.
+pub type Flaw = unsettled(Thing) | danger(Thing) | needs_no_spell | no_way_out | too_tangled
+
+pub type Verdict = passed(Passed) | refused(Flaw)
+
+pub fn Flaw.culprit(self) -> Thing? {
+  match self {
+    :unsettled(thing) | :danger(thing) => thing
+    else => none
+  }
+}
+
+pub type Check { blueprint: Blueprint, flaw: Flaw?, search: Search }
+
+pub fn Check.new(blueprint: Blueprint, limit: Int = max_positions) -> Check {
+  found = blueprint.layout()
+  Check { blueprint, flaw: flaw_at_start(found), search: Search(Room(found), max_positions: limit) }
+}
+
+// Makes up to `trials` more trials, and returns none if that wasn't enough to tell.
+pub fn Check.advance(edit self, trials: Int) -> Verdict? {
+  if @flaw is some(flaw) { return :refused(flaw) }
+
+  match try @search.advance(trials) {
+    :hopeless => :refused(:no_way_out)
+    :too_tangled => :refused(:too_tangled)
+    :solved(plan) => {
+      par = plan.count(move => move.deed is :cast(_))
+      if par == 0 {
+        :refused(:needs_no_spell)
+      } else {
+        :passed(Passed { blueprint: @blueprint, par })
+      }
+    }
+  }
+}
+
+fn flaw_at_start(found: Layout) -> Flaw? {
+  settled = physics.settle(found.terrain, found.things)
+  if settled.first_where(thing => not thing.is_here()) is some(thing) { return :unsettled(thing) }
+
+  :danger(try found.things.first_where(thing => physics.acts_on(thing, found.start, :fierce)))
+}

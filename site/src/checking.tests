@@ -1,0 +1,108 @@
+import random
+import ./blueprint { Brush }
+import ./helpers { follow, made_from, model_spells_needed, tangle }
+import ./levels
+import ./narration
+import ./words { Noun }
+
+fn verdict_on(made: Blueprint, limit: Int = max_positions) -> Verdict {
+  var check = Check(made, limit: limit)
+  check.advance(1_000_000) else panic("a check always ends")
+}
+
+fn said_of(number: Int, strokes: [(Brush, Int, Int)]) -> Text {
+  match verdict_on(made_from(number, strokes)) {
+    :passed(passed) => "par {passed.par}"
+    :refused(flaw) => narration.flaw(flaw)
+  }
+}
+
+test "a copy of each of the eighteen passes with its own par, on a small part of the limit" {
+  for i, level in levels.all {
+    made = made_from(i + 1, [])
+    expect verdict_on(made, limit: 600) == :passed(Passed { blueprint: made, par: level.par })
+  }
+}
+
+test "one more thing in a far corner can change the par, or leave no way out" {
+  expect said_of(1, [(:thing(:gnat), 7, 1)]) == "par 1"
+  expect said_of(1, [(:thing(:hat), 7, 1)]) == "par 2"
+  expect said_of(1, [(:thing(:rat), 7, 1)]) == "There's no way out of this room."
+}
+
+test "a room that isn't at rest, or whose traveler is in danger, is refused by name" {
+  expect said_of(1, [(:thing(:hat), 5, 2)])
+    == "The hat at column 5, row 2 would sink before the first move."
+  expect said_of(2, [(:thing(:goat), 4, 3)])
+    == "The hedge at column 5, row 3 would be eaten before the first move."
+  expect said_of(6, [(:thing(:key), 6, 3)])
+    == "The gate at column 7, row 3 would swing open before the first move."
+  expect said_of(1, [(:thing(:bear), 2, 3)])
+    == "The bear at column 2, row 3 puts the traveler in danger."
+}
+
+test "a room that needs no spell is refused, even if it needs a push" {
+  refusal = "This room needs no spell, so it isn't a puzzle yet."
+  expect said_of(1, [(:thing(:door), 3, 1)]) == refusal
+  expect said_of(6, [(:thing(:key), 3, 3)]) == refusal
+}
+
+test "a room needn't start with a door" {
+  expect said_of(0, [(:traveler, 1, 1), (:thing(:dog), 8, 5)]) == "par 1"
+  expect said_of(0, [(:traveler, 1, 1), (:thing(:cat), 8, 5)]) == "There's no way out of this room."
+  expect said_of(0, []) == "There's no way out of this room."
+}
+
+test "a check that gives up says so, and not that there's no way out" {
+  expect verdict_on(made_from(0, tangle), limit: 500) == :refused(:too_tangled)
+  expect verdict_on(made_from(18, []), limit: 100) == :refused(:too_tangled)
+}
+
+// One of the eighteen with a few squares changed, which often leaves it a puzzle.
+fn altered_room(edit dice: random.Rng) -> Blueprint {
+  var made = made_from(1 + dice.below(18), [])
+  for _ in 0..=dice.below(6) {
+    brush: Brush = match dice.below(8) {
+      0..=2 => :thing(Noun.all[dice.below(Noun.all.size)])
+      3 => :ground(:wall)
+      4 => :ground(:water)
+      5 => :ground(:floor)
+      6 => :traveler
+      else => :eraser
+    }
+
+    made = made.painted(dice.below(40), brush) catch _ { continue }
+  }
+
+  made
+}
+
+test "on rooms made at random, a par can be played, and a plain search finds none lower" {
+  set_time_limit(300s)
+  var dice = random.new(1), passed = 0, hopeless = 0, spell_free = 0
+  for _ in 0..300 {
+    made = altered_room(edit dice)
+    var room = Room(made.layout())
+    match verdict_on(made, limit: 600) {
+      :passed(found) => {
+        expect found.blueprint == made and model_spells_needed(room) == found.par
+        var search = Search(room)
+        some(:solved(plan)) = search.advance(1_000_000) else panic("it has passed")
+        for move in plan { follow(edit room, move) }
+        expect room.status() == :escaped and room.spells.size == found.par
+        passed += 1
+      }
+      :refused(:no_way_out) => {
+        expect model_spells_needed(room) is none
+        hopeless += 1
+      }
+      :refused(:needs_no_spell) => {
+        expect model_spells_needed(room) == 0
+        spell_free += 1
+      }
+      :refused(_) => {}
+    }
+  }
+
+  expect passed >= 100 and hopeless >= 10 and spell_free >= 3
+}
