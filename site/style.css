@@ -53,6 +53,7 @@ body {
 [data-chapter="first_words"] { --floor: #ead6ac; --wall: #65547f }
 [data-chapter="second_thoughts"] { --floor: #dfe0b4; --wall: #4c7066 }
 [data-chapter="last_lines"] { --floor: #ecd2c4; --wall: #83495c }
+[data-chapter="made"] { --floor: #e4ddcb; --wall: #4f6288 }
 
 @media (prefers-reduced-motion: reduce) {
   *, *::before, *::after { animation: none !important; transition: none !important }

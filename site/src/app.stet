@@ -8,7 +8,10 @@ import ./game
 import ./levels
 import ./narration
 import ./outcome { Outcome }
+import ./palette { Palette }
+import ./screens
 import ./spell_panel { Inventory, SpellPicker }
+import ./workshop
 
 view Page() {
   <div class="page dark" on.keydown={commands.press(event)}>
@@ -31,22 +34,35 @@ view Page() {
         </button>
       </nav>
     </header>
-    <main>
-      <RoomHeading/>
-      <div class="stage" data-chapter={levels.chapter_of(game.level_index).name}>
-        <Board/><Outcome/>
-      </div>
-      <Notice/>
-      <aside class="panel" aria-label="Spells">
-        <Tally/>
-        <SpellPicker/>
-        <Tools/>
-        <Inventory/>
-      </aside>
-    </main>
+    if screens.is_in_workshop { <Making/> } else { <Playing/> }
     <Dialogs/>
     <tooltips.Tooltips/>
   </div>
+}
+
+view Playing() {
+  <main>
+    <RoomHeading/>
+    <div class="stage" data-chapter={levels.chapter_of(game.level_index).name}>
+      <Board/><Outcome/>
+    </div>
+    <Notice/>
+    <aside class="panel" aria-label="Spells">
+      <Tally/>
+      <SpellPicker/>
+      <Tools/>
+      <Inventory/>
+    </aside>
+  </main>
+}
+
+view Making() {
+  <main>
+    <div class="room-heading"><workshop.Heading/></div>
+    <div class="stage" data-chapter="made"><workshop.Bench/></div>
+    <p class="notice" role="status"><workshop.Notice/></p>
+    <aside class="panel" aria-label="Tools"><workshop.Tools/><Palette/></aside>
+  </main>
 }
 
 view RoomHeading() {

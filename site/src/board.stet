@@ -4,6 +4,7 @@ import ./art/traveler
 import ./game
 import ./layout
 import ./narration { place }
+import ./room { Room }
 import ./scenery { Scenery }
 import ./spells { Refusal }
 import ./things { Square, Thing }
@@ -18,18 +19,31 @@ pub view Board() {
   >
     <Scenery terrain={game.room.terrain.value}/>
     <Things are_underfoot={true}/>
-    <GuardedSquares/>
+    <GuardedSquares room={game.room}/>
     <Halos/>
     if game.notice is :hint(hint) { <Mark at={hint.move.from}/> }
-    <Traveler/>
+    <Traveler room={game.room}/>
     <Things are_underfoot={false}/>
     <Targets/>
     for i, thing in game.room.things key i {
-      if thing.is_here() { <NameTag thing={thing} row={tags_before(i)}/> }
+      if thing.is_here() {
+        <NameTag thing={thing} row={tags_before(i)} on.click={game.choose(thing.noun.rhyme)}/>
+      }
     }
     if game.notice is :refused(refusal) {
       <MissingWord refusal={refusal} key={game.notices_shown}/>
     }
+  </svg>
+}
+
+// A room that's being made. Its things come and go, so each is known by its square.
+pub view StillBoard(room: Room) {
+  <svg class="board" viewBox="-20 -40 840 560" aria-hidden="true">
+    <Scenery terrain={room.terrain.value}/>
+    <GuardedSquares room={room}/>
+    <Traveler room={room}/>
+    for thing in room.things key thing.at { <Piece thing={thing} is_wet={room.is_wet(thing.at)}/> }
+    for thing in room.things key thing.at { <NameTag thing={thing} row={0}/> }
   </svg>
 }
 
@@ -79,9 +93,9 @@ view Mark(at: Square) {
   <Placed at={at} class="mark"><circle cx="50" cy="50" r="42"/></Placed>
 }
 
-view GuardedSquares() {
+view GuardedSquares(room: Room) {
   for i, square in layout.squares key i {
-    if game.room.is_guarded(square) {
+    if room.is_guarded(square) {
       <Placed at={square} class="guarded">
         <rect x="5" y="5" width="90" height="90" rx="9"/>
         <path d="M42 34q-2 18-10 30M55 34q-2 20-10 34M68 36q-2 18-10 30"/>
@@ -94,12 +108,14 @@ view GuardedSquares() {
 // legs.
 view Things(are_underfoot: Bool) {
   for i, thing in game.room.things key i {
-    if (thing.noun.behavior is :water | :flat | :exit) == are_underfoot { <Piece thing={thing}/> }
+    if (thing.noun.behavior is :water | :flat | :exit) == are_underfoot {
+      <Piece thing={thing} is_wet={game.room.is_wet(thing.at)}/>
+    }
   }
 }
 
 // The style sheet animates a new name, a hover, a bob on the water and each way of going.
-view Piece(thing: Thing) {
+view Piece(thing: Thing, is_wet: Bool) {
   <Placed at={thing.at} class="piece" data-noun={thing.noun.name} data-fate={thing.fate.name}>
     <g class="body">
       <circle
@@ -111,7 +127,7 @@ view Piece(thing: Thing) {
         r="44"
       />
       <g class="arrival" key={thing.noun}>
-        <g class="moves-{thing.noun.behavior.name}" class.wet={game.room.is_wet(thing.at)}>
+        <g class="moves-{thing.noun.behavior.name}" class.wet={is_wet}>
           <Drawing noun={thing.noun}/>
         </g>
       </g>
@@ -119,29 +135,25 @@ view Piece(thing: Thing) {
   </Placed>
 }
 
-view Traveler() {
+view Traveler(room: Room) {
   <Placed
-    at={game.room.traveler}
+    at={room.traveler}
     class="traveler"
-    class.afloat={game.room.is_wet(game.room.traveler)}
-    class.out={game.status == :escaped}
-    class.in-trouble={game.status is :in_trouble(_)}
+    class.afloat={room.is_wet(room.traveler)}
+    class.out={room.status() == :escaped}
+    class.in-trouble={room.status() is :in_trouble(_)}
   >
     <ellipse cx="50" cy="84" rx="24" ry="7" fill="#2b2033" opacity="0.2"/>
     <g class="figure"><traveler.Traveler/></g>
   </Placed>
 }
 
-view NameTag(thing: Thing, row: Int) {
+view NameTag(thing: Thing, row: Int, ...g) {
   (opening, ending) = thing.noun.halves()
   width = 22 + 12 * thing.noun.name.size
 
   <Placed at={thing.at} class="tag" data-rhyme={thing.noun.rhyme.name}>
-    <g
-      transform="translate(50 {87 + 27 * row})"
-      role="presentation"
-      on.click={game.choose(thing.noun.rhyme)}
-    >
+    <g transform="translate(50 {87 + 27 * row})" role="presentation" ...>
       <rect x={-width / 2} y="-13" width={width} height="26" rx="13"/>
       <text y="7">{opening}<tspan>{ending}</tspan></text>
     </g>

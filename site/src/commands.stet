@@ -1,7 +1,9 @@
 // The keyboard.
 import widgets/shortcuts { Command }
 import ./dialogs
+import ./drafting
 import ./game
+import ./screens
 import ./things { Direction }
 
 pub type Order = walk(Direction) | undo | restart | hint | open(dialogs.Topic)
@@ -27,13 +29,19 @@ const alternatives: List<Command<Order>> = [
   Command { id: :undo, label: "Undo", keys: "mod+z" },
 ]
 
+const in_game = listed + alternatives
+
+// These leave the game behind the Workshop as it was.
+const in_workshop = in_game.filter(command => command.id is :undo | :open(_))
+
 var listener = shortcuts.Listener()
 
 pub fn press(event: KeyEvent) {
-  order = @listener.press(event, listed + alternatives) else return
+  on_offer = if screens.is_in_workshop { in_workshop } else { in_game }
+  order = @listener.press(event, on_offer) else return
   match order {
     :walk(direction) => game.step(direction)
-    :undo => game.take_back()
+    :undo => if screens.is_in_workshop { drafting.take_back() } else { game.take_back() }
     :restart => game.restart()
     :hint => game.find_hint()
     :open(topic) => dialogs.open(topic)

@@ -1,6 +1,6 @@
 import random
-import test_tabs { BrowserTab, css }
-import ./blueprint { Blueprint, Brush }
+import test_tabs { BrowserTab, css, role }
+import ./blueprint { Blueprint, Brush, Tile }
 import ./layout
 import ./levels
 import ./room { Room, Step }
@@ -8,7 +8,7 @@ import ./route
 import ./solver { Move }
 import ./spells { Spell }
 import ./things { Direction, Square, Thing }
-import ./words { Rhyme }
+import ./words { Noun, Rhyme }
 
 // A room that has up to five short rows at its top left, and is otherwise all wall.
 pub fn room_of(rows: [Str]) -> Room {
@@ -154,4 +154,48 @@ fn direction_of(letter: u8) -> Direction {
 pub fn enter_room(tab: BrowserTab, heading: Str) {
   tab.click("Rooms")
   tab.click(css("dialog b", text: heading))
+}
+
+pub fn open_workshop(tab: BrowserTab) {
+  tab.click("Rooms")
+  tab.click("Workshop")
+}
+
+// The Workshop's button for a square. Columns and rows count from 1.
+pub fn square_at(column: Int, row: Int) -> Text {
+  css(".squares [aria-label^='column {column}, row {row}:']")
+}
+
+pub fn paint(tab: BrowserTab, brush: Brush, column: Int, row: Int) {
+  if brush is :thing(noun) { tab.click(role(:tab, "-{noun.rhyme.name}")) }
+  tab.click(role(:radio, match brush {
+    :thing(noun) => noun.name
+    :ground(:floor) => "Floor"
+    :ground(:wall) => "Wall"
+    :ground(:water) => "Water"
+    :traveler => "Traveler"
+    :eraser => "Remove"
+  }))
+
+  tab.click(square_at(column, row))
+}
+
+// Reads the forty squares back from the picture of the room, in the game or in the Workshop.
+pub fn tiles_shown(tab: BrowserTab) -> List<Tile> {
+  layout.squares.map(square => {
+    ground = ".board [transform='translate({square.x * 100} {square.y * 100})']"
+    at = "[data-at='{square.x},{square.y}']"
+    is_water = tab.count(css("{ground} > .water")) == 1
+    is_floor = tab.count(css("{ground} > .flagstone")) == 1
+    names = tab.texts(css(".tag{at}")).filter_map(name => Noun.from_name(name))
+    match (is_floor, is_water, tab.count(css(".traveler{at}")), names) {
+      (false, false, 0, []) => Tile.wall
+      (true, false, 0, []) => :floor
+      (false, true, 0, []) => :water
+      (true, false, 1, []) => :traveler
+      (true, false, 0, [noun]) => :on_floor(noun)
+      (false, true, 0, [noun]) => :on_water(noun)
+      else => panic("no room starts with such a square")
+    }
+  })
 }

@@ -1,4 +1,5 @@
 // Puts what happened into words.
+import ./blueprint { Misfit }
 import ./checking { Flaw }
 import ./physics { Hazard }
 import ./room { Room }
@@ -70,6 +71,15 @@ pub fn trouble(hazard: Hazard) -> Text {
 }
 
 pub fn place(square: Square) -> Text { "column {square.x + 1}, row {square.y + 1}" }
+
+pub fn misfit(reason: Misfit) -> Text {
+  match reason {
+    :on_traveler => "The traveler is standing there. Move them first."
+    :in_wall => "A thing needs floor or water, and that's a wall."
+    :not_empty_floor => "The traveler has to start on empty floor."
+    :too_many_things => "A room can have {blueprint.max_things} things at most. Remove one first."
+  }
+}
 
 pub fn flaw(found: Flaw) -> Text {
   match found {

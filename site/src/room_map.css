@@ -1,10 +1,11 @@
-.total { margin: 0 0.5rem; color: var(--gold) }
+.summary { display: flex; align-items: center; justify-content: space-between; margin: 0 0.5rem }
+.total { margin: 0; color: var(--gold) }
 section { margin: 0.5rem 0 0 }
 h3 { margin: 0 0.5rem 0.2rem; font: italic 1.15rem var(--font-heading) }
 ul { display: grid; grid-template-columns: repeat(6, minmax(0, 1fr)); gap: 0.3rem; margin: 0; padding: 0; list-style: none }
 li { margin: 0 }
 
-button {
+.plain {
   display: grid;
   grid-template-rows: auto 1fr auto;
   align-items: start;
@@ -18,8 +19,8 @@ button {
   cursor: pointer;
 }
 
-button:hover { background: var(--raised) }
-button[aria-current="true"] { border-color: var(--gold) }
+.plain:hover { background: var(--raised) }
+.plain[aria-current="true"] { border-color: var(--gold) }
 b { font: bold 0.95rem/1.15 var(--font-heading) }
 small { display: flex; justify-content: space-between; align-items: center; color: var(--faded) }
 

@@ -1,4 +1,5 @@
 // Every room, with its best score. Any of them can be entered.
+import icons { Icon }
 import ./art/picture { Drawing }
 import ./game
 import ./layout
@@ -6,10 +7,21 @@ import ./levels { Chapter }
 import ./progress
 import ./room { Room }
 import ./scores
+import ./screens
 import ./stars { Stars }
 
 pub view RoomMap(on.enter) {
-  <p class="total">"{progress.total_stars} of {levels.all.size * scores.max_stars} stars"</p>
+  <div class="summary">
+    <p class="total">"{progress.total_stars} of {levels.all.size * scores.max_stars} stars"</p>
+    <button
+      on.click={
+        screens.show_workshop()
+        on.enter()
+      }
+    >
+      <Icon name={icons.hammer}/>"Workshop"
+    </button>
+  </div>
   for chapter in Chapter.all {
     <section data-chapter={chapter.name}>
       <h3>{chapter.title}</h3>
@@ -35,6 +47,7 @@ view RoomButton(index: Int, on.enter) {
     on.click={
       // Going back to the room that's in play keeps what's been done there.
       if not is_current { game.enter(index) }
+      screens.show_game()
       on.enter()
     }
   >
