@@ -58,7 +58,7 @@ view Playing() {
 
 view Making() {
   <main>
-    <div class="room-heading"><workshop.Heading/></div>
+    <workshop.Heading/>
     <div class="stage" data-chapter="made"><workshop.Bench/></div>
     <p class="notice" role="status"><workshop.Notice/></p>
     <aside class="panel" aria-label="Tools"><workshop.Tools/><Palette/></aside>

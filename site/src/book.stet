@@ -1,8 +1,10 @@
 // The table of nouns, for the player to read.
 import fields
 import extra/data_table
+import ./drafting
 import ./game
 import ./labels { Name, Portrait }
+import ./screens
 import ./words { Noun }
 
 data Entry { noun: Noun, opening: Text, rhyme: Text, behavior: Text }
@@ -19,7 +21,8 @@ fn entry_for(noun: Noun) -> Entry {
 
 // A spell keeps each opening sound, so these are all that the room's things could ever be.
 fn is_within_reach(noun: Noun) -> Bool {
-  game.room.things.any(thing => thing.is_here() and thing.noun.opening == noun.opening)
+  shown = if screens.is_in_workshop { drafting.room } else { game.room }
+  shown.things.any(thing => thing.is_here() and thing.noun.opening == noun.opening)
 }
 
 pub view Book() {

@@ -3,10 +3,11 @@ import icons { Icon }
 import widgets/dialog
 import ./book { Book }
 import ./help { Help }
-import ./room_map { RoomMap }
+import ./room_map { RoomMap, StartingPoints }
 
 pub table Topic | title: Str {
   rooms         | "The rooms"
+  start         | "Start from…"
   book          | "The book"
   help          | "How to play"
 }
@@ -26,6 +27,7 @@ pub view Dialogs() {
       </header>
       match topic {
         :rooms => <RoomMap on.enter={@shown = none}/>
+        :start => <StartingPoints on.start={@shown = none}/>
         :book => <Book/>
         :help => <Help/>
       }

@@ -161,6 +161,11 @@ pub fn open_workshop(tab: BrowserTab) {
   tab.click("Workshop")
 }
 
+pub fn start_from(tab: BrowserTab, heading: Str) {
+  tab.click("Start from…")
+  tab.click(css("dialog b", text: heading))
+}
+
 // The Workshop's button for a square. Columns and rows count from 1.
 pub fn square_at(column: Int, row: Int) -> Text {
   css(".squares [aria-label^='column {column}, row {row}:']")

@@ -1,5 +1,6 @@
 .summary { display: flex; align-items: center; justify-content: space-between; margin: 0 0.5rem }
 .total { margin: 0; color: var(--gold) }
+.note { margin: 0 0.5rem 0.4rem; color: var(--faded) }
 section { margin: 0.5rem 0 0 }
 h3 { margin: 0 0.5rem 0.2rem; font: italic 1.15rem var(--font-heading) }
 ul { display: grid; grid-template-columns: repeat(6, minmax(0, 1fr)); gap: 0.3rem; margin: 0; padding: 0; list-style: none }

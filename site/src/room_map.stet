@@ -1,6 +1,8 @@
 // Every room, with its best score. Any of them can be entered.
 import icons { Icon }
 import ./art/picture { Drawing }
+import ./blueprint { Blueprint }
+import ./drafting
 import ./game
 import ./layout
 import ./levels { Chapter }
@@ -55,6 +57,30 @@ view RoomButton(index: Int, on.enter) {
     <b>"{index + 1}. {level.title}"</b>
     <small><Stars earned={progress.all_scores.stars_for(level)}/>"par {level.par}"</small>
   </button>
+}
+
+// The rooms that a new draft can be a copy of.
+pub view StartingPoints(on.start) {
+  fn start(title: Str, model: Blueprint) {
+    drafting.start_from(title, model)
+    on.start()
+  }
+
+  <p class="note">"This takes the place of your draft, which Undo can bring back."</p>
+  <ul>
+    <li data-chapter="made">
+      <button class="plain" autofocus on.click={start(drafting.untitled, blueprint.empty_floor)}>
+        <Miniature room={Room(blueprint.empty_floor.layout())}/><b>"An empty floor"</b>
+      </button>
+    </li>
+    for index, level in levels.all key index {
+      <li data-chapter={levels.chapter_of(index).name}>
+        <button class="plain" on.click={start(level.title, blueprint.copy_of(level.layout()))}>
+          <Miniature room={level.room()}/><b>"{index + 1}. {level.title}"</b>
+        </button>
+      </li>
+    }
+  </ul>
 }
 
 view Miniature(room: Room) {

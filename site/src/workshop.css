@@ -1,4 +1,24 @@
-h2 { margin: 0; font: bold 1.55rem/1.15 var(--font-heading) }
+.heading {
+  grid-area: heading;
+  display: grid;
+  grid-template-columns: minmax(0, 1fr) auto auto;
+  align-items: end;
+  gap: 0 0.3rem;
+}
+
+h2 { grid-area: 1 / 1; margin: 0; color: var(--faded); font: 600 0.72rem/1.6 var(--font-sans); letter-spacing: 0.1em; text-transform: uppercase }
+.heading button { grid-row: 1 / 3 }
+.heading small { grid-area: 3 / 1 / auto / -1; color: var(--alarm) }
+
+input {
+  grid-area: 2 / 1;
+  width: 100%;
+  height: 2rem;
+  min-height: 0;
+  padding: 0 0.5rem;
+  border-radius: 8px;
+  font: bold 1.3rem var(--font-heading);
+}
 
 /* These insets are the wall that's drawn around the room. */
 .squares {
@@ -27,3 +47,9 @@ h2 { margin: 0; font: bold 1.55rem/1.15 var(--font-heading) }
 .tip { color: var(--faded) }
 
 .tools { display: grid; grid-template-columns: repeat(3, minmax(0, 1fr)); gap: 0.4rem }
+
+@media (max-width: 50rem) {
+  h2 { align-self: center }
+  .heading button { grid-row: 1; height: 2rem; min-height: 0; padding-inline: 0.4rem }
+  input { grid-column: 1 / -1; font-size: 1.1rem }
+}

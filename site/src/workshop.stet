@@ -2,17 +2,36 @@
 import icons { Icon }
 import ./blueprint { Tile }
 import ./board { StillBoard }
+import ./dialogs
 import ./drafting
 import ./layout
 import ./narration
 import ./screens
 import ./things { Direction }
+import ./titles
 
 pub view Heading() {
-  <h2>"Workshop"</h2>
-  <button class="ghost" on.click={screens.show_game()}>
-    <Icon name={icons.arrow_left}/>"Back to the game"
-  </button>
+  <div class="heading">
+    <h2>"Workshop"</h2>
+    <button class="ghost" on.click={dialogs.open(:start)}>
+      <Icon name={icons.copy_plus}/>"Start from…"
+    </button>
+    <button class="ghost" aria-label="Back to the game" on.click={screens.show_game()}>
+      <Icon name={icons.arrow_left}/>
+      <span>"Back" <span class="wide-only">" to the game"</span></span>
+    </button>
+    <input
+      aria-label="Title"
+      placeholder="Give it a title"
+      autocomplete="off"
+      aria-invalid={drafting.title is none}
+      value={drafting.draft.title}
+      on.input={drafting.retitle(value)}
+    />
+    if drafting.title is none {
+      <small role="alert">"A title needs 1 to {titles.max_length} characters."</small>
+    }
+  </div>
 }
 
 // The room, with a button over each square. Tab stops at one of them, and the arrows reach the

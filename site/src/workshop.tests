@@ -1,5 +1,7 @@
 import test_tabs { css, open_blank_tab, open_tab, role }
-import ./helpers { made_from, open_workshop, paint, play, square_at, tangle, tiles_shown }
+import ./helpers {
+  made_from, open_workshop, paint, play, square_at, start_from, tangle, tiles_shown,
+}
 
 with test_tabs
 
@@ -99,4 +101,41 @@ test "a room can be drawn by keyboard alone" {
 
   for key in ["left", "space"] { tab.press(key) }
   expect tiles_shown(tab) == made_from(0, [(:ground(:wall), 3, 2), (:thing(:hare), 2, 2)]).tiles
+}
+
+test "a draft can start from a copy of a room, and Undo brings the old draft back" {
+  tab = open_tab("/#workshop")
+  paint(tab, :thing(:dog), 8, 5)
+  start_from(tab, "16. The Troll's Lake")
+  expect tiles_shown(tab) == made_from(16, []).tiles and tab.value("Title") == "The Troll's Lake"
+  start_from(tab, "An empty floor")
+  expect tiles_shown(tab) == blueprint.empty_floor.tiles and tab.value("Title") == "Untitled"
+  for _ in 0..2 { tab.click("Undo") }
+  expect tab.texts(css(".tag")) == ["dog"]
+}
+
+test "a title is checked as it's typed, is undone in one go, and survives a reload" {
+  tab = open_tab("/#workshop")
+  complaint = "A title needs 1 to 40 characters."
+  for (title, is_fine) in [("", false), ("🐐".repeat(40), true), ("a".repeat(41), false)] {
+    tab.type("Title", title)
+    expect tab.is_visible(complaint) != is_fine
+  }
+
+  tab.click("Undo")
+  expect tab.value("Title") == "Untitled" and tab.is_disabled("Undo")
+  tab.type("Title", "Maze")
+  for key in ["z", "b", "m"] { tab.press_in("Title", key) }
+  expect tab.count(css("dialog")) == 0
+  typed = tab.value("Title")
+  tab.reload()
+  expect typed.starts_with("Maze") and tab.value("Title") == typed
+}
+
+test "in the Workshop, the book is narrowed to what the draft's things could become" {
+  tab = open_tab("/#workshop")
+  paint(tab, :thing(:tree), 8, 5)
+  tab.press("b")
+  tab.click("Only this room's openings")
+  expect tab.texts(css("tbody .name")) == ["trail", "tree", "troll"]
 }
