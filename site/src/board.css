@@ -77,6 +77,8 @@
 
 .halo rect { fill: none; stroke: var(--rhyme); stroke-width: 5; filter: drop-shadow(0 0 2px var(--ink)) }
 
+.flawed rect { fill: rgb(255 154 140 / 0.6); stroke: #c9372f; stroke-width: 8; animation: shake 400ms }
+
 .missing { pointer-events: none }
 .missing > * { animation: shake 400ms }
 .missing path { fill: #c9372f; stroke: var(--ink); stroke-width: 3 }

@@ -37,10 +37,13 @@ pub view Board() {
 }
 
 // A room that's being made. Its things come and go, so each is known by its square.
-pub view StillBoard(room: Room) {
+pub view StillBoard(room: Room, marked: Square?) {
   <svg class="board" viewBox="-20 -40 840 560" aria-hidden="true">
     <Scenery terrain={room.terrain.value}/>
     <GuardedSquares room={room}/>
+    if marked is some(square) {
+      <Placed at={square} class="flawed"><rect x="3" y="3" width="94" height="94" rx="14"/></Placed>
+    }
     <Traveler room={room}/>
     for thing in room.things key thing.at { <Piece thing={thing} is_wet={room.is_wet(thing.at)}/> }
     for thing in room.things key thing.at { <NameTag thing={thing} row={0}/> }

@@ -3,7 +3,9 @@ import json { Json }
 import storage
 import extra/undo
 import ./blueprint { Blueprint, Brush }
+import ./checking { Check, Verdict }
 import ./narration
+import ./pacing
 import ./room { Room }
 import ./titles { Title }
 
@@ -34,9 +36,16 @@ pub var brush = Brush.ground(:wall)
 // What the last thing that the player did has to be told, if anything.
 pub var remark: Text? = none
 
+// The squares that were last sent to be checked, and what came of it.
+var under_check: Blueprint? = none
+pub var verdict: Verdict? = none
+
+// A verdict is never shown for any squares but its own.
+tested claim if @verdict is not none { @under_check == @draft.blueprint }
+
 pub fn choose(chosen: Brush) { @brush = chosen }
 
-pub fn paint(index: Int) {
+pub fn use_brush(index: Int) {
   painted = @draft.blueprint.painted(index, @brush) catch misfit {
     @remark = narration.misfit(misfit)
     return
@@ -51,13 +60,27 @@ pub fn retitle(typed: Str) {
   @is_typing = true
 }
 
-pub fn start_from(model_title: Str, model: Blueprint) {
+pub fn start_afresh(model_title: Str, model: Blueprint) {
   change_to(Draft { title: model_title, blueprint: model })
 }
 
 pub fn take_back() {
   var earlier = copy @draft
   if @history.undo(edit earlier) { put(earlier) }
+}
+
+pub action check() {
+  skip if running
+
+  (@under_check, @verdict, @remark) = (@draft.blueprint, none, none)
+  var work = Check(@draft.blueprint)
+  found = await pacing.until_answered(() => work.advance(1))
+  (@verdict, @remark) = (found, none)
+}
+
+pub fn stop_check() {
+  check.stop()
+  @remark = "The check was stopped."
 }
 
 fn change_to(next: Draft) {
@@ -67,11 +90,18 @@ fn change_to(next: Draft) {
 
 fn put(next: Draft) {
   @saved_draft.set(next)
-  (@remark, @is_typing) = (none, false)
+  after_any_change()
 }
 
 // Undo mustn't erase the other tab's work.
 fn follow_other_tab() {
   @history.clear()
-  @is_typing = false
+  after_any_change()
+}
+
+fn after_any_change() {
+  (@remark, @is_typing) = (none, false)
+  if @under_check == @draft.blueprint { return }
+  check.stop()
+  (@under_check, @verdict) = (none, none)
 }

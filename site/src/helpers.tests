@@ -1,5 +1,5 @@
 import random
-import test_tabs { BrowserTab, css, role }
+import test_tabs { BrowserTab, becomes_true, css, role }
 import ./blueprint { Blueprint, Brush, Tile }
 import ./layout
 import ./levels
@@ -183,6 +183,13 @@ pub fn paint(tab: BrowserTab, brush: Brush, column: Int, row: Int) {
   }))
 
   tab.click(square_at(column, row))
+}
+
+// Presses Check, and returns what it ends by saying.
+pub fn run_check(tab: BrowserTab) -> Text {
+  tab.click("Check")
+  expect becomes_true(60s, () => tab.is_disabled("Stop"))
+  tab.texts(css(".notice")).join("")
 }
 
 // Reads the forty squares back from the picture of the room, in the game or in the Workshop.

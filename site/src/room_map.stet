@@ -62,7 +62,7 @@ view RoomButton(index: Int, on.enter) {
 // The rooms that a new draft can be a copy of.
 pub view StartingPoints(on.start) {
   fn start(title: Str, model: Blueprint) {
-    drafting.start_from(title, model)
+    drafting.start_afresh(title, model)
     on.start()
   }
 

@@ -45,6 +45,8 @@ input {
 @media (hover: hover) { .squares button:hover { background: rgb(255 255 255 / 0.22) } }
 
 .tip { color: var(--faded) }
+.passed { color: var(--gold) }
+.refused { color: var(--alarm) }
 
 .tools { display: grid; grid-template-columns: repeat(3, minmax(0, 1fr)); gap: 0.4rem }
 

@@ -34,6 +34,8 @@ pub view Heading() {
   </div>
 }
 
+live culprit = if drafting.verdict is some(:refused(flaw)) { flaw.culprit() } else { none }
+
 // The room, with a button over each square. Tab stops at one of them, and the arrows reach the
 // rest.
 pub view Bench() {
@@ -44,7 +46,7 @@ pub view Bench() {
     Window.focus("square-{next}")
   }
 
-  <StillBoard room={drafting.room}/>
+  <StillBoard room={drafting.room} marked={@culprit?.at}/>
   <div
     class="squares"
     role="toolbar"
@@ -61,7 +63,7 @@ pub view Bench() {
         tabindex={if i == @cursor { 0 } else { -1 }}
         aria-label="{narration.place(layout.squares[i])}: {described(tile)}"
         on.focus={@cursor = i}
-        on.click={drafting.paint(i)}
+        on.click={drafting.use_brush(i)}
       ></button>
     }
   </div>
@@ -81,6 +83,12 @@ fn described(tile: Tile) -> Text {
 pub view Notice() {
   if drafting.remark is some(remark) {
     <span>{remark}</span>
+  } else if drafting.check.running {
+    <span><span class="spinner" aria-hidden="true"></span>" Checking…"</span>
+  } else if drafting.verdict is some(:passed(passed)) {
+    <span class="passed">"There's a way out, and the par is {passed.par}."</span>
+  } else if drafting.verdict is some(:refused(flaw)) {
+    <span class="refused">{narration.flaw(flaw)}</span>
   } else {
     <span class="tip">
       "Choose what to put down, and then a square. "
@@ -98,6 +106,18 @@ pub view Tools() {
       on.click={drafting.take_back()}
     >
       <Icon name={icons.undo_2}/>"Undo"
+    </button>
+    <button id="check" class.primary={drafting.verdict is none} on.click={drafting.check()}>
+      <Icon name={icons.search_check}/>"Check"
+    </button>
+    <button
+      disabled={not drafting.check.running}
+      on.click={
+        drafting.stop_check()
+        Window.focus("check")
+      }
+    >
+      <Icon name={icons.circle_stop}/>"Stop"
     </button>
   </div>
 }

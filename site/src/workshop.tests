@@ -92,10 +92,10 @@ test "a room can be drawn by keyboard alone" {
   tab.focus(square_at(1, 1))
   for key in ["up", "right", "right", "down", "enter"] { tab.press(key) }
 
-  // Tab goes by Undo and the grounds to the endings, their panel and its nouns.
-  for key in ["tab", "tab", "tab", "left", "tab", "tab", "down"] { tab.press(key) }
+  // Tab goes by Undo, Check and the grounds to the endings, their panel and its nouns.
+  for key in ["tab", "tab", "tab", "tab", "left", "tab", "tab", "down"] { tab.press(key) }
   expect tab.texts(css(".meaning .name")) == ["hare"]
-  for _ in 0..6 {
+  for _ in 0..7 {
     if not tab.is_focused(square_at(3, 2)) { tab.press("shift+tab") }
   }
 
