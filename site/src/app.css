@@ -39,6 +39,9 @@ h2 small {
   text-transform: uppercase;
 }
 
+bdi { white-space: pre-wrap; overflow-wrap: anywhere }
+.room-heading .row { flex: none; gap: 0.3rem }
+
 .verse { margin: 0; color: var(--faded); font: italic 1.05rem/1.3 var(--font-heading); text-align: end }
 .verse span { display: block }
 

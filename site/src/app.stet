@@ -6,6 +6,7 @@ import ./commands
 import ./dialogs { Dialogs }
 import ./game
 import ./levels
+import ./made { MadeRoom }
 import ./narration
 import ./outcome { Outcome }
 import ./palette { Palette }
@@ -41,11 +42,14 @@ view Page() {
 }
 
 view Playing() {
+  chapter = if game.place is :journey(index) { levels.chapter_of(index).name } else { "made" }
+
   <main>
-    <RoomHeading/>
-    <div class="stage" data-chapter={levels.chapter_of(game.level_index).name}>
-      <Board/><Outcome/>
-    </div>
+    match game.place {
+      :journey(index) => <RoomHeading index={index}/>
+      :made(made) => <MadeRoomHeading made={made}/>
+    }
+    <div class="stage" data-chapter={chapter}><Board/><Outcome/></div>
     <Notice/>
     <aside class="panel" aria-label="Spells">
       <Tally/>
@@ -65,19 +69,34 @@ view Making() {
   </main>
 }
 
-view RoomHeading() {
+view RoomHeading(index: Int) {
+  level = levels.all[index]
+
   <hgroup class="room-heading">
-    <h2><small>"Room {game.level_index + 1} of {levels.all.size}"</small>" {game.level.title}"</h2>
+    <h2><small>"Room {index + 1} of {levels.all.size}"</small>" {level.title}"</h2>
     <p class="verse">
-      for i, line in game.level.verse key i { <span>"{line} "</span> }
+      for i, line in level.verse key i { <span>"{line} "</span> }
     </p>
   </hgroup>
 }
 
+view MadeRoomHeading(made: MadeRoom) {
+  <div class="room-heading">
+    <h2><small>"A made room"</small>" " <bdi>{made.title}</bdi></h2>
+    <div class="row">
+      <button class="ghost" on.click={screens.show_workshop()}>
+        <Icon name={icons.hammer}/>"Workshop"
+      </button>
+    </div>
+  </div>
+}
+
 view Notice() {
+  tip = if game.place is :journey(index) { levels.all[index].tip } else { none }
+
   <p class="notice" role="status" class.refused={game.notice is :refused(_)}>
     match game.notice {
-      :tip => if game.status == :playing { <span class="tip">{game.level.tip else ""}</span> }
+      :tip => if game.status == :playing { <span class="tip">{tip else ""}</span> }
       :told(news) => <span>{news}</span>
       :hint(hint) => <span class="hint">{hint.wording(game.room)}</span>
       :refused(refusal) => <span key={game.notices_shown}>{narration.refusal(refusal)}</span>
@@ -87,7 +106,7 @@ view Notice() {
 
 view Tally() {
   <p class="tally">
-    <b>{game.room.spells.size.with_noun("spell", "spells")}</b>" cast · par {game.level.par}"
+    <b>{game.room.spells.size.with_noun("spell", "spells")}</b>" cast · par {game.par}"
   </p>
 }
 

@@ -12,7 +12,7 @@ import ./things { Square, Thing }
 pub view Board() {
   <svg
     class="board"
-    key={game.level_index}
+    key={game.place}
     viewBox="-20 -40 840 560"
     role="img"
     aria-label={@description}

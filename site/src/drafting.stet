@@ -4,6 +4,7 @@ import storage
 import extra/undo
 import ./blueprint { Blueprint, Brush }
 import ./checking { Check, Verdict }
+import ./made { MadeRoom }
 import ./narration
 import ./pacing
 import ./room { Room }
@@ -42,6 +43,12 @@ pub var verdict: Verdict? = none
 
 // A verdict is never shown for any squares but its own.
 tested claim if @verdict is not none { @under_check == @draft.blueprint }
+
+// The draft, once it has both a title and a par.
+pub live finished: MadeRoom? = match (@title, @verdict) {
+  (some(title), some(:passed(passed))) => MadeRoom { title, passed }
+  else => none
+}
 
 pub fn choose(chosen: Brush) { @brush = chosen }
 

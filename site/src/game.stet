@@ -1,7 +1,9 @@
 // The room that's being played, and what the player can do in it.
 import extra/undo
+import ./checking
 import ./hints { Hint }
 import ./levels
+import ./made { MadeRoom }
 import ./narration
 import ./pacing
 import ./progress
@@ -16,15 +18,27 @@ const step_time = 110ms
 
 pub type Notice = tip | told(Text) | refused(Refusal) | hint(Hint)
 
-pub var level_index = progress.last_room()
-pub live level = levels.all[@level_index]
+// One of the eighteen, or a room that a player has made.
+pub type Place = journey(index: Int) | made(MadeRoom)
 
-pub var room = levels.all[@level_index].room()
+pub var place = Place.journey(progress.last_room())
+
+pub live par = match @place {
+  :journey(index) => levels.all[index].par
+  :made(made) => made.passed.par
+}
+
+live fresh_room = match @place {
+  :journey(index) => levels.all[index].room()
+  :made(made) => Room(made.blueprint().layout())
+}
+
+pub var room = @fresh_room
 pub live status = @room.status()
 
 var history = undo.History<Room>.new()
 pub live can_undo = @history.can_undo()
-pub live can_restart = @room != @level.room()
+pub live can_restart = @room != @fresh_room
 
 pub var notice = Notice.tip
 
@@ -47,12 +61,12 @@ pub live chosen: Rhyme? = {
   on_offer.min_by(thing => thing.noun.rhyme == Noun.door.rhyme)?.noun.rhyme
 }
 
-pub fn enter(index: Int) {
-  @level_index = index
-  (@room, @picked) = (@level.room(), none)
+pub fn enter(next: Place) {
+  @place = next
+  (@room, @picked) = (@fresh_room, none)
   @history.clear()
   announce(:tip)
-  progress.remember_room(@level)
+  if next is :journey(index) { progress.remember_room(levels.all[index]) }
 }
 
 pub fn choose(rhyme: Rhyme) { @picked = rhyme }
@@ -130,7 +144,7 @@ pub fn take_back() {
 pub fn restart() {
   if not @can_restart { return }
   @history.record(@room)
-  (@room, @picked) = (@level.room(), none)
+  (@room, @picked) = (@fresh_room, none)
   announce(:tip)
 }
 
@@ -146,8 +160,9 @@ pub action find_hint() {
   walk.stop()
   @notice = :told("Thinking…")
 
-  // The search needs no limit, since it visits each position once, and the next move stops it.
-  var search = Search(@room)
+  // The eighteen need no limit, since they're small enough, and the next move stops the search.
+  limit = if @place is :made(_) { some(checking.max_positions) } else { none }
+  var search = Search(@room, max_positions: limit)
   verdict = await pacing.until_answered(() => search.advance(1))
   @notice = match verdict {
     :solved(plan) => :hint(hints.from_plan(plan))
@@ -165,7 +180,7 @@ fn notice_while_walking() -> Notice {
 fn finish_if_out() {
   if @status != :escaped { return }
 
-  progress.record(@level, @room.spells.size)
+  if @place is :journey(index) { progress.record(levels.all[index], @room.spells.size) }
   if @notice is :hint(_) { @notice = :tip }
 }
 

@@ -192,6 +192,18 @@ pub fn run_check(tab: BrowserTab) -> Text {
   tab.texts(css(".notice")).join("")
 }
 
+// The ticket's room: room 1 with a hat at the top right, whose par is 2.
+pub const hat_room = made_from(1, [(:thing(:hat), 7, 1)])
+pub const hat_room_solution = "rr at>og r og>ole rrrr"
+
+// Makes and checks that room, starting in the Workshop.
+pub fn make_hat_room(tab: BrowserTab, title: Str) {
+  start_from(tab, "1. A Cat and a Bat")
+  paint(tab, :thing(:hat), 7, 1)
+  tab.type("Title", title)
+  expect run_check(tab) == "There's a way out, and the par is 2."
+}
+
 // Reads the forty squares back from the picture of the room, in the game or in the Workshop.
 pub fn tiles_shown(tab: BrowserTab) -> List<Tile> {
   layout.squares.map(square => {

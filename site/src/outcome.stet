@@ -23,23 +23,30 @@ pub view Outcome() {
 
 view Escape() {
   spells = game.room.spells.size
-  par = game.level.par
-  next = progress.all_scores.next_unsolved(levels.all, game.level_index)
+  par = game.par
+
+  // A made room is no part of the journey, so it leads nowhere and lifts no curse.
+  next = match game.place {
+    :journey(index) => progress.all_scores.next_unsolved(levels.all, index)
+    :made(_) => none
+  }
+
+  is_lifted = game.place is :journey(_) and next is none
 
   <Card>
     <div class="prize"><Stars earned={scores.stars(spells, par)}/></div>
     <h3>
-      if next is none { "The curse is lifted!" } else { "Through the door!" }
+      if is_lifted { "The curse is lifted!" } else { "Through the door!" }
     </h3>
     <p>
       "You cast {spells.with_noun("spell", "spells")}. "
       if spells <= par { "It can't be done in fewer." } else { "It can be done in {par}." }
     </p>
-    if next is none { <Farewell/> }
+    if is_lifted { <Farewell/> }
     <div class="row">
       <button on.click={game.restart()}>"Play again"</button>
       if next is some(index) {
-        <button class="primary" autofocus on.click={game.enter(index)}>"Next room"</button>
+        <button class="primary" autofocus on.click={game.enter(:journey(index))}>"Next room"</button>
       } else {
         <button class="primary" autofocus on.click={dialogs.open(:rooms)}>"See all rooms"</button>
       }

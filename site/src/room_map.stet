@@ -40,7 +40,7 @@ pub view RoomMap(on.enter) {
 
 view RoomButton(index: Int, on.enter) {
   level = levels.all[index]
-  is_current = index == game.level_index
+  is_current = game.place == :journey(index)
 
   <button
     class="plain"
@@ -48,7 +48,7 @@ view RoomButton(index: Int, on.enter) {
     autofocus={is_current}
     on.click={
       // Going back to the room that's in play keeps what's been done there.
-      if not is_current { game.enter(index) }
+      if not is_current { game.enter(:journey(index)) }
       screens.show_game()
       on.enter()
     }

@@ -55,3 +55,9 @@ input {
   .heading button { grid-row: 1; height: 2rem; min-height: 0; padding-inline: 0.4rem }
   input { grid-column: 1 / -1; font-size: 1.1rem }
 }
+
+/* On a phone the tools take one row, so that the palette stays near the room. */
+@media (max-width: 50rem) {
+  .tools { grid-template-columns: repeat(6, minmax(0, 1fr)); gap: 0.25rem }
+  .tools button { flex-direction: column; gap: 0.1rem; height: auto; padding: 0.35rem 0; font-size: 0.78rem }
+}

@@ -4,6 +4,7 @@ import ./blueprint { Tile }
 import ./board { StillBoard }
 import ./dialogs
 import ./drafting
+import ./game
 import ./layout
 import ./narration
 import ./screens
@@ -98,6 +99,11 @@ pub view Notice() {
 }
 
 pub view Tools() {
+  fn play() {
+    game.enter(:made(drafting.finished else return))
+    screens.show_game()
+  }
+
   <div class="tools">
     <button
       disabled={not drafting.can_undo}
@@ -118,6 +124,13 @@ pub view Tools() {
       }
     >
       <Icon name={icons.circle_stop}/>"Stop"
+    </button>
+    <button
+      disabled={drafting.finished is none}
+      class.primary={drafting.finished is not none}
+      on.click={play()}
+    >
+      <Icon name={icons.play}/>"Play"
     </button>
   </div>
 }
