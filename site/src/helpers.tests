@@ -1,8 +1,10 @@
 import random
 import test_tabs { BrowserTab, becomes_true, css, role }
 import ./blueprint { Blueprint, Brush, Tile }
+import ./checking { Check }
 import ./layout
 import ./levels
+import ./made { MadeRoom }
 import ./room { Room, Step }
 import ./route
 import ./solver { Move }
@@ -44,17 +46,23 @@ pub fn follow(edit room: Room, move: Move) {
 // A copy of one of the eighteen, or an empty floor for 0, with some squares painted. Columns and
 // rows count from 1.
 pub fn made_from(number: Int, strokes: [(Brush, Int, Int)]) -> Blueprint {
-  var made = if number == 0 {
+  var drawn = if number == 0 {
     blueprint.empty_floor
   } else {
     blueprint.copy_of(levels.all[number - 1].layout())
   }
 
   for (brush, column, row) in strokes {
-    made = made.painted((row - 1) * 8 + column - 1, brush) catch _ { panic("it doesn't fit") }
+    drawn = drawn.painted((row - 1) * 8 + column - 1, brush) catch _ { panic("it doesn't fit") }
   }
 
-  made
+  drawn
+}
+
+pub fn checked(title: Str, drawn: Blueprint) -> MadeRoom {
+  var check = Check(drawn)
+  some(:passed(passed)) = check.advance(1_000_000) else panic("it doesn't pass")
+  MadeRoom { title, passed }
 }
 
 // Seven things to push around an open floor, and a door that's walled in.

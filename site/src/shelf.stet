@@ -1,0 +1,111 @@
+// The rooms under "My rooms", and the best scores in made rooms.
+import json { Json }
+import ./blueprint { Blueprint }
+import ./checking { Passed }
+import ./made { Design, MadeRoom }
+import ./words { Noun }
+
+// `id` is that of the draft that was saved. `par` is only for the list to show, and was found when
+// the book had `book_size` nouns.
+pub data Entry { key id: Text, design: Design, par: Int, book_size: Int }
+pub Entry is Json
+
+// A new noun allows new spells, which may be a shorter way out.
+pub fn Entry.known_par(self) -> Int? {
+  if @book_size == Noun.all.size { @par } else { none }
+}
+
+pub type Shelf {
+  pub readonly entries: List<Entry> = [],
+  pub readonly best: Map<Blueprint, Size> = Map(),
+}
+  // No layout is ever listed twice.
+  claim every i, a in @entries {
+    every j, b in @entries {
+      i == j or (a.design.blueprint != b.design.blueprint and a.id != b.id)
+    }
+  }
+
+pub Shelf is Json
+
+pub fn Shelf.new() -> Shelf { Shelf {} }
+
+// What saving a room does. The last two have the position of the entry that changes.
+pub type Saving = adds | renames(Size) | replaces(Size)
+
+pub fn Shelf.saving(self, id: Str, blueprint: Blueprint) -> Saving {
+  if @entries.find_where(it => it.design.blueprint == blueprint) is some(i) { return :renames(i) }
+  if @entries.find_where(it => it.id == id) is some(i) { :replaces(i) } else { :adds }
+}
+
+pub fn Shelf.save(edit self, id: Str, room: MadeRoom) {
+  spec was_listed = (old @entries).any(it => it.design.blueprint == room.passed.blueprint)
+  spec is_edit = (old @entries).any(it => it.id == id)
+
+  // The room is then listed, under its title and with its par.
+  claim any it in @entries {
+    it.design.blueprint == room.passed.blueprint
+      and it.design.title == room.title
+      and it.par == room.passed.par
+      and (was_listed or it.id == id)
+  }
+
+  // A listed layout only gets the title, an edit replaces its room, and no other room is touched.
+  claim @entries.size == (old @entries).size + if was_listed or is_edit { 0 } else { 1 }
+  claim every i, before in old @entries {
+    is_meant = if was_listed {
+      before.design.blueprint == room.passed.blueprint
+    } else {
+      before.id == id
+    }
+
+    if is_meant {
+      @entries[i].id == before.id and @entries[i].design.blueprint == room.passed.blueprint
+    } else {
+      @entries[i] == before
+    }
+  }
+
+  claim identical(@best, old @best)
+
+  entry = Entry { id, design: room.design(), par: room.passed.par, book_size: Noun.all.size }
+  match @saving(id, room.blueprint()) {
+    :adds => @entries.push(entry)
+    :renames(i) => @entries[i] = Entry { ..entry, id: @entries[i].id }
+    :replaces(i) => @entries[i] = entry
+  }
+}
+
+// Brings a listed room's par up to date with a check that has just been made.
+pub fn Shelf.update_par(edit self, passed: Passed) {
+  claim @entries.size == (old @entries).size and identical(@best, old @best)
+  claim every i, before in old @entries {
+    @entries[i].design == before.design
+      and @entries[i].par
+        == if before.design.blueprint == passed.blueprint { passed.par } else { before.par }
+  }
+
+  i = @entries.find_where(it => it.design.blueprint == passed.blueprint) else return
+  @entries[i] = Entry { ..@entries[i], par: passed.par, book_size: Noun.all.size }
+}
+
+pub fn Shelf.delete(edit self, blueprint: Blueprint) {
+  claim @entries == (old @entries).filter(it => it.design.blueprint != blueprint)
+  claim every other: Blueprint {
+    @best.get(other) == if other == blueprint { none } else { (old @best).get(other) }
+  }
+
+  @entries.retain(it => it.design.blueprint != blueprint)
+  _ = @best.swap_remove(blueprint)
+}
+
+pub fn Shelf.record(edit self, blueprint: Blueprint, spells: Size) {
+  claim @best.get(blueprint) == min(spells, (old @best).get(blueprint) else spells)
+  claim every other: Blueprint {
+    if other != blueprint { @best.get(other) == (old @best).get(other) }
+  }
+
+  claim @entries == old @entries
+
+  @best[blueprint] = min(spells, @best.get(blueprint) else spells)
+}

@@ -1,0 +1,54 @@
+import ./helpers { checked, made_from }
+
+// Lists the shelf as in "a: First, par 1, best 2".
+fn listing(shelf: Shelf) -> List<Text> {
+  shelf.entries.map(it => {
+    best = if shelf.best.get(it.design.blueprint) is some(spells) { ", best {spells}" } else { "" }
+    "{it.id}: {it.design.title}, par {it.par}{best}"
+  })
+}
+
+// Room 1 with a score of 2 and then a worse one, and room 8 with none.
+fn two_rooms() -> Shelf {
+  var shelf = Shelf()
+  shelf.save("a", checked("First", made_from(1, [])))
+  shelf.save("b", checked("Second", made_from(8, [])))
+  for spells in [2, 5] { shelf.record(made_from(1, []), spells) }
+  shelf
+}
+
+test "saving a layout that's listed only renames it, whichever draft it comes from" {
+  var shelf = two_rooms()
+  shelf.save(each("a", "b", "c"), checked("New", made_from(1, [])))
+  expect listing(shelf) == ["a: New, par 1, best 2", "b: Second, par 2"]
+}
+
+test "saving an edit replaces the room, and moving just the traveler starts its score afresh" {
+  var shelf = two_rooms()
+  shelf.save("a", checked("First", made_from(1, [(:traveler, 2, 3)])))
+  expect listing(shelf) == ["a: First, par 1", "b: Second, par 2"]
+}
+
+test "two rooms can have the same title" {
+  var shelf = two_rooms()
+  shelf.save("c", checked("First", made_from(2, [])))
+  expect listing(shelf) == ["a: First, par 1, best 2", "b: Second, par 2", "c: First, par 1"]
+}
+
+test "a deleted room takes its score with it" {
+  var shelf = two_rooms()
+  shelf.delete(made_from(1, []))
+  shelf.save("c", checked("Again", made_from(1, [])))
+  expect listing(shelf) == ["b: Second, par 2", "c: Again, par 1"]
+}
+
+test "a par that was found with a smaller book isn't known until the room is checked again" {
+  saved = json.encode(two_rooms())
+  var shelf = json.decode<Shelf>(
+    saved.replace(`"par":2,"book_size":` + "{Noun.all.size}", `"par":3,"book_size":61`)
+  )
+
+  expect shelf.entries.map(it => it.known_par()) == [some(1), none]
+  shelf.update_par(checked("Any", made_from(8, [])).passed)
+  expect shelf == two_rooms()
+}
