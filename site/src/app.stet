@@ -8,6 +8,7 @@ import ./game
 import ./levels
 import ./made { MadeRoom }
 import ./narration
+import ./opening { Opening }
 import ./outcome { Outcome }
 import ./palette { Palette }
 import ./screens
@@ -37,6 +38,7 @@ view Page() {
     </header>
     if screens.is_in_workshop { <Making/> } else { <Playing/> }
     <Dialogs/>
+    <Opening/>
     <tooltips.Tooltips/>
   </div>
 }

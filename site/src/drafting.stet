@@ -1,24 +1,30 @@
 // The room that's being made, and what the player can do to it.
 import json { Json }
+import page
 import storage
 import extra/undo
 import ./blueprint { Blueprint, Brush }
 import ./checking { Check, Verdict }
+import ./keeping
 import ./made { MadeRoom }
 import ./narration
 import ./pacing
 import ./room { Room }
+import ./shelf { Entry }
 import ./titles { Title }
 
 pub const untitled = "Untitled"
 
-// The title is whatever has been typed, so it may be empty or too long.
-pub data Draft { title: Text, blueprint: Blueprint }
+// A draft is an edit of the saved room that has its id, if there is one. The title is whatever has
+// been typed, so it may be empty or too long.
+pub data Draft { id: Text, title: Text, blueprint: Blueprint }
 pub Draft is Json
+
+var first_id = page.uuid()
 
 live saved_draft = storage.slot(
   "draft",
-  Draft { title: untitled, blueprint: blueprint.empty_floor },
+  Draft { id: @first_id, title: untitled, blueprint: blueprint.empty_floor },
   on.outside_change: follow_other_tab(),
 )
 
@@ -68,7 +74,13 @@ pub fn retitle(typed: Str) {
 }
 
 pub fn start_afresh(model_title: Str, model: Blueprint) {
-  change_to(Draft { title: model_title, blueprint: model })
+  change_to(Draft { id: page.uuid(), title: model_title, blueprint: model })
+}
+
+// It's checked at once, so that it's ready to be saved under a new title.
+pub fn start_editing(entry: Entry) {
+  change_to(Draft { id: entry.id, title: entry.design.title, blueprint: entry.design.blueprint })
+  check()
 }
 
 pub fn take_back() {
@@ -89,6 +101,8 @@ pub fn stop_check() {
   check.stop()
   @remark = "The check was stopped."
 }
+
+pub fn save() { @remark = keeping.save(@draft.id, @finished else return) }
 
 fn change_to(next: Draft) {
   if next != @draft { @history.record(@draft) }

@@ -1,9 +1,11 @@
 // The room that's being played, and what the player can do in it.
 import extra/undo
+import ./blueprint { Blueprint }
 import ./checking
 import ./hints { Hint }
 import ./levels
 import ./made { MadeRoom }
+import ./my_rooms
 import ./narration
 import ./pacing
 import ./progress
@@ -67,6 +69,13 @@ pub fn enter(next: Place) {
   @history.clear()
   announce(:tip)
   if next is :journey(index) { progress.remember_room(levels.all[index]) }
+}
+
+pub fn is_in(blueprint: Blueprint) -> Bool { @place is :made(made) and made.blueprint() == blueprint }
+
+// If that's the room in play, it takes the new title, and keeps what's been done in it.
+pub fn follow_renaming(renamed: MadeRoom) {
+  if is_in(renamed.blueprint()) { @place = :made(renamed) }
 }
 
 pub fn choose(rhyme: Rhyme) { @picked = rhyme }
@@ -180,7 +189,11 @@ fn notice_while_walking() -> Notice {
 fn finish_if_out() {
   if @status != :escaped { return }
 
-  if @place is :journey(index) { progress.record(levels.all[index], @room.spells.size) }
+  match @place {
+    :journey(index) => progress.record(levels.all[index], @room.spells.size)
+    :made(made) => my_rooms.record(made.blueprint(), @room.spells.size)
+  }
+
   if @notice is :hint(_) { @notice = :tip }
 }
 

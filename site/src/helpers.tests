@@ -231,3 +231,32 @@ pub fn tiles_shown(tab: BrowserTab) -> List<Tile> {
     }
   })
 }
+
+// Lists "My rooms", as in "Hats Off, par 2, 3 stars".
+pub fn saved_rooms(tab: BrowserTab) -> List<Text> {
+  tab.click("Rooms")
+  listed = List.filled_by(tab.count(css(".mine li")), i => {
+    item = ".mine li:nth-child({i + 1})"
+    "{tab.texts(css("{item} b, {item} small")).join(", ")}, {tab.count(css("{item} .earned"))} stars"
+  })
+
+  tab.click("Close")
+  listed
+}
+
+pub fn play_saved(tab: BrowserTab, title: Str) {
+  tab.click("Rooms")
+  tab.click(css(".mine b", text: title))
+  wait_until_opened(tab)
+}
+
+pub fn wait_until_opened(tab: BrowserTab) {
+  expect becomes_true(60s, () => not tab.is_visible("Checking the room…"))
+}
+
+// Opens a saved room in the Workshop, and waits for its check.
+pub fn edit_saved(tab: BrowserTab, title: Str) {
+  tab.click("Rooms")
+  tab.click("Edit {title}")
+  expect becomes_true(60s, () => tab.is_enabled("Save"))
+}

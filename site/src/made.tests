@@ -36,9 +36,9 @@ test "a made room neither offers a next room nor lifts the curse" {
   expect tab.texts(css(".outcome button")) == ["Play again", "See all rooms"]
 }
 
-test "a draft can't be played unless it has both a par and a title" {
+test "a draft can't be used unless it has both a par and a title" {
   tab = open_tab("/#workshop")
-  uses = ["Play"]
+  uses = ["Play", "Save"]
   expect uses.all(it => tab.is_disabled(it))
   make_hat_room(tab, "")
   expect uses.all(it => tab.is_disabled(it))

@@ -5,6 +5,10 @@ section { margin: 0.5rem 0 0 }
 h3 { margin: 0 0.5rem 0.2rem; font: italic 1.15rem var(--font-heading) }
 ul { display: grid; grid-template-columns: repeat(6, minmax(0, 1fr)); gap: 0.3rem; margin: 0; padding: 0; list-style: none }
 li { margin: 0 }
+.mine { outline: none }
+.mine li { display: grid; grid-template: 1fr auto / minmax(0, 1fr) }
+.actions { display: flex; justify-content: space-evenly }
+.actions button { min-width: 0; flex: 0 1 auto }
 
 .plain {
   display: grid;
@@ -22,7 +26,7 @@ li { margin: 0 }
 
 .plain:hover { background: var(--raised) }
 .plain[aria-current="true"] { border-color: var(--gold) }
-b { font: bold 0.95rem/1.15 var(--font-heading) }
+b { font: bold 0.95rem/1.15 var(--font-heading); white-space: pre-wrap; overflow-wrap: anywhere }
 small { display: flex; justify-content: space-between; align-items: center; color: var(--faded) }
 
 svg { width: 100%; height: auto; border-radius: 8px; background: var(--wall) }

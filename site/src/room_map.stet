@@ -6,10 +6,13 @@ import ./drafting
 import ./game
 import ./layout
 import ./levels { Chapter }
+import ./my_rooms
+import ./opening
 import ./progress
 import ./room { Room }
 import ./scores
 import ./screens
+import ./shelf { Entry }
 import ./stars { Stars }
 
 pub view RoomMap(on.enter) {
@@ -36,6 +39,57 @@ pub view RoomMap(on.enter) {
       </ul>
     </section>
   }
+  <section class="mine" data-chapter="made" tabindex="-1">
+    <h3>"My rooms"</h3>
+    if my_rooms.shelf.entries.is_empty() {
+      <p class="note">"Rooms that you save, from the Workshop or a link, are kept here."</p>
+    }
+    <ul>
+      for entry in my_rooms.shelf.entries {
+        <li><SavedRoom entry={entry} on.enter={on.enter()}/></li>
+      }
+    </ul>
+  </section>
+}
+
+view SavedRoom(entry: Entry, on.enter) {
+  (title, drawn) = (entry.design.title, entry.design.blueprint)
+  is_current = game.place is :made(made) and made.design() == entry.design
+
+  <button
+    class="plain"
+    aria-current={is_current}
+    autofocus={is_current}
+    on.click={
+      if is_current { screens.show_game() } else { opening.open(entry.design) }
+      on.enter()
+    }
+  >
+    <Miniature room={Room(drawn.layout())}/>
+    <b>{title}</b>
+    <small>
+      if entry.known_par() is some(par) {
+        best = my_rooms.shelf.best.get(drawn)
+        <Stars earned={best.map(spells => scores.stars(spells, par)) else 0}/>"par {par}"
+      } else {
+        "Open it to see its par"
+      }
+    </small>
+  </button>
+  <div class="actions">
+    <button
+      class="ghost icon"
+      aria-label="Edit {title}"
+      data-tip="Edit"
+      on.click={
+        drafting.start_editing(entry)
+        screens.show_workshop()
+        on.enter()
+      }
+    >
+      <Icon name={icons.pencil}/>
+    </button>
+  </div>
 }
 
 view RoomButton(index: Int, on.enter) {
@@ -77,6 +131,13 @@ pub view StartingPoints(on.start) {
       <li data-chapter={levels.chapter_of(index).name}>
         <button class="plain" on.click={start(level.title, blueprint.copy_of(level.layout()))}>
           <Miniature room={level.room()}/><b>"{index + 1}. {level.title}"</b>
+        </button>
+      </li>
+    }
+    for entry in my_rooms.shelf.entries {
+      <li data-chapter="made">
+        <button class="plain" on.click={start(entry.design.title, entry.design.blueprint)}>
+          <Miniature room={Room(entry.design.blueprint.layout())}/><b>{entry.design.title}</b>
         </button>
       </li>
     }

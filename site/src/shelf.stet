@@ -20,6 +20,7 @@ pub type Shelf {
   pub readonly best: Map<Blueprint, Size> = Map(),
 }
   // No layout is ever listed twice.
+  // allow(slow-guard): it's only read from the player's own storage, and they save rooms by hand.
   claim every i, a in @entries {
     every j, b in @entries {
       i == j or (a.design.blueprint != b.design.blueprint and a.id != b.id)
@@ -86,7 +87,8 @@ pub fn Shelf.update_par(edit self, passed: Passed) {
   }
 
   i = @entries.find_where(it => it.design.blueprint == passed.blueprint) else return
-  @entries[i] = Entry { ..@entries[i], par: passed.par, book_size: Noun.all.size }
+  edit entry = @entries[i]
+  (entry.par, entry.book_size) = (passed.par, Noun.all.size)
 }
 
 pub fn Shelf.delete(edit self, blueprint: Blueprint) {

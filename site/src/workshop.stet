@@ -6,6 +6,7 @@ import ./dialogs
 import ./drafting
 import ./game
 import ./layout
+import ./my_rooms
 import ./narration
 import ./screens
 import ./things { Direction }
@@ -88,6 +89,9 @@ pub view Notice() {
     <span><span class="spinner" aria-hidden="true"></span>" Checking…"</span>
   } else if drafting.verdict is some(:passed(passed)) {
     <span class="passed">"There's a way out, and the par is {passed.par}."</span>
+    if my_rooms.shelf.saving(drafting.draft.id, passed.blueprint) is :replaces(i) {
+      <span class="tip">" Saving replaces “{my_rooms.shelf.entries[i].design.title}”."</span>
+    }
   } else if drafting.verdict is some(:refused(flaw)) {
     <span class="refused">{narration.flaw(flaw)}</span>
   } else {
@@ -131,6 +135,9 @@ pub view Tools() {
       on.click={play()}
     >
       <Icon name={icons.play}/>"Play"
+    </button>
+    <button disabled={drafting.finished is none} on.click={drafting.save()}>
+      <Icon name={icons.bookmark_plus}/>"Save"
     </button>
   </div>
 }

@@ -1,0 +1,117 @@
+import test_tabs { BrowserTab, css, open_tab, role }
+import ./helpers {
+  edit_saved, enter_room, hat_room, hat_room_solution, made_from, make_hat_room, paint, play,
+  play_saved, run_check, saved_rooms, start_from, tiles_shown,
+}
+
+with test_tabs
+
+// The hat room has been saved under `title`, and left at par.
+fn tab_with_stars(title: Str) -> BrowserTab {
+  tab = open_tab("/#workshop")
+  make_hat_room(tab, title)
+  tab.click("Save")
+  play_saved(tab, title)
+  play(tab, hat_room_solution)
+  tab
+}
+
+test "a saved room has its own stars, even under the title of one of the eighteen" {
+  tab = tab_with_stars("A Cat and a Bat")
+  tab.reload()
+  expect saved_rooms(tab) == ["A Cat and a Bat, par 2, 3 stars"]
+  tab.click("Rooms")
+  expect tab.texts(css(".total")) == ["0 of 54 stars"]
+  expect tab.count(css("[data-chapter=first_words] .earned")) == 0
+  tab.click(css("dialog b", text: "1. A Cat and a Bat"))
+  expect tiles_shown(tab) == made_from(1, []).tiles
+  expect tab.texts(css(".tally")) == ["0 spells cast · par 1"]
+}
+
+test "renaming keeps the stars, and a changed square replaces the room and starts afresh" {
+  tab = tab_with_stars("A Cat and a Bat")
+  edit_saved(tab, "A Cat and a Bat")
+  tab.type("Title", "Hats Off")
+  tab.click("Save")
+  expect saved_rooms(tab) == ["Hats Off, par 2, 3 stars"]
+
+  // The room that's in play has the new title, and is still won.
+  tab.click("Back to the game")
+  expect tab.texts(css("h2")) == ["A made room Hats Off"] and tab.is_visible("Through the door!")
+
+  edit_saved(tab, "Hats Off")
+  paint(tab, :ground(:wall), 2, 1)
+  expect run_check(tab) == "There's a way out, and the par is 2. Saving replaces “Hats Off”."
+  tab.click("Save")
+  expect saved_rooms(tab) == ["Hats Off, par 2, 0 stars"]
+  tab.click("Back to the game")
+  expect tiles_shown(tab) == hat_room.painted(1, :ground(:wall)).tiles
+}
+
+test "a changed copy of a saved room is listed beside it, and an unchanged one only renames it" {
+  tab = tab_with_stars("Hats Off")
+  tab.click("Workshop")
+  start_from(tab, "Hats Off")
+  tab.type("Title", "Renamed")
+  _ = run_check(tab)
+  tab.double_click("Save")
+  expect saved_rooms(tab) == ["Renamed, par 2, 3 stars"]
+  paint(tab, :thing(:gnat), 7, 1)
+  tab.type("Title", "Gnat")
+  _ = run_check(tab)
+  tab.click("Save")
+  expect saved_rooms(tab) == ["Renamed, par 2, 3 stars", "Gnat, par 1, 0 stars"]
+}
+
+test "a copy of one of the eighteen shares no score with it, in either direction" {
+  tab = open_tab("/")
+  play(tab, "oar>ate ate>oar at>oat rrrrrrr")
+  scores = tab.stored(:local, "scores")
+  tab.visit("/#workshop")
+  start_from(tab, "1. A Cat and a Bat")
+  _ = run_check(tab)
+  tab.click("Save")
+  expect saved_rooms(tab) == ["A Cat and a Bat, par 1, 0 stars"]
+  tab.click("Play")
+  play(tab, "at>oat rrrrrrr")
+  expect saved_rooms(tab) == ["A Cat and a Bat, par 1, 3 stars"]
+  expect scores is not none and tab.stored(:local, "scores") == scores
+}
+
+fn tamper(tab: BrowserTab, was: Str, now: Str) {
+  saved = tab.stored(:local, "my_rooms") else panic("nothing is saved")
+  expect saved.contains(was)
+  tab.store(:local, "my_rooms", saved.replace(was, now))
+}
+
+test "a saved room is checked afresh when it's opened, so a stale par is put right" {
+  tab = tab_with_stars("Hats Off")
+  enter_room(tab, "2. Overgrown")
+  tamper(tab, `"par":2,"book_size":`, `"par":3,"book_size":1`)
+  expect saved_rooms(tab) == ["Hats Off, Open it to see its par, 0 stars"]
+  play_saved(tab, "Hats Off")
+  expect tab.texts(css(".tally")) == ["0 spells cast · par 2"]
+  expect saved_rooms(tab) == ["Hats Off, par 2, 3 stars"]
+}
+
+test "a saved room that has no way out can't be played" {
+  tab = tab_with_stars("Hats Off")
+  enter_room(tab, "2. Overgrown")
+  tamper(tab, `"hat"`, `"rat"`)
+  play_saved(tab, "Hats Off")
+  expect tab.texts(role(:alert)) == ["“Hats Off” fails the check. There's no way out of this room."]
+  tab.click("Close")
+  expect tab.texts(css("h2")) == ["Room 2 of 18 Overgrown"]
+}
+
+test "a room isn't said to be saved when storage is full" {
+  tab = open_tab("/#workshop")
+  make_hat_room(tab, "Hats Off")
+  tab.set_storage_full(true)
+  tab.click("Save")
+  expect tab.texts(css(".notice")) == ["This browser couldn't store the room."]
+  tab.set_storage_full(false)
+  tab.click("Save")
+  tab.reload()
+  expect saved_rooms(tab) == ["Hats Off, par 2, 0 stars"]
+}
