@@ -1,5 +1,6 @@
 // The Rhyming Curse: a puzzle in which things are whatever their names say.
 import icons { Icon }
+import widgets/dialog
 import widgets/tooltips
 import ./board { Board }
 import ./commands
@@ -7,6 +8,7 @@ import ./dialogs { Dialogs }
 import ./game
 import ./levels
 import ./made { MadeRoom }
+import ./my_rooms
 import ./narration
 import ./opening { Opening }
 import ./outcome { Outcome }
@@ -14,6 +16,9 @@ import ./palette { Palette }
 import ./screens
 import ./spell_panel { Inventory, SpellPicker }
 import ./workshop
+
+// Nothing deletes a saved room unless the player has said yes.
+claim before my_rooms.delete(_) { dialog.confirm returned true }
 
 view Page() {
   <div class="page dark" on.keydown={commands.press(event)}>
@@ -39,6 +44,7 @@ view Page() {
     if screens.is_in_workshop { <Making/> } else { <Playing/> }
     <Dialogs/>
     <Opening/>
+    <dialog.ConfirmDialog/>
     <tooltips.Tooltips/>
   </div>
 }

@@ -68,14 +68,26 @@ pub fn enter(next: Place) {
   (@room, @picked) = (@fresh_room, none)
   @history.clear()
   announce(:tip)
-  if next is :journey(index) { progress.remember_room(levels.all[index]) }
+  remember_place()
+}
+
+fn remember_place() {
+  match @place {
+    :journey(index) => {
+      progress.remember_room(levels.all[index])
+      my_rooms.remember_room(none)
+    }
+    :made(made) => my_rooms.remember_room(made.design())
+  }
 }
 
 pub fn is_in(blueprint: Blueprint) -> Bool { @place is :made(made) and made.blueprint() == blueprint }
 
 // If that's the room in play, it takes the new title, and keeps what's been done in it.
 pub fn follow_renaming(renamed: MadeRoom) {
-  if is_in(renamed.blueprint()) { @place = :made(renamed) }
+  if not is_in(renamed.blueprint()) { return }
+  @place = :made(renamed)
+  remember_place()
 }
 
 pub fn choose(rhyme: Rhyme) { @picked = rhyme }

@@ -1,7 +1,9 @@
 // Changes "My rooms", and keeps the room that's in play in step with it.
+import widgets/dialog
 import ./game
-import ./made { MadeRoom }
+import ./made { Design, MadeRoom }
 import ./my_rooms
+import ./progress
 
 // Returns what to tell the player.
 pub fn save(id: Str, room: MadeRoom) -> Text {
@@ -18,4 +20,19 @@ pub fn save(id: Str, room: MadeRoom) -> Text {
     :replaces(_) => "It's saved under My rooms, in place of the old layout."
     :renames(_) => "This layout is already under My rooms, and is listed with this title."
   }
+}
+
+pub action ask_to_delete(design: Design) {
+  skip if running
+
+  is_sure = await dialog.confirm(
+    "Delete “{design.title}”?",
+    detail: "The room and its stars will be gone for good.",
+    accept: "Delete",
+    is_destructive: true,
+  )
+
+  if not is_sure { return }
+  my_rooms.delete(design.blueprint)
+  if game.is_in(design.blueprint) { game.enter(:journey(progress.last_room())) }
 }

@@ -1,10 +1,15 @@
 import test_tabs { BrowserTab, css, open_tab, role }
 import ./helpers {
   edit_saved, enter_room, hat_room, hat_room_solution, made_from, make_hat_room, paint, play,
-  play_saved, run_check, saved_rooms, start_from, tiles_shown,
+  play_saved, run_check, saved_rooms, start_from, tiles_shown, wait_until_opened,
 }
 
 with test_tabs
+
+fn reload(tab: BrowserTab) {
+  tab.reload()
+  wait_until_opened(tab)
+}
 
 // The hat room has been saved under `title`, and left at par.
 fn tab_with_stars(title: Str) -> BrowserTab {
@@ -18,7 +23,7 @@ fn tab_with_stars(title: Str) -> BrowserTab {
 
 test "a saved room has its own stars, even under the title of one of the eighteen" {
   tab = tab_with_stars("A Cat and a Bat")
-  tab.reload()
+  reload(tab)
   expect saved_rooms(tab) == ["A Cat and a Bat, par 2, 3 stars"]
   tab.click("Rooms")
   expect tab.texts(css(".total")) == ["0 of 54 stars"]
@@ -110,8 +115,56 @@ test "a room isn't said to be saved when storage is full" {
   tab.set_storage_full(true)
   tab.click("Save")
   expect tab.texts(css(".notice")) == ["This browser couldn't store the room."]
+  tab.type("Title", "Hats On")
   tab.set_storage_full(false)
   tab.click("Save")
-  tab.reload()
-  expect saved_rooms(tab) == ["Hats Off, par 2, 0 stars"]
+  reload(tab)
+  expect saved_rooms(tab) == ["Hats On, par 2, 0 stars"]
+}
+
+test "a reload comes back to the made room, and not to one of the eighteen with its title" {
+  tab = tab_with_stars("Overgrown")
+  reload(tab)
+  expect tab.texts(css("h2")) == ["A made room Overgrown"] and tiles_shown(tab) == hat_room.tiles
+  tab.click("Workshop")
+  reload(tab)
+  expect tab.texts(css("h2")) == ["Workshop"]
+  enter_room(tab, "3. No Such Word")
+  reload(tab)
+  expect tab.texts(css("h2")) == ["Room 3 of 18 No Such Word"]
+}
+
+test "a room is deleted only once the player confirms, even while it's being played" {
+  tab = tab_with_stars("Hats Off")
+  tab.click("Rooms")
+  tab.click("Delete Hats Off")
+  tab.click("Cancel")
+  tab.click("Close")
+  expect saved_rooms(tab) == ["Hats Off, par 2, 3 stars"]
+
+  tab.click("Rooms")
+  tab.click("Delete Hats Off")
+  tab.click(css(".confirm-buttons .danger"))
+  tab.click("Close")
+  for _ in 0..2 {
+    expect saved_rooms(tab) == [] and tab.texts(css("h2")) == ["Room 1 of 18 A Cat and a Bat"]
+    reload(tab)
+  }
+}
+
+test "two tabs keep each other's saved rooms and scores, while one is asking about a deletion" {
+  first = tab_with_stars("Hats Off")
+  second = open_tab("/#workshop")
+  wait_until_opened(second)
+  first.click("Rooms")
+  first.click("Delete Hats Off")
+  start_from(second, "2. Overgrown")
+  _ = run_check(second)
+  second.click("Save")
+  second.click("Play")
+  play(second, "ail>oat rrrurrdr")
+  first.click(css(".confirm-buttons .danger"))
+  play(second, "r")
+  first.click("Close")
+  for tab in [first, second] { expect saved_rooms(tab) == ["Overgrown, par 1, 3 stars"] }
 }

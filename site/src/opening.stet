@@ -8,11 +8,14 @@ import ./narration
 import ./pacing
 import ./screens
 
+// To resume a room is to enter it without leaving the Workshop, if that's what is showing.
+pub type Purpose = play | resume
+
 type Stage = checking(title: Text) | refused(why: Text)
 
 var stage: Stage? = none
 
-pub action open(design: Design) {
+pub action open(design: Design, purpose: Purpose) {
   queue if running
 
   @stage = :checking(design.title)
@@ -23,14 +26,21 @@ pub action open(design: Design) {
       @stage = none
       my_rooms.update_par(passed)
       game.enter(:made(MadeRoom { title: design.title, passed }))
-      screens.show_game()
+      if purpose == :play { screens.show_game() }
     }
   }
+}
+
+task resume_last_room {
+  open(my_rooms.last_room else return, :resume)
 }
 
 fn dismiss() {
   open.stop()
   @stage = none
+
+  // A made room that wasn't resumed is no longer the one that the player is in.
+  if game.place is :journey(_) { my_rooms.remember_room(none) }
 }
 
 pub view Opening() {

@@ -4,6 +4,7 @@ import ./art/picture { Drawing }
 import ./blueprint { Blueprint }
 import ./drafting
 import ./game
+import ./keeping
 import ./layout
 import ./levels { Chapter }
 import ./my_rooms
@@ -61,7 +62,7 @@ view SavedRoom(entry: Entry, on.enter) {
     aria-current={is_current}
     autofocus={is_current}
     on.click={
-      if is_current { screens.show_game() } else { opening.open(entry.design) }
+      if is_current { screens.show_game() } else { opening.open(entry.design, :play) }
       on.enter()
     }
   >
@@ -88,6 +89,14 @@ view SavedRoom(entry: Entry, on.enter) {
       }
     >
       <Icon name={icons.pencil}/>
+    </button>
+    <button
+      class="ghost icon"
+      aria-label="Delete {title}"
+      data-tip="Delete"
+      on.click={keeping.ask_to_delete(entry.design)}
+    >
+      <Icon name={icons.trash_2}/>
     </button>
   </div>
 }
