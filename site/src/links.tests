@@ -1,0 +1,56 @@
+import ./helpers { hat_room, made_from }
+import ./titles { Title }
+import ./words { Noun }
+
+const sample = Design { title: `Zoë's <b> & "co" #1? 100% 🐐`, blueprint: hat_room }
+
+test "any title and any noun read back, from a link that needs no escaping" (
+  title: Title,
+  noun: Noun,
+) {
+  design = Design { title, blueprint: made_from(1, [(:thing(noun), 5, 1), (:thing(noun), 2, 1)]) }
+  expect read(write(design)) == design
+  expect write(design).bytes.all(c => c is 'a'..='z' | 'A'..='Z' | '0'..='9' | '-' | '_' | '=')
+}
+
+// If this fails, links that people have already sent no longer open.
+test "a link from the first version still reads" {
+  expect read(
+    "room=1x6kx3sidGl0bGUiOiJab8OrJ3MgPGI-ICYgXCJjb1wiICMxPyAxMDAlIPCfkJAiLCJibHVlcHJpbnQiOnsidGlsZXMiOlsiIyIsIi4iLCIuIiwiIyIsIn4iLCJ-Iix7ImYiOiJoYXQifSwiIyIsIi4iLCIuIiwiLiIsIiMiLCJ-IiwifiIsIi4iLCIuIiwiQCIsIi4iLCIuIix7ImYiOiJjYXQifSx7InciOiJiYXQifSwifiIsIi4iLHsiZiI6ImRvb3IifSwiLiIsIi4iLCIuIiwiIyIsIn4iLCJ-IiwiLiIsIi4iLCIjIiwiLiIsIi4iLCIjIiwifiIsIn4iLCIuIiwiIyJdfX0"
+  ) == sample
+}
+
+test "a link that's cut short anywhere is known to be damaged" {
+  whole = write(sample)
+  for size in 1..whole.size {
+    expect is_link(whole[..size])
+    expect read(whole[..size]) fails BadLink.damaged
+  }
+}
+
+test "so is one with any character changed, lost or added" {
+  whole = write(sample)
+  for at in 0..whole.size {
+    (before, after) = (whole[..at], whole[at + 1..])
+    for other in ["", "A", "z", "-", "%", "é", "{whole[at..=at]}A"] {
+      if other != whole[at..=at] { expect read("{before}{other}{after}") fails BadLink.damaged }
+    }
+  }
+}
+
+test "a whole link is refused if it doesn't hold a room that could have been made" {
+  contents = json.encode(sample)
+  (was, now) = each(
+    (`"hat"`, `"hoat"`),
+    (`"@"`, `"."`),
+    (`"#"`, `"@"`),
+    (`"@",`, `"@",".",`),
+    (`"."`, `{"f":"cog"}`),
+    (`Zoë`, "Zoë".repeat(6)),
+    (`"title"`, `"name"`),
+  )
+
+  expect read(sealed(contents.replace(was, now))) fails BadLink.not_a_room
+}
+
+expect not is_link("") and not is_link("workshop")
