@@ -1,11 +1,13 @@
 // The Rhyming Curse: a puzzle in which things are whatever their names say.
 import icons { Icon }
+import page
 import widgets/dialog
 import widgets/tooltips
 import ./board { Board }
 import ./commands
 import ./dialogs { Dialogs }
 import ./game
+import ./keeping
 import ./levels
 import ./made { MadeRoom }
 import ./my_rooms
@@ -14,6 +16,7 @@ import ./opening { Opening }
 import ./outcome { Outcome }
 import ./palette { Palette }
 import ./screens
+import ./sharing
 import ./spell_panel { Inventory, SpellPicker }
 import ./workshop
 
@@ -92,6 +95,12 @@ view MadeRoomHeading(made: MadeRoom) {
   <div class="room-heading">
     <h2><small>"A made room"</small>" " <bdi>{made.title}</bdi></h2>
     <div class="row">
+      <button class="ghost" on.click={game.tell(keeping.save(page.uuid(), made))}>
+        <Icon name={icons.bookmark_plus}/>"Save"
+      </button>
+      <button class="ghost" on.click={sharing.share(made)}>
+        <Icon name={icons.share_2}/>"Share"
+      </button>
       <button class="ghost" on.click={screens.show_workshop()}>
         <Icon name={icons.hammer}/>"Workshop"
       </button>

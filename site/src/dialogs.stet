@@ -4,10 +4,12 @@ import widgets/dialog
 import ./book { Book }
 import ./help { Help }
 import ./room_map { RoomMap, StartingPoints }
+import ./sharing { Share }
 
 pub table Topic | title: Str {
   rooms         | "The rooms"
   start         | "Start from…"
+  share         | "Share this room"
   book          | "The book"
   help          | "How to play"
 }
@@ -15,6 +17,8 @@ pub table Topic | title: Str {
 var shown: Topic? = none
 
 pub fn open(topic: Topic) { @shown = topic }
+
+pub fn close() { @shown = none }
 
 pub view Dialogs() {
   if @shown is some(topic) {
@@ -28,6 +32,7 @@ pub view Dialogs() {
       match topic {
         :rooms => <RoomMap on.enter={@shown = none}/>
         :start => <StartingPoints on.start={@shown = none}/>
+        :share => <Share/>
         :book => <Book/>
         :help => <Help/>
       }

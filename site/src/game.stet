@@ -90,6 +90,8 @@ pub fn follow_renaming(renamed: MadeRoom) {
   remember_place()
 }
 
+pub fn tell(news: Str) { announce(:told(news)) }
+
 pub fn choose(rhyme: Rhyme) { @picked = rhyme }
 
 pub fn cast(to: Rhyme) {

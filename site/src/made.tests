@@ -38,7 +38,7 @@ test "a made room neither offers a next room nor lifts the curse" {
 
 test "a draft can't be used unless it has both a par and a title" {
   tab = open_tab("/#workshop")
-  uses = ["Play", "Save"]
+  uses = ["Play", "Save", "Share"]
   expect uses.all(it => tab.is_disabled(it))
   make_hat_room(tab, "")
   expect uses.all(it => tab.is_disabled(it))

@@ -1,6 +1,7 @@
 // Puts what happened into words.
 import ./blueprint { Misfit }
 import ./checking { Flaw }
+import ./links { BadLink }
 import ./physics { Hazard }
 import ./room { Room }
 import ./spells { Refusal }
@@ -98,4 +99,9 @@ pub fn flaw(found: Flaw) -> Text {
     :no_way_out => "There's no way out of this room."
     :too_tangled => "This room is too tangled to check. Fewer things to push, or more walls, would help."
   }
+}
+
+pub table bad_link(reason: BadLink) -> Str {
+  :damaged    => "The link was cut short or changed on its way here. Ask for it to be sent again."
+  :not_a_room => "The link can't be read as a room. It may be from a newer version of the game."
 }

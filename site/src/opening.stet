@@ -1,43 +1,74 @@
 // Checks a room that was written down, before anything is done with it.
+import router
 import widgets/dialog
 import ./checking { Check }
+import ./dialogs
 import ./game
+import ./links
 import ./made { Design, MadeRoom }
 import ./my_rooms
 import ./narration
 import ./pacing
 import ./screens
+import ./sharing
 
 // To resume a room is to enter it without leaving the Workshop, if that's what is showing.
-pub type Purpose = play | resume
+pub type Request = play(Design) | resume(Design) | share(Design) | follow_link(fragment: Text)
 
 type Stage = checking(title: Text) | refused(why: Text)
 
 var stage: Stage? = none
 
-pub action open(design: Design, purpose: Purpose) {
+// As the page loads, a link waits for the last room to be resumed, so a bad one changes nothing.
+pub action open(request: Request) {
   queue if running
+
+  design = match request {
+    :play(design) | :resume(design) | :share(design) => design
+    :follow_link(fragment) => links.read(fragment) catch bad {
+      @stage = :refused(narration.bad_link(bad))
+      return
+    }
+  }
 
   @stage = :checking(design.title)
   var check = Check(design.blueprint)
   match await pacing.until_answered(() => check.advance(1)) {
     :refused(flaw) => @stage = :refused("“{design.title}” fails the check. {narration.flaw(flaw)}")
-    :passed(passed) => {
-      @stage = none
-      my_rooms.update_par(passed)
-      game.enter(:made(MadeRoom { title: design.title, passed }))
-      if purpose == :play { screens.show_game() }
-    }
+    :passed(passed) => grant(request, MadeRoom { title: design.title, passed })
   }
 }
 
-task resume_last_room {
-  open(my_rooms.last_room else return, :resume)
+fn grant(request: Request, room: MadeRoom) {
+  @stage = none
+  my_rooms.update_par(room.passed)
+  if request is :share(_) { return sharing.share(room) }
+
+  game.enter(:made(room))
+  if request is :resume(_) { return }
+
+  dialogs.close()
+  screens.show_game()
+  clear_link()
+}
+
+task resume_last_room { open(:resume(my_rooms.last_room else return)) }
+
+task follow_links {
+  restart on router.fragment()
+
+  if links.is_link(router.fragment()) { open(:follow_link(router.fragment())) }
+}
+
+// Otherwise a reload would open the link again, whichever room the player had gone on to.
+fn clear_link() {
+  if links.is_link(router.fragment()) { router.replace("/") }
 }
 
 fn dismiss() {
   open.stop()
   @stage = none
+  clear_link()
 
   // A made room that wasn't resumed is no longer the one that the player is in.
   if game.place is :journey(_) { my_rooms.remember_room(none) }
@@ -46,12 +77,19 @@ fn dismiss() {
 pub view Opening() {
   match @stage {
     none => {}
-    some(:checking(title)) => <dialog.AlertDialog class="checking" aria-label="Checking" on.close={dismiss()}>
+    some(:checking(title)) => <dialog.AlertDialog
+      class="checking"
+      aria-label="Checking"
+      on.close={dismiss()}
+    >
       <h2>"Checking the room…"</h2>
       <p><span class="spinner" aria-hidden="true"></span>" " <bdi>{title}</bdi></p>
       <button on.click={dismiss()}>"Stop"</button>
     </dialog.AlertDialog>
-    some(:refused(why)) => <dialog.AlertDialog aria-label="This room can't be opened" on.close={dismiss()}>
+    some(:refused(why)) => <dialog.AlertDialog
+      aria-label="This room can't be opened"
+      on.close={dismiss()}
+    >
       <h2>"This room can't be opened"</h2>
       <p role="alert">{why}</p>
       <button class="primary" on.click={dismiss()}>"Close"</button>

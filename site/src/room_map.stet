@@ -62,7 +62,7 @@ view SavedRoom(entry: Entry, on.enter) {
     aria-current={is_current}
     autofocus={is_current}
     on.click={
-      if is_current { screens.show_game() } else { opening.open(entry.design, :play) }
+      if is_current { screens.show_game() } else { opening.open(:play(entry.design)) }
       on.enter()
     }
   >
@@ -89,6 +89,14 @@ view SavedRoom(entry: Entry, on.enter) {
       }
     >
       <Icon name={icons.pencil}/>
+    </button>
+    <button
+      class="ghost icon"
+      aria-label="Share {title}"
+      data-tip="Share"
+      on.click={opening.open(:share(entry.design))}
+    >
+      <Icon name={icons.share_2}/>
     </button>
     <button
       class="ghost icon"

@@ -9,6 +9,7 @@ import ./layout
 import ./my_rooms
 import ./narration
 import ./screens
+import ./sharing
 import ./things { Direction }
 import ./titles
 
@@ -138,6 +139,12 @@ pub view Tools() {
     </button>
     <button disabled={drafting.finished is none} on.click={drafting.save()}>
       <Icon name={icons.bookmark_plus}/>"Save"
+    </button>
+    <button
+      disabled={drafting.finished is none}
+      on.click={sharing.share(drafting.finished else return)}
+    >
+      <Icon name={icons.share_2}/>"Share"
     </button>
   </div>
 }
