@@ -58,3 +58,6 @@ body {
 @media (prefers-reduced-motion: reduce) {
   *, *::before, *::after { animation: none !important; transition: none !important }
 }
+
+/* A made room's title may be one long word. */
+dialog.confirm, .notice { overflow-wrap: anywhere }

@@ -23,6 +23,7 @@ pub view Help() {
       "Click or tap a square to walk there, and a thing beside you to push it. Steps are free."
     </li>
     <li>"Par earns three stars, one spell more earns two, and any other way out earns one."</li>
+    <li>"To make a room of your own and send it to a friend, open Rooms and then the Workshop."</li>
   </ul>
   <div class="wide-only">
     <shortcuts.Sheet class="keys" commands={commands.listed}/>

@@ -168,3 +168,18 @@ test "two tabs keep each other's saved rooms and scores, while one is asking abo
   first.click("Close")
   for tab in [first, second] { expect saved_rooms(tab) == ["Overgrown, par 1, 3 stars"] }
 }
+
+test "the longest title fits a small phone, in the game, the list and the Workshop" {
+  title = "W".repeat(40)
+  tab = tab_with_stars(title)
+  tab.resize(320, 640)
+  expect not tab.overflows_horizontally(css("html"))
+  tab.click("Rooms")
+  expect not tab.overflows_horizontally(css("dialog"))
+  tab.click("Delete {title}")
+  expect not tab.overflows_horizontally(css("dialog.confirm"))
+  tab.click("Cancel")
+  tab.click("Edit {title}")
+  paint(tab, :ground(:wall), 2, 1)
+  expect run_check(tab).contains(title) and not tab.overflows_horizontally(css("html"))
+}

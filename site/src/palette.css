@@ -2,8 +2,9 @@
 
 label {
   position: relative;
-  display: grid;
-  justify-items: center;
+  display: flex;
+  flex-direction: column;
+  align-items: center;
   gap: 0.15rem;
   margin: 0;
   padding: 0.3rem 0 0.2rem;
@@ -24,7 +25,6 @@ label :global(b) { font-size: 0.92rem }
   display: grid;
   flex: none;
   place-items: center;
-  margin: 0;
   width: var(--portrait-size, 2.5rem);
   height: var(--portrait-size, 2.5rem);
   border-radius: 22%;
@@ -61,4 +61,8 @@ small { color: var(--faded); font: 0.8rem var(--font-sans) }
 @media (max-width: 50rem) {
   .choices { --portrait-size: 2rem }
   .endings span { line-height: 2rem }
+  input { scroll-margin-bottom: 3.5rem }
+
+  /* What the chosen noun does stays in sight, however far down the palette goes. */
+  .meaning { --portrait-size: 2rem; position: sticky; bottom: 0; z-index: 2; margin-bottom: -0.3rem; padding-block: 0.3rem; background: var(--panel) }
 }

@@ -7,6 +7,7 @@ ul { display: grid; grid-template-columns: repeat(6, minmax(0, 1fr)); gap: 0.3re
 li { margin: 0 }
 .mine { outline: none }
 .mine li { display: grid; grid-template: 1fr auto / minmax(0, 1fr) }
+.mine .plain { scroll-margin-bottom: 3.5rem }
 .actions { display: flex; justify-content: space-evenly }
 .actions button { min-width: 0; flex: 0 1 auto }
 
