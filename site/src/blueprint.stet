@@ -69,8 +69,22 @@ fn tile_with(ground: Ground, noun: Noun?) -> Tile {
 }
 
 pub fn Blueprint.layout(self) -> Layout {
+  // The room that's checked and played has just the ground, the things and the start that were
+  // drawn.
+  claim every i, tile in @tiles { result.terrain.at(layout.squares[i]) == ground_of(tile) }
+  claim any i, tile in @tiles { tile == :traveler and result.start == layout.squares[i] }
+  claim every i, tile in @tiles {
+    if tile.noun() is some(noun) { result.things.has(Thing { noun, at: layout.squares[i] }) }
+  }
+
+  claim result.things.size == @thing_count() and result.things.all(thing => thing.fate == :here)
+
   var things = List<Thing>()
   for i, tile in @tiles {
+    invariant every j in 0..i {
+      if @tiles[j].noun() is some(noun) { things.has(Thing { noun, at: layout.squares[j] }) }
+    }
+
     if tile.noun() is some(noun) { things.push(Thing { noun, at: layout.squares[i] }) }
   }
 
@@ -96,6 +110,15 @@ pub fn Blueprint.painted(self, index: Int, brush: Brush) -> Blueprint {
         result.tiles[i] == if brush == :traveler and before == :traveler { :floor } else { before }
       }
     }
+  }
+
+  // An edit is refused just when it would break one of the rules for a room's squares.
+  spec was = @tiles[index]
+  claim fails == match brush {
+    :ground(ground) => was == :traveler and ground != :floor
+    :thing(_) => was is :wall | :traveler or (was is :floor | :water and @thing_count() == 8)
+    :traveler => was is not :floor | :traveler
+    :eraser => false
   }
 
   tile = @tiles[index]

@@ -81,7 +81,9 @@ fn remember_place() {
   }
 }
 
-pub fn is_in(blueprint: Blueprint) -> Bool { @place is :made(made) and made.blueprint() == blueprint }
+pub fn is_in(blueprint: Blueprint) -> Bool {
+  @place is :made(made) and made.blueprint() == blueprint
+}
 
 // If that's the room in play, it takes the new title, and keeps what's been done in it.
 pub fn follow_renaming(renamed: MadeRoom) {

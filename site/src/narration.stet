@@ -97,7 +97,8 @@ pub fn flaw(found: Flaw) -> Text {
     :danger(thing) => "The {thing.noun.name} at {place(thing.at)} puts the traveler in danger."
     :needs_no_spell => "This room needs no spell, so it isn't a puzzle yet."
     :no_way_out => "There's no way out of this room."
-    :too_tangled => "This room is too tangled to check. Fewer things to push, or more walls, would help."
+    :too_tangled =>
+      "This room is too tangled to check. Fewer things to push, or more walls, would help."
   }
 }
 

@@ -46,7 +46,9 @@ view Escape() {
     <div class="row">
       <button on.click={game.restart()}>"Play again"</button>
       if next is some(index) {
-        <button class="primary" autofocus on.click={game.enter(:journey(index))}>"Next room"</button>
+        <button class="primary" autofocus on.click={game.enter(:journey(index))}>
+          "Next room"
+        </button>
       } else {
         <button class="primary" autofocus on.click={dialogs.open(:rooms)}>"See all rooms"</button>
       }

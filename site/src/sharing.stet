@@ -25,7 +25,11 @@ view Link(room: MadeRoom) {
     skip if running
 
     is_copied = await Clipboard.write(@link)
-    @report = if is_copied { "Copied." } else { "This browser wouldn't copy it, so select it above." }
+    @report = if is_copied {
+      "Copied."
+    } else {
+      "This browser wouldn't copy it, so select it above."
+    }
   }
 
   <p>
