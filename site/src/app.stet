@@ -1,11 +1,11 @@
 // The Rhyming Curse: a puzzle in which things are whatever their names say.
 import icons { Icon }
-import page
 import widgets/dialog
 import widgets/tooltips
 import ./board { Board }
 import ./commands
 import ./dialogs { Dialogs }
+import ./drafting
 import ./game
 import ./keeping
 import ./levels
@@ -95,7 +95,7 @@ view MadeRoomHeading(made: MadeRoom) {
   <div class="room-heading">
     <h2><small>"A made room"</small>" " <bdi>{made.title}</bdi></h2>
     <div class="row">
-      <button class="ghost" on.click={game.tell(keeping.save(page.uuid(), made))}>
+      <button class="ghost" on.click={game.tell(keeping.save(drafting.id_for(made), made))}>
         <Icon name={icons.bookmark_plus}/>"Save"
       </button>
       <button class="ghost" on.click={sharing.share(made)}>

@@ -104,6 +104,12 @@ pub fn stop_check() {
 
 pub fn save() { @remark = keeping.save(@draft.id, @finished else return) }
 
+// The id to save a room in play under. It's the draft's own if that's what is being tried out.
+pub fn id_for(played: MadeRoom) -> Text {
+  is_draft = played.title == @draft.title and played.blueprint() == @draft.blueprint
+  if is_draft { @draft.id } else { page.uuid() }
+}
+
 fn change_to(next: Draft) {
   if next != @draft { @history.record(@draft) }
   put(next)

@@ -183,3 +183,15 @@ test "the longest title fits a small phone, in the game, the list and the Worksh
   paint(tab, :ground(:wall), 2, 1)
   expect run_check(tab).contains(title) and not tab.overflows_horizontally(css("html"))
 }
+
+test "an edit that's saved while it's being tried out replaces its room too" {
+  tab = tab_with_stars("Hats Off")
+  edit_saved(tab, "Hats Off")
+  paint(tab, :thing(:gnat), 7, 1)
+  _ = run_check(tab)
+  tab.click("Play")
+  play(tab, "at>oat")
+  tab.click("Save")
+  expect saved_rooms(tab) == ["Hats Off, par 1, 0 stars"]
+  expect tab.texts(css(".tally")) == ["1 spell cast · par 1"]
+}
