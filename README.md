@@ -1,8 +1,10 @@
 # The Rhyming Curse
 
-A word puzzle in a web page. You're a cursed traveler, crossing eighteen rooms where things are whatever their names say. A spell swaps one ending for another on everything that rhymes, so a cat and a bat become a coat and a boat. Boats float, goats eat hedges and moats block the way. Reach each door in as few spells as you can.
+A word puzzle in a web page. You're a cursed traveler, crossing eighteen rooms where things are whatever their names say. A spell swaps one ending for another on everything that rhymes, so a cat and a bat become a coat and a boat. Boats float, goats eat hedges and moats block the way. Reach each door in as few spells as you can. Then make rooms of your own in the Workshop, and send them to friends as links.
 
 Choose a rhyme that's in the room, and then a new ending for it. Walk with the arrow keys or WASD, or click or tap a square. Walk into a thing to push it, and step into one that's afloat to row it. Z undoes, R restarts, H gives a hint, B opens the book of 62 nouns and M shows the rooms. The browser remembers your best scores and which room you were in, but not your moves in it.
+
+In the Workshop, choose what to put down, and then a square. Tab reaches the squares, the arrow keys move among them, Enter or Space paints one and Z undoes.
 
     stet run --watch    # serves it at http://127.0.0.1:8080
     stet test           # some of the tests need Chromium
@@ -15,12 +17,14 @@ It's written in Stet, whose pages are experimental. It needs Node 22.15 or later
 
 - What should happen when an edit of one saved room is given the very layout of another? The ticket says both that an edit replaces its room and that a listed layout only gets the new title. The second was followed, since it loses nothing: the other room is renamed, and the edited one stays as it was.
 - Should a deleted room's best score be kept, in case the same layout is saved again? It's deleted with the room, and the question that's asked first says so.
+- If the book gains nouns, should the check's limit grow with it? More spells make more positions, so a room that only just passes today could become too tangled, and its links would then be refused. The limit is fixed, as the ticket asks, so whoever adds nouns should think about raising `max_positions`.
 
 ## Limits
 
 - Moves in a room aren't kept. A reload, or a visit to another room, starts it afresh.
 - Undo goes back 1,000 moves. Every step counts as one, so after that many only Restart gives an earlier spell back.
 - Play by screen reader alone isn't promised. The room's description has the traveler and each thing, and spells, refusals and blocked steps are announced. A plain step, push or row isn't, and nothing says where the walls, the river, the guarded squares or a hint's marked square are.
+- A check gives up once it has found 50,000 positions. A position is one arrangement of the things, with all the squares that the traveler can then walk to. Each of the eighteen takes under 600. In Chromium on a desktop, the four rooms that were timed reached the limit in 2 to 6 seconds, and held up to 160 MB. A phone will be several times slower.
 
 ## The rules
 
@@ -46,7 +50,7 @@ These must always hold:
 
 Making:
 
-- The list of rooms leads to the Workshop. A draft starts from an empty floor or a copy of any room, and survives a reload. Undo takes back any edit since the page was loaded, including a fresh start.
+- The list of rooms leads to the Workshop. A draft starts from an empty floor or a copy of any room, and survives a reload. Undo takes back up to 1,000 edits, including a fresh start, but none from before a reload or an edit in another tab.
 - Each square is floor, wall or water. A room has up to eight things, one to a square and none in a wall, and one traveler, on empty floor.
 - A noun replaces the thing on its square, and so does a wall. Floor or water goes under it. Nothing can be put on the traveler.
 - A title has 1 to 40 characters, as a reader would count them, and can't be all spaces.
@@ -55,24 +59,25 @@ Checking:
 
 - Check refuses a room where something would sink, be eaten or open before the first move, or where the traveler starts in danger. It names the thing and marks its square. It also refuses a room that needs no spell. Otherwise it gives the par, or says that there's no way out.
 - A change to any square drops the verdict, and stops a check that's running. A new title does neither.
-- A check gives up after a fixed amount of work, and then says that the room is too tangled to check. Hints in a made room give up in the same way, and those in the eighteen never do.
+- A check gives up at the limit above, which is the same on every device, and then says that the room is too tangled to check. Hints in a made room give up in the same way, and those in the eighteen never do.
 
 Keeping:
 
 - A room with a par can be played, and saved under "My rooms". It doesn't count toward the 54 stars, and is never offered as the next room.
-- Saving an edit replaces the room, and a draft that has been saved is from then on an edit of that room. Saving a layout that's already listed only gives it the new title.
+- Saving an edit replaces the room, and a draft that's saved as a new room is from then on an edit of it. To keep both, start from a copy. Saving a layout that's already listed only gives it the new title.
 - A best score belongs to the layout, whether or not the room has been saved yet. Renaming keeps it, and changing any square starts afresh.
+- A reload comes back to the made room that was in play, saved or not.
 - A room is deleted once the player confirms. If it was being played, the page goes back to one of the eighteen.
 
 Sharing:
 
 - A link holds the whole room and its title. Opening it leaves the draft alone, and lists the room only if the player saves it.
 - A link that's cut short or can't be read, or whose room fails the check, gets a message that says why, and changes nothing.
-- Links and saved rooms hold nouns by name, so they keep working if the book gains more. A new noun could lower a par, so a saved room is checked afresh whenever it's opened, just as a link is.
+- Links and saved rooms hold nouns by name, so they keep working if the book gains more. A new noun could lower a par, so a saved room is checked afresh whenever it's opened, just as a link is. If the book has grown, the list shows no par or stars for it until then.
 
 ## What's proved
 
-These hold for every room that could be drawn, and not just the eighteen. They're about calls that return, and don't say that nothing panics. They take the book's sounds and behaviors as given, and they stop at the rules' functions: that the page calls those and shows their answers is only tested.
+These hold for every room that could be drawn, and not just the eighteen. They're about calls that return, and don't say that nothing panics. They take the book's sounds and behaviors as given, and all but the last stop at the rules' functions: that the page calls those and shows their answers is only tested.
 
 Spells:
 
@@ -100,6 +105,15 @@ Scores:
 - A room has stars exactly when it has a score, and as many as the rules above give.
 - The next room that's offered has no score, and there's none to offer exactly when every room has one. That it's the nearest such room is only tested.
 
+Made rooms:
+
+- An edit changes only its own square, and the one that the traveler leaves. It's refused exactly when it would put a wall, water or a thing on the traveler, a thing in a wall, a ninth thing in the room, or the traveler off empty floor. What it leaves on its own square is only tested.
+- The room that's checked and played has just the ground, the things and the traveler's square that were drawn.
+- The check finds fault with a room's start exactly when something would sink, be eaten or open, or something fierce is beside the traveler. The thing that it names is one that's at fault. A room with such a fault doesn't pass, and no par is below 1. That a room which passes has a way out, in that many spells and no fewer, is only tested.
+- What's written into a link reads back as the same title and the same forty squares.
+- No layout is listed twice. Saving lists the room with its title and par. It changes just the room with that layout, or else the one that was being edited, or else adds one, and it changes no score.
+- Recording a made room's score keeps the lower count, and changes no other layout's. Deleting a room removes just that room and its score, and the page never does so without a yes.
+
 ## What's only tested
 
 - That the book's listed sounds are the right ones. They follow a general American accent.
@@ -107,11 +121,15 @@ Scores:
 - That each noun gets the drawing that's named for it, and that no two drawings have the same shapes. Whether a drawing looks like its noun, and the animations, were only looked at.
 - How a room's drawing is read, and that each par is the fewest spells possible. The solver and a plain search of every step and spell agree on all eighteen, and a page test plays them all at par.
 - The hints, which come from that solver. It agrees with the plain search after four random detours in each room, and in each room a page test strays and then gets out by obeying the hints, in the spells that they promised.
-- That a hint always finds a way out or says that there's none. The page's verdict agrees with the plain search after each spell that can be cast as a room's first move. The search has no limit, and the longest that has been timed, in room 10, took 7 seconds. A new room with more things to push could take far longer.
+- That a hint in the eighteen always finds a way out or says that there's none. The page's verdict agrees with the plain search after each spell that can be cast as a room's first move. There the search has no limit, and the longest that has been timed, in room 10, took 7 seconds. A new room with more things to push could take far longer.
+- A made room's verdict, which comes from the same solver. On 300 rooms that were altered at random, each par, "no way out" and "needs no spell" agrees with the plain search, and each par is played out. That test has a lower limit, and passes over the rooms that reach it.
+- That only a room which has passed the check is played, saved or shared. Those all take a value that only the check can make.
+- That a link which is cut short, or has a character changed, is refused, and that a link from the first version still reads.
+- That made rooms leave the eighteen's scores alone. They're stored apart, and random edits, checks, saves, wins, deletions, links and reloads are compared with a plain model after every turn.
 - The route that a click takes, which is compared with a plain search.
 - The messages, including which thing a blocked step or a push is said to have met.
 - That a spell which would change nothing isn't counted, and that a second press of an ending casts nothing.
-- Everything on the page. Random play in each room is compared with a plain model after every move: the names and squares shown, the marks on guarded squares, the count of spells, refusals, wins, the saved scores, and what Undo and Restart bring back.
+- Everything else on the page. Random play in each room is compared with a plain model after every move: the names and squares shown, the marks on guarded squares, the count of spells, refusals, wins, the saved scores, and what Undo and Restart bring back.
 
 ## The code
 
@@ -122,9 +140,11 @@ It's all in site/src.
 | words, spells | The book, and what a spell does to names |
 | things, layout, physics, room | A room, and what steps and spells do in it |
 | laws | How things have to behave, for the claims. None of it runs |
-| solver, route, hints | The shortest way out, and the way to a square |
+| solver, route, hints, pacing | The shortest way out, the way to a square, and searching in bursts |
 | levels, levels/, scores, narration | The rooms, the stars and the messages |
-| game, progress, commands | The page's state, what's saved, and the keys |
-| app, board, scenery, art/ and the rest | The views and the drawings |
+| blueprint, titles, checking, made, shelf, links | The rules of made rooms: their squares and titles, the check, the saved list and links |
+| game, progress, commands, screens | The page's state, what's saved, and the keys |
+| drafting, my_rooms, keeping, opening, sharing | The draft, and storing, opening and sharing made rooms |
+| app, board, workshop, palette, scenery, art/ and the rest | The views and the drawings |
 
-The page uses Stet's look, icons, dialog, shortcuts, tooltips, extra/undo and extra/data_table. It leaves out two parts that might have fit. Tabs could choose the rhyme, but would take the arrow keys away from walking. Toasts could carry the messages, but a refusal or a hint has to stay under the room until the next move.
+The page uses Stet's look, icons, dialog, shortcuts, tabs, tooltips, extra/undo and extra/data_table. It leaves out some parts that might have fit. Tabs choose an ending in the Workshop, but in the game they would take the arrow keys away from walking. A combobox could pick a noun, but would hide the pictures and cover a phone's room with its keyboard. list_keys moves along one line, and the Workshop's squares are a grid. Toasts could carry the messages, but a refusal or a hint has to stay under the room until the next move.
