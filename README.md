@@ -77,7 +77,7 @@ Sharing:
 
 ## What's proved
 
-These hold for every room that could be drawn, and not just the eighteen. They're about calls that return, and don't say that nothing panics. They take the book's sounds and behaviors as given, and all but the last stop at the rules' functions: that the page calls those and shows their answers is only tested.
+These hold for every room that could be drawn, and not just the eighteen. They're about calls that return, and don't say that nothing panics. They take the book's sounds and behaviors as given, and apart from the question before a deletion, they stop at the rules' functions: that the page calls those and shows their answers is only tested.
 
 Spells:
 

@@ -31,6 +31,8 @@ pub fn Flaw.culprit(self) -> Thing? {
 pub type Check { blueprint: Blueprint, flaw: Flaw?, search: Search }
 
 pub fn Check.new(blueprint: Blueprint, limit: Int = max_positions) -> Check {
+  claim result.blueprint == blueprint and result.flaw == flaw_at_start(blueprint.layout())
+
   found = blueprint.layout()
   Check { blueprint, flaw: flaw_at_start(found), search: Search(Room(found), max_positions: limit) }
 }
