@@ -76,3 +76,15 @@ test "no verdict appears if the traveler is moved during a check, from this tab 
   wait(60s)
   expect has_no_verdict(tab)
 }
+
+test "a saved room that's opened for editing during a check gets its own verdict" {
+  tab = open_tab("/#workshop")
+  helpers.make_hat_room(tab, "Hats Off")
+  tab.click("Save")
+  start_from(tab, "An empty floor")
+  for (brush, column, row) in tangle { paint(tab, brush, column, row) }
+  tab.click("Check")
+  helpers.edit_saved(tab, "Hats Off")
+  wait(60s)
+  expect tab.texts(role(:status)) == ["There's a way out, and the par is 2."]
+}
