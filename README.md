@@ -2,7 +2,7 @@
 
 A word puzzle in a web page. You're a cursed traveler, crossing eighteen rooms where things are whatever their names say. A spell swaps one ending for another on everything that rhymes, so a cat and a bat become a coat and a boat. Boats float, goats eat hedges and moats block the way. Reach each door in as few spells as you can. Then make rooms of your own in the Workshop, and send them to friends as links.
 
-Choose a rhyme that's in the room, and then a new ending for it. Walk with the arrow keys or WASD, or click or tap a square. Walk into a thing to push it, and step into one that's afloat to row it. Z undoes, R restarts, H gives a hint, B opens the book of 62 nouns and M shows the rooms. The browser remembers your best scores and which room you were in, but not your moves in it.
+Choose a rhyme that's in the room, and then a new ending for it. Walk with the arrow keys or WASD, or click or tap a square. Walk into a thing to push it, and step into one that's afloat to row it. Z undoes, R restarts, H gives a hint, B opens the book of 67 nouns and M shows the rooms. The browser remembers your best scores and which room you were in, but not your moves in it.
 
 In the Workshop, choose what to put down, and then a square. Tab reaches the squares, the arrow keys move among them, Enter or Space paints one and Z undoes.
 
@@ -12,12 +12,6 @@ In the Workshop, choose what to put down, and then a square. Tab reaches the squ
     stet release        # writes the site to site/dist
 
 It's written in Stet, whose pages are experimental. It needs Node 22.15 or later to build, and has only been tried in Chromium.
-
-## Questions for the owner
-
-- What should happen when an edit of one saved room is given the very layout of another? The ticket says both that an edit replaces its room and that a listed layout only gets the new title. The second was followed, since it loses nothing: the other room is renamed, and the edited one stays as it was.
-- Should a deleted room's best score be kept, in case the same layout is saved again? It's deleted with the room, and the question that's asked first says so.
-- If the book gains nouns, should the check's limit grow with it? More spells make more positions, so a room that only just passes today could become too tangled, and its links would then be refused. The limit is fixed, as the ticket asks, so whoever adds nouns should think about raising `max_positions`.
 
 ## Limits
 
@@ -31,10 +25,11 @@ It's written in Stet, whose pages are experimental. It needs Node 22.15 or later
 - A spell changes every thing in its rhyme group, or none. Each thing keeps its opening sound.
 - A spell is allowed only when every new word is in the book. A refusal names the first word that failed, and costs nothing.
 - Rhymes and openings go by the sounds that the book lists. A note rhymes with a boat, and a gear doesn't rhyme with a bear.
+- Nouns of one kind behave exactly alike. Ghee is pushed like a pea, a knee won't budge like a cat, a mere is water like a bog, a mite eats plants like a goat, and a seer opens gates like a key.
 
 The brief left the rest open, and these are the choices that were made.
 
-- After each spell or push, whatever can't float or hover sinks in water. Then grazers eat the plants beside them, and keys open the gates beside them. A thing that's gone no longer belongs to a rhyme group.
+- After each spell or push, whatever can't float or hover sinks in water. Then grazers eat the plants beside them, and keys and seers open the gates beside them. A thing that's gone no longer belongs to a rhyme group.
 - The chosen rhyme follows its things through a spell. If the last of them goes, no spell is cast until you choose another.
 - The door is a noun like any other, so it can be changed, moved, sunk or made.
 - A step into danger is refused, but a spell isn't. One that sinks your boat or puts a bear beside you has to be undone.
@@ -60,14 +55,15 @@ Checking:
 - Check refuses a room where something would sink, be eaten or open before the first move, or where the traveler starts in danger. It names the thing and marks its square. It also refuses a room that needs no spell. Otherwise it gives the par, or says that there's no way out.
 - A change to any square drops the verdict, and stops a check that's running. A new title does neither.
 - A check gives up at the limit above, which is the same on every device, and then says that the room is too tangled to check. Hints in a made room give up in the same way, and those in the eighteen never do.
+- The limit may be raised, but is never lowered.
 
 Keeping:
 
 - A room with a par can be played, and saved under "My rooms". It doesn't count toward the 54 stars, and is never offered as the next room.
-- Saving an edit replaces the room, and a draft that's saved as a new room is from then on an edit of it. To keep both, start from a copy. Saving a layout that's already listed only gives it the new title.
+- Saving an edit replaces the room, and a draft that's saved as a new room is from then on an edit of it. To keep both, start from a copy. Saving a layout that's already listed only gives it the new title. So an edit that's given another saved room's layout only renames that other room, and the edited one stays as it was.
 - A best score belongs to the layout, whether or not the room has been saved yet. Renaming keeps it, and changing any square starts afresh.
 - A reload comes back to the made room that was in play, saved or not.
-- A room is deleted once the player confirms. If it was being played, the page goes back to one of the eighteen.
+- A room is deleted once the player confirms, and its score goes with it. If it was being played, the page goes back to one of the eighteen.
 
 Sharing:
 
