@@ -8,6 +8,21 @@ pub const height = 5
 pub const squares: List<Square> =
   List.filled_by(width * height, i => Square { x: i % width, y: i / width })
 
+// Some of a room's squares, at one bit for each.
+pub type SquareSet { bits: Int = 0 }
+
+pub fn SquareSet.new() -> SquareSet { SquareSet {} }
+
+pub fn SquareSet.has(self, square: Square) -> Bool { @bits & bit_for(square) != 0 }
+
+pub fn SquareSet.add(edit self, square: Square) { @bits |= bit_for(square) }
+
+// A square outside the room has no bit, so it's never in a set.
+fn bit_for(square: Square) -> Int {
+  is_inside = 0 <= square.x < width and 0 <= square.y < height
+  if is_inside { 1 << (square.y * width + square.x) } else { 0 }
+}
+
 pub type Ground = floor | wall | water
 
 pub type Terrain { cells: List<Ground> } where cells.size == width * height

@@ -25,3 +25,14 @@ test "a row doesn't wrap around into the next one" {
 expect parse(drawing.replace("cat", "hoat")) is none
 expect parse(drawing.replace("@", ".")) is none
 expect parse(drawing.replace("cat", "")) is none
+
+test "a set of squares has just the two that were added, and none outside the room" {
+  (first, second) = (squares[each(0..40)], squares[each(0, 31, 32, 39)])
+  var added = SquareSet()
+  for square in [first, second] { added.add(square) }
+  for x in -1..=width {
+    for y in -1..=height {
+      expect added.has(Square { x, y }) == [first, second].has(Square { x, y })
+    }
+  }
+}

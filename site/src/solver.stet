@@ -1,5 +1,6 @@
 // Finds a way out that takes the fewest spells. It gives the hints and the pars of made rooms, and
 // tests hold the other pars to it.
+import ./layout { SquareSet }
 import ./physics
 import ./room { Room }
 import ./spells { Spell }
@@ -12,8 +13,11 @@ pub data Move { from: Square, deed: Deed }
 
 pub type Verdict = solved(List<Move>) | hopeless | too_tangled
 
-// A way that the room can be, with all the squares that the traveler can then walk to.
-type Position { room: Room, region: List<Square>, moves: List<Move> }
+// A way that the room can be. It stands for all the squares that the traveler can then walk to, but
+// a search holds too many positions to keep a list of those for each.
+type Position { room: Room, moves: List<Move> }
+
+fn Position.region(self) -> Region { region_around(@room, @room.traveler) }
 
 fn Position.followed_by(self, from: Square, deed: Deed) -> List<Move> {
   (copy @moves) + [Move { from, deed }]
@@ -32,7 +36,7 @@ fn is_cheaper(a: Trial, b: Trial) -> Bool { a.cost() < b.cost() }
 // A search goes a little at a time, so that a page can keep drawing while it thinks.
 pub type Search {
   trials: Heap<Trial> = Heap(),
-  visited: Map<List<Thing>, Set<Square>> = Map(),
+  visited: Map<List<Thing>, SquareSet> = Map(),
   plan: List<Move>? = none,
   positions_found: Int = 0,
   max_positions: Int?,
@@ -63,9 +67,10 @@ pub fn Search.advance(edit self, trials: Int) -> Verdict? {
 }
 
 fn Search.try_steps(edit self, position: Position) {
-  for from in position.region {
+  region = position.region()
+  for from in region.in_order {
     for direction in Direction.all {
-      if position.region.has(from.next(direction)) { continue }
+      if region.squares.has(from.next(direction)) { continue }
       var room = position.room.with_traveler_at(from)
       if room.step(direction) is :blocked(_) { continue }
       @visit(room, room.traveler, position.followed_by(from, :step(direction)))
@@ -74,6 +79,7 @@ fn Search.try_steps(edit self, position: Position) {
 }
 
 fn Search.try_spells(edit self, position: Position) {
+  region = position.region()
   for from in position.room.rhymes() {
     for to in Rhyme.all {
       if to == from { continue }
@@ -82,7 +88,7 @@ fn Search.try_spells(edit self, position: Position) {
       room.cast(spell) catch _ { continue }
 
       // A spell can cut the region in two, so it matters where the traveler stands.
-      for square in position.region {
+      for square in region.in_order {
         @visit(room, square, position.followed_by(square, :cast(spell)))
       }
     }
@@ -91,10 +97,10 @@ fn Search.try_spells(edit self, position: Position) {
 
 // Takes note of the room with the traveler at `start`, unless that's unsafe or isn't new.
 fn Search.visit(edit self, room: Room, start: Square, moves: List<Move>) {
-  edit visited = @visited.get_or_insert(room.things.filter(thing => thing.is_here()), Set())
+  edit visited = @visited.get_or_insert(room.things.filter(thing => thing.is_here()), SquareSet())
   if @plan is not none or visited.has(start) or room.hazard_at(start) is not none { return }
 
-  region = region_around(room, start)
+  region = region_around(room, start).in_order
   for square in region { visited.add(square) }
   if region.first_where(square => physics.has_at(room.things, square, :exit)) is some(door) {
     @plan = moves + [Move { from: door, deed: :leave }]
@@ -102,22 +108,27 @@ fn Search.visit(edit self, room: Room, start: Square, moves: List<Move>) {
   }
 
   @positions_found += 1
-  position = Frozen.of(Position { room: room.with_traveler_at(start), region, moves })
+  position = Frozen.of(Position { room: room.with_traveler_at(start), moves })
   @trials.push(Trial { position, tries_spells: false }, is_cheaper)
   @trials.push(Trial { position, tries_spells: true }, is_cheaper)
 }
 
-// The squares that can be reached without moving anything, nearest first.
-fn region_around(room: Room, start: Square) -> List<Square> {
-  var region: List<Square> = [start], done = 0
-  while done < region.size {
+// The squares that can be reached without moving anything. `in_order` has the nearest first.
+type Region { in_order: List<Square>, squares: SquareSet }
+
+fn region_around(room: Room, start: Square) -> Region {
+  var in_order: List<Square> = [start], squares = SquareSet(), done = 0
+  squares.add(start)
+  while done < in_order.size {
     for direction in Direction.all {
-      next = region[done].next(direction)
-      if not region.has(next) and room.hazard_at(next) is none { region.push(next) }
+      next = in_order[done].next(direction)
+      if squares.has(next) or room.hazard_at(next) is not none { continue }
+      in_order.push(next)
+      squares.add(next)
     }
 
     done += 1
   }
 
-  region
+  Region { in_order, squares }
 }
