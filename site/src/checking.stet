@@ -7,8 +7,8 @@ import ./room { Room }
 import ./solver { Search }
 import ./things { Square, Thing }
 
-// The work after which a check gives up. The most that one of the eighteen takes is under 600.
-// New nouns give every room more positions, so this may have to grow with the book.
+// The work after which a check gives up, unless the solver allows it leeway for new nouns. It may
+// be raised, but never lowered. The most that one of the eighteen takes is under 800.
 pub const max_positions = 50_000
 
 // Only a check can make one of these, and it's never read from a link or from storage. Playing,

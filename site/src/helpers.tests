@@ -260,3 +260,13 @@ pub fn edit_saved(tab: BrowserTab, title: Str) {
   tab.click("Edit {title}")
   expect becomes_true(60s, () => tab.is_enabled("Save"))
 }
+
+// The link that the Share dialog copies, without its host.
+pub fn copy_link(tab: BrowserTab) -> Text {
+  expect becomes_true(5s, () => tab.is_visible("Copy the link"))
+  expect tab.is_focused("Copy the link")
+  tab.press("enter")
+  link = tab.value("Link")
+  expect tab.is_visible("Copied.") and tab.copied() == link and link.starts_with("http")
+  link[link.find_bytes("/#") else panic("it has no fragment")..]
+}

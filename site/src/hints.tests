@@ -67,7 +67,7 @@ test "a way out that takes a very long search is still found" {
   tab = open_tab("/")
   enter_room(tab, "10. Out to Pasture")
   play(tab, "ail>ole ee>oat oar>ate")
-  expect ask(tab) == "It takes 4 more spells. From here, change -ate. Ask again for the ending."
+  expect ask(tab) == "It takes 4 more spells. From here, change -oat. Ask again for the ending."
   expect tab.attribute(css(".mark"), "data-at") == "0,0"
   tab.click("Restart")
   expect ask(tab).starts_with("It takes 2 more spells.")

@@ -33,7 +33,8 @@ test "these can be walked over" {
 
 test "these can be pushed" {
   expect nouns_where("@ ? .", "r", room => room.things[0].at.x == 2)
-    == "bait beer boat bowl coal cog deer gear goat hare hat hog key log mail mare pail pea pier roll"
+    == "bait beer boat bowl coal cog deer gear ghee goat hare hat hog key log mail mare mite pail "
+      + "pea pier roll"
 }
 
 test "these can be rowed across a river" {
@@ -42,17 +43,18 @@ test "these can be rowed across a river" {
 
 test "these don't sink" {
   expect nouns_that_leave_first("@ ~?", :here)
-    == "bat bee boat bog bowl gale gnat hail hole kite light log moat pail pier sea"
+    == "bat bee boat bog bowl gale gnat hail hole kite light log mere moat pail pier sea"
 }
 
 test "these are water, which swallows what's pushed in" {
   expect nouns_where("@ ?", "", room => room.hazard_at(room.things[0].at) is some(:water))
-    == "bog hole moat sea"
-  expect nouns_where("@ cog ?", "r", room => room.things[0].fate == :sunk) == "bog hole moat sea"
+    == "bog hole mere moat sea"
+  expect nouns_where("@ cog ?", "r", room => room.things[0].fate == :sunk)
+    == "bog hole mere moat sea"
 }
 
 test "these eat a hedge" {
-  expect nouns_that_leave_first("@ hedge ?", :eaten) == "deer goat hare hog mare"
+  expect nouns_that_leave_first("@ hedge ?", :eaten) == "deer goat hare hog mare mite"
 }
 
 test "a goat eats these" {
@@ -70,6 +72,6 @@ test "these keep the traveler at a distance" {
 
 test "these block the way, and can't be pushed" {
   expect nouns_where("@ . ? .", "rr", room => room.traveler.x == 1)
-    == "bale bat bee bog cat core date gale gate gnat goal hail hedge hole kale kite knoll lair "
-      + "light moat mole nail pear pole rail sail sea sedge tree"
+    == "bale bat bee bog cat core date gale gate gnat goal hail hedge hole kale kite knee knoll "
+      + "lair light mere moat mole nail pear pole rail sail sea sedge tree"
 }

@@ -1,23 +1,13 @@
 import test_tabs { BrowserTab, becomes_true, css, open_tab, role, wait }
 import ./blueprint { Blueprint }
 import ./helpers {
-  hat_room, hat_room_solution, made_from, make_hat_room, paint, play, saved_rooms, tangle,
-  tiles_shown, wait_until_opened,
+  copy_link, hat_room, hat_room_solution, made_from, make_hat_room, paint, play, saved_rooms,
+  tangle, tiles_shown, wait_until_opened,
 }
 
 with test_tabs
 
 const odd_title = `Zoë's <b> & "co" #1? 100% 🐐`
-
-// The link that the Share dialog copies, without its host.
-fn copy_link(tab: BrowserTab) -> Text {
-  expect becomes_true(5s, () => tab.is_visible("Copy the link"))
-  expect tab.is_focused("Copy the link")
-  tab.press("enter")
-  link = tab.value("Link")
-  expect tab.is_visible("Copied.") and tab.copied() == link and link.starts_with("http")
-  link[link.find_bytes("/#") else panic("it has no fragment")..]
-}
 
 fn link_to(title: Str, drawn: Blueprint) -> Text {
   "/#{links.write(Design { title, blueprint: drawn })}"

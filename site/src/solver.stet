@@ -33,6 +33,10 @@ fn Trial.cost(self) -> (Int, Int) {
 
 fn is_cheaper(a: Trial, b: Trial) -> Bool { a.cost() < b.cost() }
 
+// New nouns allow new spells, so a room that was once within the limit may now be far over it. Such
+// a room gets this many times the limit, so that its link and its saved copy still open.
+const leeway_for_new_nouns = 20
+
 // A search goes a little at a time, so that a page can keep drawing while it thinks.
 pub type Search {
   trials: Heap<Trial> = Heap(),
@@ -40,21 +44,41 @@ pub type Search {
   plan: List<Move>? = none,
   positions_found: Int = 0,
   max_positions: Int?,
+  keeps_to_originals: Bool = false,
+
+  // The same search as it went before there were new nouns. It's only run if this one reaches its
+  // limit, and only decides whether that's raised, since its way out may no longer be the shortest.
+  original: Box<Search>? = none,
 }
 
-// It gives up once it has found `max_positions`. Each is tried twice at most, so that bounds both
-// its time and its memory.
+// It gives up once it has found `max_positions`, or the leeway above. Each is tried twice at most,
+// so that bounds both its time and its memory.
 pub fn Search.new(room: Room, max_positions: Int? = none) -> Search {
   var search = Search { max_positions }
   search.visit(room, room.traveler, [])
+  if has_only_originals(room) {
+    search.original = Box.of(Search { ..search, keeps_to_originals: true })
+  }
+
   search
+}
+
+fn has_only_originals(room: Room) -> Bool {
+  room.things.all(thing => not thing.is_here() or thing.noun.is_original())
 }
 
 // Makes up to `trials` more trials, and returns none if that wasn't enough to tell.
 pub fn Search.advance(edit self, trials: Int) -> Verdict? {
   for _ in 0..trials {
     if @plan is not none { break }
-    if @max_positions is some(limit) and @positions_found >= limit { return :too_tangled }
+    if @max_positions is some(limit) and @positions_found >= limit {
+      edit original = @original else return :too_tangled
+      verdict = original.advance(1) else continue
+      if verdict is :solved(_) { @max_positions = limit * leeway_for_new_nouns }
+      @original = none
+      continue
+    }
+
     trial = @trials.pop(is_cheaper) else return :hopeless
     if trial.tries_spells {
       @try_spells(trial.position.value)
@@ -86,6 +110,7 @@ fn Search.try_spells(edit self, position: Position) {
       spell = Spell { from, to }
       var room = copy position.room
       room.cast(spell) catch _ { continue }
+      if @keeps_to_originals and not has_only_originals(room) { continue }
 
       // A spell can cut the region in two, so it matters where the traveler stands.
       for square in region.in_order {

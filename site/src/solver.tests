@@ -75,11 +75,42 @@ test "a search that reaches its limit gives up, and never calls the room hopeles
   expect search.advance(1) == Verdict.too_tangled
 }
 
-// The trial that finds this room's way out also finds its 83rd position.
+// With the original nouns, the trial that finds this room's way out also finds its 83rd position.
 test "a limit gives the full verdict or none, however the work is split up" {
   room = levels.all[5].room()
   (max_positions, burst) = (each(1, 40, 82, 83, 84, 500), each(1, 7, 1000))
   var search = Search(room, max_positions: max_positions), verdict: Verdict? = none
   while verdict is none { verdict = search.advance(burst) }
   expect verdict == if max_positions >= 83 { solve(room) } else { some(Verdict.too_tangled) }
+}
+
+fn positions_needed(take search: Search) -> Int {
+  expect search.advance(1_000_000) is some(:solved(_))
+  search.positions_found
+}
+
+// These were counted by the last version that had 62 nouns. If they change, the leeway no longer
+// goes to just the rooms that it passed.
+test "with the original nouns, a search does the same work that it did before there were others" {
+  counts = levels.all.map(level => {
+    original = Search(level.room()).original else panic("it has only original nouns")
+    positions_needed(original.value)
+  })
+
+  expect counts
+    == [13, 30, 71, 18, 13, 83, 4, 170, 340, 568, 378, 477, 306, 281, 180, 161, 156, 483]
+}
+
+test "with every noun, each of the eighteen takes under 800 positions" {
+  for level in levels.all { expect positions_needed(Search(level.room())) < 800 }
+}
+
+// Room 2 needed a limit of 31, and needs more now that its gale can be pushed about as ghee.
+test "a room gets leeway just when the original nouns would have solved it within the limit" {
+  room = levels.all[1].room()
+  expect positions_needed(Search(room)) > 40
+  (max_positions, burst) = (each(30, 31), each(1, 7, 1000))
+  var search = Search(room, max_positions: max_positions), verdict: Verdict? = none
+  while verdict is none { verdict = search.advance(burst) }
+  expect verdict == if max_positions == 31 { solve(room) } else { some(Verdict.too_tangled) }
 }

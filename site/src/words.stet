@@ -51,17 +51,21 @@ pub table Noun | opening: Opening | rhyme: Rhyme | behavior: Behavior {
   ledge        | :l               | :edge        | :flat
   sedge        | :s               | :edge        | :plant
   bee          | :b               | :ee          | :flies
+  ghee         | :g               | :ee          | :loose
   key          | :k               | :ee          | :unlocks
+  knee         | :n               | :ee          | :fixed
   pea          | :p               | :ee          | :loose
   sea          | :s               | :ee          | :water
   tree         | :tr              | :ee          | :plant
   beer         | :b               | :eer         | :loose
   deer         | :d               | :eer         | :grazes
   gear         | :g               | :eer         | :loose
+  mere         | :m               | :eer         | :water
   pier         | :p               | :eer         | :floats
   kite         | :k               | :ite         | :flies
   knight       | :n               | :ite         | :fierce
   light        | :l               | :ite         | :flies
+  mite         | :m               | :ite         | :grazes
   boar         | :b               | :oar         | :fierce
   core         | :k               | :oar         | :plant
   door         | :d               | :oar         | :exit
@@ -89,6 +93,9 @@ pub table Noun | opening: Opening | rhyme: Rhyme | behavior: Behavior {
 
 // Links and saved rooms hold nouns by name, so one can be added anywhere, but not renamed.
 pub Noun is Json
+
+// Whether it's one of the 62 nouns that the first links and saved rooms were checked with.
+pub fn Noun.is_original(self) -> Bool { self is not :ghee | :knee | :mere | :mite }
 
 // No two nouns sound the same, so a spell never has to choose between them.
 claim every a: Noun {

@@ -13,9 +13,9 @@ test "words rhyme by sound, whatever their spelling" {
     "bat cat gnat hat mat rat",
     "bait date gate",
     "hedge ledge sedge",
-    "bee key pea sea tree",
-    "beer deer gear pier",
-    "kite knight light",
+    "bee ghee key knee pea sea tree",
+    "beer deer gear mere pier",
+    "kite knight light mite",
     "boar core door",
     "boat coat goat moat note",
     "bog cog dog hog log",
@@ -29,7 +29,7 @@ test "words that end in the same letters needn't rhyme" {
 }
 
 test "openings go by sound too" {
-  expect opening_with(:n) == "nail gnat knight note knoll"
+  expect opening_with(:n) == "nail gnat knee knight note knoll"
   expect opening_with(:k) == "kale cat key kite core coat cog coal"
 }
 
@@ -37,6 +37,7 @@ test "each noun's listed opening is one that its letters can make" {
   for noun in Noun.all {
     sound = match noun.halves().0 {
       "c" => "k"
+      "gh" => "g"
       "gn" | "kn" => "n"
       letters => letters
     }
@@ -64,5 +65,9 @@ expect find(:h, :oat) is none
 expect sound_out(:h, :oat) == "hoat"
 expect sound_out(:k, :air) == "cair"
 expect sound_out(:k, :edge) == "kedge"
-expect sound_out(:g, :ee) == "ghee"
+expect sound_out(:g, :ite) == "ghite"
 expect Noun.knight.halves() == ("kn", "ight")
+
+test "62 of the nouns are the original ones" {
+  expect Noun.all.count(noun => noun.is_original()) == 62
+}

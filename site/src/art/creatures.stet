@@ -119,6 +119,15 @@ pub view Hog() {
   <Line d="M79 47v3M84 47v3M65 55q4 3 8 1" width={2}/>
 }
 
+pub view Knee() {
+  <Shape d="M22 30 52 9q18-9 27 7 4 8 1 20l-5 24H55q-4-13 0-24L36 52Z" fill={paint.pink}/>
+  <Shape d="M4 40 30 21l16 27L8 72H4Z" fill={paint.pine}/>
+  <Limb d="M30 22l15 25" color={paint.green} width={6}/>
+  <Shape d="M53 54h24v9q18 1 18 13H53Z" fill={paint.brown}/>
+  <Line d="M54 61h22" color={paint.tan}/>
+  <Line d="M62 15q9 0 10 10M55 36l4-4" width={2}/>
+}
+
 pub view Knight() {
   <Limb d="M82 58V8" color={paint.silver} width={4}/>
   <Limb d="M74 52h16" color={paint.yellow} width={3}/>
@@ -140,6 +149,17 @@ pub view Mare() {
   <Shape d="M66 12Q46 12 43 37l9-1q3-16 14-18Z" fill={paint.ink}/>
   <Dots d="M75 24h0"/>
   <Line d="M85 34h0"/>
+}
+
+pub view Mite() {
+  <Line d="M22 48 10 54l-3 12M30 56l-9 8-1 11M42 58l-2 8 2 9M52 56l6 9-1 10M24 36l-12-6-6 6M30 28l-6-12-8-1M42 26l1-13-6-5M52 30l8-12 7-1"/>
+  <Oval x={38} y={43} rx={21} ry={18} fill={paint.red}/>
+  <Line d="M26 39q3-6 10-7" color={paint.pink}/>
+  <Shape d="M72 72q-3-9 1-16 8 1 8-7 6-1 5-9l8-8q8 32-22 40Z" fill={paint.lime}/>
+  <Line d="M69 76q14-11 20-24" color={paint.pine} width={2}/>
+  <Ball x={63} y={44} r={12} fill={paint.red}/>
+  <Ball x={64} y={39} r={5} fill={paint.white}/>
+  <Line d="M65 39h0M65 50q5 1 8-2"/>
 }
 
 pub view Mole() {

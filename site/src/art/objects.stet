@@ -59,6 +59,18 @@ pub view Gear() {
   <Ball x={50} y={45} r={5} fill={paint.ink}/>
 }
 
+pub view Ghee() {
+  <Shape d="M32 26h36q14 8 14 24v14q0 12-12 12H30q-12 0-12-12V50q0-16 14-24Z" fill={paint.sky}/>
+  <Shape
+    d="M19 43q16-5 31 0t31 0q1 3 1 7v14q0 12-12 12H30q-12 0-12-12V50q0-4 1-7Z"
+    fill={paint.yellow}
+  />
+  <Shape d="M50 49q16 19 0 21-16-2 0-21Z" fill={paint.white}/>
+  <Line d="M27 52v12" color={paint.white}/>
+  <Shape d="M30 20q-2-11 20-11t20 11l9 12-13-2-7 5-9-5-9 5-7-5-13 2Z" fill={paint.red}/>
+  <Line d="M32 21q18 4 36 0" color={paint.cream}/>
+}
+
 pub view Hat() {
   <Oval x={50} y={63} rx={38} ry={12} fill={paint.slate}/>
   <Shape d="M30 62 26 18q24-10 48 0l-4 44q-20 8-40 0Z" fill={paint.slate}/>

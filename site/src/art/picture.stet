@@ -32,6 +32,7 @@ pub view Drawing(noun: Noun) {
       :gale => <places.Gale/>
       :gate => <places.Gate/>
       :gear => <objects.Gear/>
+      :ghee => <objects.Ghee/>
       :gnat => <creatures.Gnat/>
       :goal => <places.Goal/>
       :goat => <creatures.Goat/>
@@ -44,6 +45,7 @@ pub view Drawing(noun: Noun) {
       :kale => <plants.Kale/>
       :key => <objects.Key/>
       :kite => <objects.Kite/>
+      :knee => <creatures.Knee/>
       :knight => <creatures.Knight/>
       :knoll => <places.Knoll/>
       :lair => <places.Lair/>
@@ -53,6 +55,8 @@ pub view Drawing(noun: Noun) {
       :mail => <objects.Mail/>
       :mare => <creatures.Mare/>
       :mat => <objects.Mat/>
+      :mere => <places.Mere/>
+      :mite => <creatures.Mite/>
       :moat => <places.Moat/>
       :mole => <creatures.Mole/>
       :nail => <objects.Nail/>

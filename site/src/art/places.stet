@@ -86,6 +86,14 @@ pub view Ledge() {
   <Line d="M20 61v14M78 61v14M56 29l-5 10 7 6M26 46h10" width={2}/>
 }
 
+pub view Mere() {
+  <Shape d="M3 50Q2 8 42 6q54-6 55 42 1 46-46 47Q4 96 3 50Z" fill={paint.green}/>
+  <Shape d="M12 51q0-35 32-36 44-5 44 34 0 36-37 37-39 0-39-35Z" fill={paint.sky}/>
+  <Line d="M32 28h26M24 37h14M46 37h8M54 70h18" color={paint.white} width={4}/>
+  <Shape d="M38 61l13 5q-6 7-17 6-13-2-12-10t16-8q10 1 14 6Z" fill={paint.lime}/>
+  <Shape d="M68 55q-12-1-13-13 6 0 8 3 0-7 5-11 5 4 5 11 2-3 8-3-1 12-13 13Z" fill={paint.pink}/>
+}
+
 pub view Moat() {
   <rect x="2" y="2" width="96" height="96" rx="12" fill={paint.gray}/>
   <rect x="12" y="12" width="76" height="76" rx="7" fill={paint.blue}/>
