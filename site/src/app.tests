@@ -192,7 +192,7 @@ const solutions: List<Text> = [
   "urrrr og>ate rdrrulu ate>oar r",
   "at>ole ddrurur ole>og og>oat rdrruu",
   "air>ole rd ole>air rrrr air>at dddll",
-  "ee>ail edge>ole rrrrd ail>ole ddllll",
+  "ee>eer edge>ole rrrrdddllll",
   "air>ail uurrrdr ail>air og>ail drrur",
   "ee>ole rrr oar>eer drrr ole>ail eer>oar ur",
   "ate>eer oar>og uurrrrru og>ate dlluru eer>oar l",

@@ -61,19 +61,19 @@ test "a hint that's still being looked for is dropped when the room changes" {
   expect ask(tab).starts_with("It takes 4 more spells.")
 }
 
-// From here a way out takes some 23,000 trials to find.
+// From here a way out takes some 31,000 trials to find.
 test "a way out that takes a very long search is still found" {
   set_time_limit(120s)
   tab = open_tab("/")
   enter_room(tab, "10. Out to Pasture")
-  play(tab, "ail>ole ee>oat oar>ate")
-  expect ask(tab) == "It takes 4 more spells. From here, change -oat. Ask again for the ending."
+  play(tab, "ail>ee ee>ole oar>ate")
+  expect ask(tab) == "It takes 5 more spells. From here, change -edge. Ask again for the ending."
   expect tab.attribute(css(".mark"), "data-at") == "0,0"
   tab.click("Restart")
   expect ask(tab).starts_with("It takes 2 more spells.")
 }
 
-// This one takes some 6,600.
+// This one takes some 7,000.
 test "a long search that begins with a push gives its hint" {
   set_time_limit(120s)
   tab = open_tab("/")

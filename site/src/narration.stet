@@ -49,7 +49,7 @@ pub fn obstacle(hazard: Hazard) -> Text {
     :occupied(noun) if noun.behavior == :plant =>
       "The {noun.name} is in the way. Something could eat it."
     :occupied(noun) if noun.behavior == :locked =>
-      "The {noun.name} is locked. It needs a key beside it."
+      "The {noun.name} is locked. It needs a key or a seer beside it."
     :occupied(noun) => "The {noun.name} is in the way, and won't be pushed."
   }
 }

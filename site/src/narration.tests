@@ -15,6 +15,13 @@ test "a spell is told with its consequences, and twins only once" {
   expect told(["@ kite gate"], Spell { from: :ite, to: :ee }) == "kite → key. The gate swings open."
 }
 
+test "what's said of a gate names everything that opens one" {
+  for noun in Noun.all.filter(noun => noun.behavior == :unlocks) {
+    expect obstacle(:occupied(:gate)).contains("a {noun.name} ")
+    expect Noun.gate.behavior.meaning.contains("a {noun.name} ")
+  }
+}
+
 test "a plain step isn't told" {
   var after = room_of(["@ . cat"])
   walk(edit after, "r")
@@ -24,7 +31,7 @@ test "a plain step isn't told" {
 expect obstacle(:occupied(:hat)) == "The hat can't be pushed that way."
 expect obstacle(:occupied(:cat)) == "The cat is in the way, and won't be pushed."
 expect obstacle(:occupied(:hedge)) == "The hedge is in the way. Something could eat it."
-expect obstacle(:occupied(:gate)) == "The gate is locked. It needs a key beside it."
+expect obstacle(:occupied(:gate)) == "The gate is locked. It needs a key or a seer beside it."
 expect obstacle(:wall) == "That's a wall."
 expect obstacle(:water) == "You can't swim. You need something that floats."
 expect obstacle(:guarded(:bear)) == "The bear won't let you that close."

@@ -34,7 +34,7 @@ test "these can be walked over" {
 test "these can be pushed" {
   expect nouns_where("@ ? .", "r", room => room.things[0].at.x == 2)
     == "bait beer boat bowl coal cog deer gear ghee goat hare hat hog key log mail mare mite pail "
-      + "pea pier roll"
+      + "pea pier roll seer"
 }
 
 test "these can be rowed across a river" {
@@ -61,9 +61,10 @@ test "a goat eats these" {
   expect nouns_that_leave_first("@ ? goat", :eaten) == "bale core date hedge kale pear sedge tree"
 }
 
-test "only a key opens a gate, and it opens nothing else" {
-  expect nouns_that_leave_first("@ gate ?", :opened) == "key"
+test "only a key or a seer opens a gate, and they open nothing else" {
+  expect nouns_that_leave_first("@ gate ?", :opened) == "key seer"
   expect nouns_that_leave_first("@ ? key", :opened) == "gate"
+  expect nouns_that_leave_first("@ ? seer", :opened) == "gate"
 }
 
 test "these keep the traveler at a distance" {

@@ -32,7 +32,7 @@ test "a goat eats the plants beside it, but not one that's diagonal or farther o
 
 test "a goat that sinks eats nothing" { expect fates(scene("~goat hedge . .")) == [:sunk, :here] }
 
-test "only a key opens a gate, and it isn't used up" {
+test "a key opens a gate and a goat doesn't, and the key isn't used up" {
   expect fates(scene("key gate goat gate", "hedge . . .")) == [:here, :opened, :here, :here, :here]
 }
 

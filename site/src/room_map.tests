@@ -19,7 +19,7 @@ test "the map shows each room's best score, which a worse run doesn't lower" {
   expect [1, 2, 3].map(number => stars_of_room(tab, number)) == [3, 2, 0]
   expect tab.texts(css(".total")) == ["5 of 54 stars"]
   expect tab.texts(css("[data-chapter=last_lines] small"))
-    == ["par 3", "par 3", "par 3", "par 4", "par 4", "par 5"]
+    == ["par 3", "par 2", "par 3", "par 4", "par 4", "par 5"]
 }
 
 test "two tabs keep each other's scores" {

@@ -15,7 +15,7 @@ pub table Behavior | title: Str    | meaning: Str {
   grazes           | "eats plants" | "It eats every plant beside it, and you can push it."
   unlocks          | "opens gates" | "It opens every gate beside it, and you can push it."
   plant            | "plant"       | "It blocks the way until something eats it."
-  locked           | "locked"      | "It blocks the way until a key is beside it."
+  locked           | "locked"      | "It blocks the way until a key or a seer is beside it."
   water            | "water"       | "It blocks the way, unless you have something that floats."
   flies            | "hovers"      | "It blocks the way, and never sinks."
   fixed            | "won't budge" | "It blocks the way."
@@ -62,6 +62,7 @@ pub table Noun | opening: Opening | rhyme: Rhyme | behavior: Behavior {
   gear         | :g               | :eer         | :loose
   mere         | :m               | :eer         | :water
   pier         | :p               | :eer         | :floats
+  seer         | :s               | :eer         | :unlocks
   kite         | :k               | :ite         | :flies
   knight       | :n               | :ite         | :fierce
   light        | :l               | :ite         | :flies
@@ -95,7 +96,7 @@ pub table Noun | opening: Opening | rhyme: Rhyme | behavior: Behavior {
 pub Noun is Json
 
 // Whether it's one of the 62 nouns that the first links and saved rooms were checked with.
-pub fn Noun.is_original(self) -> Bool { self is not :ghee | :knee | :mere | :mite }
+pub fn Noun.is_original(self) -> Bool { self is not :ghee | :knee | :mere | :mite | :seer }
 
 // No two nouns sound the same, so a spell never has to choose between them.
 claim every a: Noun {

@@ -14,7 +14,7 @@ test "words rhyme by sound, whatever their spelling" {
     "bait date gate",
     "hedge ledge sedge",
     "bee ghee key knee pea sea tree",
-    "beer deer gear mere pier",
+    "beer deer gear mere pier seer",
     "kite knight light mite",
     "boar core door",
     "boat coat goat moat note",

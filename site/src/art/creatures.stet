@@ -182,6 +182,22 @@ pub view Rat() {
   <Line d="M68 44l10 5M32 72h9M58 72h9"/>
 }
 
+pub view Seer() {
+  <Shape d="M14 76q0-32 26-34h20q26 2 26 34Z" fill={paint.blue}/>
+  <Ball x={27} y={39} r={4} fill={paint.yellow}/>
+  <Ball x={73} y={39} r={4} fill={paint.yellow}/>
+  <Oval x={50} y={31} rx={20} ry={17} fill={paint.tan}/>
+  <Shape d="M27 30Q22 4 50 4t23 26Q58 27 50 19q-8 8-23 11Z" fill={paint.plum}/>
+  <Ball x={50} y={15} r={5} fill={paint.yellow}/>
+  <Line d="M38 34q4 3 8 0M54 34q4 3 8 0"/>
+  <Shape d="M37 77l4-8h18l4 8Z" fill={paint.yellow}/>
+  <Ball x={50} y={58} r={15} fill={paint.white}/>
+  <Line d="M50 55h0" width={8}/>
+  <Line d="M50 56v8" width={4}/>
+  <Oval x={30} y={61} rx={5} ry={7} fill={paint.tan}/>
+  <Oval x={70} y={61} rx={5} ry={7} fill={paint.tan}/>
+}
+
 pub view Sole() {
   <Shape d="M24 50 6 36q4 14 0 28Z" fill={paint.wood}/>
   <Oval x={54} y={50} rx={35} ry={25} fill={paint.wood}/>

@@ -72,6 +72,7 @@ pub view Drawing(noun: Noun) {
       :sail => <objects.Sail/>
       :sea => <places.Sea/>
       :sedge => <plants.Sedge/>
+      :seer => <creatures.Seer/>
       :sole => <creatures.Sole/>
       :trail => <places.Trail/>
       :tree => <plants.Tree/>

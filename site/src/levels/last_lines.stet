@@ -23,7 +23,7 @@ pub const rooms: List<Level> = [
       "Two hedges, a pea, and a sea down the hall.",
       "A very small vessel will do for them all.",
     ],
-    par: 3,
+    par: 2,
     drawing: """
       @     pea  .  hedge  hedge  .  .  #
       .     .    .  #      .      .  .  #
