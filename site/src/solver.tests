@@ -114,3 +114,34 @@ test "a room gets leeway just when the original nouns would have solved it withi
   while verdict is none { verdict = search.advance(burst) }
   expect verdict == if max_positions == 31 { solve(room) } else { some(Verdict.too_tangled) }
 }
+
+test "a room that gets leeway is given its shortest way out, and not the one that it used to have" {
+  room = room_of([
+    ". @    .    ~ ~ . . .",
+    ". .    bale ~ ~ . . .",
+    "~ ~    ~    ~ ~ # # .",
+    "~ pail .    . . ~ # nail",
+    "~ .    .    . ~ ~ # door",
+  ])
+
+  // It used to take four spells.
+  expect positions_needed(Search(room)) > 170 and model_spells_needed(room) == 3
+  var search = Search(room, max_positions: 150)
+  some(:solved(plan)) = search.advance(1_000_000) else panic("it got no leeway")
+  expect plan.count(move => move.deed is :cast(_)) == 3
+}
+
+// This took 238 positions while sails could never be moved. With six seers it takes over a million.
+test "a search gives up once it has used its leeway too" {
+  room = room_of([
+    ". . sail .    sail #    . .",
+    ". . .    .    .    #    . .",
+    "@ . .    sail .    pear . door",
+    ". . sail .    sail #    . .",
+    ". sail . .    .    #    . .",
+  ])
+
+  var search = Search(room, max_positions: 250)
+  expect search.advance(1_000_000) == Verdict.too_tangled
+  expect 5000 <= search.positions_found < 5100
+}
