@@ -103,6 +103,19 @@ claim every a: Noun {
   every b: Noun { a == b or a.opening != b.opening or a.rhyme != b.rhyme }
 }
 
+// Each added noun opens like one old noun, rhymes with a second, and behaves like a third.
+claim is_like(:ghee, :goat, :bee, :pea)
+  and is_like(:knee, :note, :bee, :cat)
+  and is_like(:mere, :moat, :deer, :bog)
+  and is_like(:mite, :moat, :kite, :goat)
+  and is_like(:seer, :sail, :deer, :key)
+
+spec fn is_like(noun: Noun, opens_like: Noun, rhymes_with: Noun, behaves_like: Noun) -> Bool {
+  noun.opening == opens_like.opening
+    and noun.rhyme == rhymes_with.rhyme
+    and noun.behavior == behaves_like.behavior
+}
+
 pub fn find(opening: Opening, rhyme: Rhyme) -> Noun? {
   claim every noun: Noun {
     (result == noun) == (noun.opening == opening and noun.rhyme == rhyme)
