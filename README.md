@@ -13,12 +13,19 @@ In the Workshop, choose what to put down, and then a square. Tab reaches the squ
 
 It's written in Stet, whose pages are experimental. It needs Node 22.15 or later to build, and has only been tried in Chromium.
 
+## Questions for the owner
+
+- Should room 14 be redrawn, so that it takes three spells again? A seer can be pushed out of the hall where its sea was, which saves a spell. A par has to be the fewest possible, so the room was left alone and its par is now 2. Saved scores are kept, but one of 3 or 4 spells earns a star less than it did.
+- What should become of an old made room that's too tangled even at 1,000,000 positions? Six sails on an open floor can do it, since they can now become seers and be pushed about. Its link or saved copy is refused, because nobody can tell that its par is still the fewest. The saved copy stays listed, and can be edited. It could open instead with just the original nouns, or with a par that's only the best known, but each of those breaks a rule. Of 13,861 random rooms that passed with 62 nouns, 28 now need over 50,000 positions, and none needs over 1,000,000.
+
 ## Limits
 
 - Moves in a room aren't kept. A reload, or a visit to another room, starts it afresh.
 - Undo goes back 1,000 moves. Every step counts as one, so after that many only Restart gives an earlier spell back.
 - Play by screen reader alone isn't promised. The room's description has the traveler and each thing, and spells, refusals and blocked steps are announced. A plain step, push or row isn't, and nothing says where the walls, the river, the guarded squares or a hint's marked square are.
-- A check gives up once it has found 50,000 positions. A position is one arrangement of the things, with all the squares that the traveler can then walk to. Each of the eighteen takes under 600. In Chromium on a desktop, the four rooms that were timed reached the limit in 2 to 6 seconds, and held up to 160 MB. A phone will be several times slower.
+- A check gives up once it has found 50,000 positions. A position is one arrangement of the things, with all the squares that the traveler can then walk to. Each of the eighteen takes under 800.
+- The limit is raised to 1,000,000 for a room that the original 62 nouns would have solved within 50,000, so that older links and saved rooms still open. Finding that out takes a second search, of up to 50,000 positions.
+- In Chromium on a desktop, three tangled rooms were given up on in 4 to 8 seconds, and held up to 85 MB. An old room that needs 75,000 positions opened in 9 seconds. The raised limit took over a minute to reach, and held 675 MB. A phone will be several times slower, and may not have that much memory.
 
 ## The rules
 
@@ -69,7 +76,7 @@ Sharing:
 
 - A link holds the whole room and its title. Opening it leaves the draft alone, and lists the room only if the player saves it.
 - A link that's cut short or can't be read, or whose room fails the check, gets a message that says why, and changes nothing.
-- Links and saved rooms hold nouns by name, so they keep working if the book gains more. A new noun could lower a par, so a saved room is checked afresh whenever it's opened, just as a link is. If the book has grown, the list shows no par or stars for it until then.
+- Links and saved rooms hold nouns by name, so they keep working if the book gains more, unless it puts them over even the raised limit. A new noun could lower a par, so a saved room is checked afresh whenever it's opened, just as a link is. If the book has grown, the list shows no par or stars for it until then. Its best score is kept, and is judged by the new par.
 
 ## What's proved
 
@@ -80,11 +87,12 @@ Spells:
 - A spell goes ahead exactly when the book has a word for every thing in the group. Then all of those take the new ending, no other thing is renamed, one spell is counted, and things settle under their new names.
 - A refused spell changes nothing. The refusal is about the first thing in the group whose new word is missing, in the order that the room lists its things. How that word is spelled is only tested.
 - No spell changes an opening sound or the ground, moves anything, or splits two things that rhymed. No two nouns in the book sound alike.
+- Ghee, knee, mere, mite and seer are listed with the sounds of the old nouns that they open like and rhyme with, and with the behaviors of a pea, a cat, a bog, a goat and a key. The rules below go only by a thing's behavior, so they hold for the new nouns just as for the old.
 - No spell takes a traveler who's in play out of the room, which is why only steps are scored. A new noun that allowed it would fail the proof.
 
 Settling:
 
-- A thing sinks exactly when it's in water and doesn't float or hover, and isn't water itself. Of what's left, a plant is eaten exactly when a grazer is on or beside its square, and a gate opens exactly when a key is.
+- A thing sinks exactly when it's in water and doesn't float or hover, and isn't water itself. Of what's left, a plant is eaten exactly when a grazer is on or beside its square, and a gate opens exactly when a key or a seer is.
 - Nothing else goes, nothing comes back, and one round leaves the room at rest.
 
 Steps:
@@ -113,12 +121,13 @@ Made rooms:
 ## What's only tested
 
 - That the book's listed sounds are the right ones. They follow a general American accent.
-- That each noun has the right behavior. All 62 are walked into, pushed, rowed, sunk and put beside a goat, a hedge, a key and a gate, and the results are compared with lists written by hand.
+- That each noun has the right behavior. All 67 are walked into, pushed, rowed, sunk and put beside a goat, a hedge, a key and a gate, and the results are compared with lists written by hand.
 - That each noun gets the drawing that's named for it, and that no two drawings have the same shapes. Whether a drawing looks like its noun, and the animations, were only looked at.
 - How a room's drawing is read, and that each par is the fewest spells possible. The solver and a plain search of every step and spell agree on all eighteen, and a page test plays them all at par.
 - The hints, which come from that solver. It agrees with the plain search after four random detours in each room, and in each room a page test strays and then gets out by obeying the hints, in the spells that they promised.
-- That a hint in the eighteen always finds a way out or says that there's none. The page's verdict agrees with the plain search after each spell that can be cast as a room's first move. There the search has no limit, and the longest that has been timed, in room 10, took 7 seconds. A new room with more things to push could take far longer.
+- That a hint in the eighteen always finds a way out or says that there's none. The page's verdict agrees with the plain search after each spell that can be cast as a room's first move. There the search has no limit, and the longest that was found within three spells of a room's start, in room 10, took 33,000 positions and 3 seconds. A new room with more things to push could take far longer.
 - A made room's verdict, which comes from the same solver. On 300 rooms that were altered at random, each par, "no way out" and "needs no spell" agrees with the plain search, and each par is played out. That test has a lower limit, and passes over the rooms that reach it.
+- That links and saved rooms from the version with 62 nouns still open. The tests have a link that's now over 50,000 positions and a saved room whose par has fallen. The search that decides whether to raise the limit finds as many positions in each of the eighteen as that version did.
 - That only a room which has passed the check is played, saved or shared. Those all take a value that only the check can make.
 - That a link which is cut short, or has a character changed, is refused, and that a link from the first version still reads.
 - That made rooms leave the eighteen's scores alone. They're stored apart, and random edits, checks, saves, wins, deletions, links and reloads are compared with a plain model after every turn.
