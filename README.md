@@ -80,7 +80,9 @@ Sharing:
 
 ## What's proved
 
-These hold for every room that could be drawn, and not just the eighteen. They're about calls that return, and don't say that nothing panics. They take the book's sounds and behaviors as given, and apart from the question before a deletion, they stop at the rules' functions: that the page calls those and shows their answers is only tested.
+These hold for every room that could be drawn, and not just the eighteen. They take the book's sounds and behaviors as given, and don't rule out a crash. Apart from the question before a deletion, they cover the rules and not the page. That the page uses the rules, shows their answers and stores them in the browser is only tested.
+
+Nothing is proved about the search for a way out. So pars, hints, "no way out", "needs no spell", "too tangled" and the raising of the limit are all only tested.
 
 Spells:
 
@@ -88,12 +90,12 @@ Spells:
 - A refused spell changes nothing. The refusal is about the first thing in the group whose new word is missing, in the order that the room lists its things. How that word is spelled is only tested.
 - No spell changes an opening sound or the ground, moves anything, or splits two things that rhymed. No two nouns in the book sound alike.
 - Ghee, knee, mere, mite and seer are listed with the sounds of the old nouns that they open like and rhyme with, and with the behaviors of a pea, a cat, a bog, a goat and a key. The rules below go only by a thing's behavior, so they hold for the new nouns just as for the old.
-- No spell takes a traveler who's in play out of the room, which is why only steps are scored. A new noun that allowed it would fail the proof.
+- A spell never wins a room by itself, so the last move is always a step. A new noun that allowed it would fail the proof.
 
-Settling:
+Settling, which follows each spell, push or row:
 
 - A thing sinks exactly when it's in water and doesn't float or hover, and isn't water itself. Of what's left, a plant is eaten exactly when a grazer is on or beside its square, and a gate opens exactly when a key or a seer is.
-- Nothing else goes, nothing comes back, and one round leaves the room at rest.
+- Nothing else goes, and nothing comes back. The room is then at rest, with nothing more due to sink, be eaten or open.
 
 Steps:
 
@@ -103,7 +105,7 @@ Steps:
 - A step that's taken never ends on an unsafe square, such as a hedge's, a gate's or a cat's. That holds because each step is checked as it's taken.
 - A step never renames anything, changes the ground or costs a spell.
 
-Scores:
+Scores in the eighteen rooms:
 
 - Recording a score keeps the lower count, and adds, drops or changes no other room's.
 - A room has stars exactly when it has a score, and as many as the rules above give.
@@ -112,11 +114,12 @@ Scores:
 Made rooms:
 
 - An edit changes only its own square, and the one that the traveler leaves. It's refused exactly when it would put a wall, water or a thing on the traveler, a thing in a wall, a ninth thing in the room, or the traveler off empty floor. What it leaves on its own square is only tested.
-- The room that's checked and played has just the ground, the things and the traveler's square that were drawn.
-- The check finds fault with a room's start exactly when something would sink, be eaten or open, or something fierce is beside the traveler. The thing that it names is one that's at fault. A room with such a fault doesn't pass, and no par is below 1. That a room which passes has a way out, in that many spells and no fewer, is only tested.
-- What's written into a link reads back as the same title and the same forty squares.
+- A drawing is read as just the ground, the things and the traveler's square that it shows. That play and the search then start from those is only tested.
+- The check finds fault with a room's start exactly when something would sink, be eaten or open, or something fierce is beside the traveler. The thing that it names is one that's at fault. A room with such a fault doesn't pass, and no par is below 1.
+- What's written into a link reads back as the same title and the same forty squares. That doesn't mean that the link will open, since its room has to pass the check again.
 - No layout is listed twice. Saving lists the room with its title and par. It changes just the room with that layout, or else the one that was being edited, or else adds one, and it changes no score.
-- Recording a made room's score keeps the lower count, and changes no other layout's. Deleting a room removes just that room and its score, and the page never does so without a yes.
+- Recording a made room's score keeps the lower count, and changes no other layout's. The stars that the list shows for it are only tested.
+- Deleting a room removes just that room and its score, and the page never deletes without a yes. Saving an edit replaces the old layout without asking.
 
 ## What's only tested
 
@@ -127,7 +130,7 @@ Made rooms:
 - The hints, which come from that solver. It agrees with the plain search after four random detours in each room, and in each room a page test strays and then gets out by obeying the hints, in the spells that they promised.
 - That a hint in the eighteen always finds a way out or says that there's none. The page's verdict agrees with the plain search after each spell that can be cast as a room's first move. There the search has no limit, and the longest that was found within three spells of a room's start, in room 10, took 33,000 positions and 3 seconds. A new room with more things to push could take far longer.
 - A made room's verdict, which comes from the same solver. On 300 rooms that were altered at random, each par, "no way out" and "needs no spell" agrees with the plain search, and each par is played out. That test has a lower limit, and passes over the rooms that reach it.
-- That links and saved rooms from the version with 62 nouns still open. The tests have a link that's now over 50,000 positions and a saved room whose par has fallen. The search that decides whether to raise the limit finds as many positions in each of the eighteen as that version did.
+- That links and saved rooms from the version with 62 nouns still open. The tests have a link that's now over 50,000 positions and a saved room whose par has fallen. The search that decides whether to raise the limit finds as many positions in each of the eighteen as that version did. REVIEWS.md has an old room that should open and doesn't.
 - That only a room which has passed the check is played, saved or shared. Those all take a value that only the check can make.
 - That a link which is cut short, or has a character changed, is refused, and that a link from the first version still reads.
 - That made rooms leave the eighteen's scores alone. They're stored apart, and random edits, checks, saves, wins, deletions, links and reloads are compared with a plain model after every turn.
