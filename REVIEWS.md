@@ -48,11 +48,11 @@ In the drawings, `@` is the traveler, `.` is floor, `#` is wall, and `~` is wate
 
 - **Is it acceptable that some old rooms are over even the raised limit?** README.md names this gap, and it doesn't take six sails. By the model, 2 of the 56,000 random rooms fall into it, though they were drawn with open floor and many rhymes, which makes that likelier. This one opened in 4 seconds in the old version. Now it's refused, after 200 seconds on a busy machine.
 
-      @     .     .     .     .     #    .  .
-      gear  .     .     .     .     #    .  .
-      .     .     .     .     .     #    .  ~sea
-      .     tree  sole  sole  kale  #    .  .
-      .     .     .     .     .     bee  .  door
+      @     .     .     .     .     #    .    .
+      gear  .     .     .     .     #    .    .
+      .     .     .     .     .     #    .    ~sea
+      .     tree  sole  sole  kale  #    .    .
+      .     .     .     .     .     .    bee  door
 
 - **Should a link have to wait for the last made room?** In a new tab, a friend's link first shows "Checking the room…" with the title of the room that the player was last in, which can now take 10 seconds or more. Pressing Stop there drops the friend's link from the address, and forgets the last room, even if it was never saved and is still in play in another tab.
 - **Should Edit warn that it replaces the draft?** "Start from…" does, but a saved room's Edit button doesn't. Only Undo brings an unsaved draft back, so it's gone after a reload.
