@@ -57,3 +57,37 @@ In the drawings, `@` is the traveler, `.` is floor, `#` is wall, and `~` is wate
 - **Should a link have to wait for the last made room?** In a new tab, a friend's link first shows "Checking the room…" with the title of the room that the player was last in, which can now take 10 seconds or more. Pressing Stop there drops the friend's link from the address, and forgets the last room, even if it was never saved and is still in play in another tab.
 - **Should Edit warn that it replaces the draft?** "Start from…" does, but a saved room's Edit button doesn't. Only Undo brings an unsaved draft back, so it's gone after a reload.
 - **Should the book's Word column sort by the alphabet?** It sorts by rhyme, so going up it reads bale, gale, hail, and going down troll, sole, roll. Nothing puts the words in alphabetical order.
+
+## 2027-01-09, a second look at the same code (1a20bff)
+
+One small bug was found, in the release build, in Chromium. The code hasn't changed since the review above, so its two bugs still stand.
+
+### What was tried
+
+- Real mouse, touch and key events. Every first spell in the eighteen was tried at three screen sizes, and those that shift the ending buttons were pressed twice. So were rooms in the list, Play, Edit, and a trash icon that lies right under the Delete that confirms it. No second press did harm, and nor did a held Enter.
+- Storage that's full or blocked, 500 saved rooms, and Back to a page whose draft another tab had changed meanwhile.
+- Links with a query or a stray period, and well-sealed ones that hold a forged par, deep nesting, an unknown noun or half an emoji.
+- The book's search and filters, switching brushes, composing Japanese in the middle of a title, Caps Lock, the last card on a small phone, and the ticket's cases 2 to 4.
+- A new model of the rules, which agrees with all eighteen pars. It listed every position that can be reached in each room (667,000 at most, in room 10), and looked among them for slow hints, by sampling in the larger rooms.
+
+### Bug 3: when the last thing of the chosen rhyme sinks, another rhyme is chosen unasked
+
+    .  .    .  .  #    .  .  .
+    .  .    .  .  #    .  .  .
+    @  pea  ~  .  cat  .  .  door
+    .  .    .  .  #    .  .  .
+    .  .    .  .  #    .  .  .
+
+**Input.** Play this made room, which opens with -ee chosen. Press right, which sinks the pea, and then press the ending -ole.
+
+**Right answer.** No spell is cast. README.md says of the chosen rhyme, "If the last of them goes, no spell is cast until you choose another." That's what happens if the player first clicks -ee, though it was already shown as chosen.
+
+**What it did.** It chose -at by itself, turned the cat into coal and counted a spell. The harm is small, since the new choice is highlighted and Undo gives the spell back.
+
+It happens in the eighteen too. In room 6, cast -ite to -og, Restart, and Undo, so that -og is shown as chosen. Press right, right, up, right, down and down to sink the cog. Pressing -ail then turns the gate into a gale.
+
+### For the owner to decide
+
+- **Should each tab come back to its own room?** Open one friend's link in a tab and a second link in another, and then reload the first tab. It shows the second room. The first is no longer in the address, the tab's history or storage, so unless it was saved, the player has to find the link again. README.md says that "a reload comes back to the made room that was in play, saved or not", and doesn't mention tabs.
+- **Should Check say that a door is missing?** On an empty floor, put a cat at column 3, row 2, a bat at column 5, row 3 and a hat at column 3, row 4. None of them can ever become a door. After 6 seconds, Check says "This room is too tangled to check. Fewer things to push, or more walls, would help." That's within the stated limit, but it sends a beginner who forgot the door the wrong way.
+- **Is 17 seconds too long for a hint in one of the eighteen?** README.md gives 3 seconds within three spells of the start. Five spells into room 10, a hint took 17 seconds and 88 MB on a desktop, showing only "Thinking…". It agreed with the model, which needs 149,000 positions there and found no hint that needs over 156,000. To get there, change -ail to -ole, go to column 1, row 2, and push the bowl right twice. Board it and row right once, and land at column 6, row 1. Change -ee to -oat and -ole to -ee, push down from column 8, row 1, change -edge to -eer from column 6, row 1, and push left from column 8, row 2. Go back to column 6, row 1, change -oar to -ate, and ask.
