@@ -1,10 +1,11 @@
 import random
-import test_tabs { BrowserTab, becomes_true, css, role }
+import test_tabs { BrowserTab, becomes_true, css, open_tab, role }
 import ./blueprint { Blueprint, Brush, Tile }
 import ./checking { Check }
 import ./layout
 import ./levels
-import ./made { MadeRoom }
+import ./links
+import ./made { Design, MadeRoom }
 import ./room { Room, Step }
 import ./route
 import ./solver { Move }
@@ -58,6 +59,29 @@ pub fn made_from(number: Int, strokes: [(Brush, Int, Int)]) -> Blueprint {
 
   drawn
 }
+
+pub fn blueprint_of(rows: [Str]) -> Blueprint {
+  blueprint.copy_of(layout.parse(rows.join(" ")) else panic("a bad drawing"))
+}
+
+pub fn link_to(title: Str, drawn: Blueprint) -> Text {
+  "/#{links.write(Design { title, blueprint: drawn })}"
+}
+
+pub fn open_link_to(title: Str, drawn: Blueprint) -> BrowserTab {
+  tab = open_tab(link_to(title, drawn))
+  wait_until_opened(tab)
+  tab
+}
+
+// It can be left in four spells, by way of a seer, or in five with the original nouns.
+pub const hog = blueprint_of([
+  ". .   .   . . #   .    pier",
+  ". .   hog . . #   .    .",
+  "@ .   .   . . #   .    .",
+  ". sea .   . . #   ~sea .",
+  ". .   .   . . bee .    door",
+])
 
 pub fn checked(title: Str, drawn: Blueprint) -> MadeRoom {
   var check = Check(drawn)

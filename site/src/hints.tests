@@ -1,5 +1,5 @@
 import test_tabs { BrowserTab, becomes_true, css, open_tab, role, wait }
-import ./helpers { enter_room, model_spells_needed, play, stray }
+import ./helpers { enter_room, hog, model_spells_needed, open_link_to, play, stray }
 import ./layout
 import ./levels { Level }
 import ./spells { Spell }
@@ -162,25 +162,39 @@ fn get_lost(tab: BrowserTab, level: Level) {
   panic("every detour was hopeless")
 }
 
+// Obeys one hint after another until the traveler is out. Returns the spells in all that each
+// promised.
+fn obey_every_hint(tab: BrowserTab) -> List<Int> {
+  var promised = List<Int>()
+  for _ in 0..60 {
+    if tab.count(css(".outcome")) > 0 { break }
+
+    // It takes a second asking to be told the ending.
+    _ = ask(tab)
+    hint = ask(tab)
+    expect hint.starts_with("It takes") or hint.starts_with("You need no more")
+    promised.push(spells_cast(tab) + (first_number(hint) else 0))
+    obey(tab, hint)
+  }
+
+  promised
+}
+
 test "someone who has strayed and then obeys the hints gets out in the spells that each promised" {
   set_time_limit(300s)
   tab = open_tab("/")
   for index, level in levels.all {
     enter_room(tab, "{index + 1}. {level.title}")
     get_lost(tab, level)
-
-    var promised = Set<Int>()
-    for _ in 0..60 {
-      if tab.count(css(".outcome")) > 0 { break }
-
-      // It takes a second asking to be told the ending.
-      _ = ask(tab)
-      hint = ask(tab)
-      promised.add(spells_cast(tab) + (first_number(hint) else 0))
-      obey(tab, hint)
-    }
-
+    promised = obey_every_hint(tab)
     expect (level.title, tab.count(css(".traveler.out"))) == (level.title, 1)
-    expect promised.keys() == [spells_cast(tab)]
+    expect Set.of(promised).keys() == [spells_cast(tab)]
   }
+}
+
+test "in a tangled made room, obeying every hint from the start earns three stars" {
+  set_time_limit(300s)
+  tab = open_link_to("Hog", hog)
+  promised = obey_every_hint(tab)
+  expect tab.count(css(".outcome .earned")) == 3 and promised.all(it => spells_cast(tab) <= it)
 }

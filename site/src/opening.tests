@@ -1,17 +1,12 @@
 import test_tabs { BrowserTab, becomes_true, css, open_tab, role, wait }
-import ./blueprint { Blueprint }
 import ./helpers {
-  copy_link, hat_room, hat_room_solution, made_from, make_hat_room, paint, play, saved_rooms,
+  copy_link, hat_room, hat_room_solution, link_to, made_from, make_hat_room, paint, play, saved_rooms,
   tangle, tiles_shown, wait_until_opened,
 }
 
 with test_tabs
 
 const odd_title = `Zoë's <b> & "co" #1? 100% 🐐`
-
-fn link_to(title: Str, drawn: Blueprint) -> Text {
-  "/#{links.write(Design { title, blueprint: drawn })}"
-}
 
 fn follow(tab: BrowserTab, link: Str) {
   tab.visit(link)
