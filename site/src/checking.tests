@@ -1,9 +1,8 @@
 import random
 import ./blueprint { Brush }
-import ./helpers { follow, made_from, model_spells_needed, tangle }
+import ./helpers { altered_room, follow, made_from, model_spells_needed, tangle }
 import ./levels
 import ./narration
-import ./words { Noun }
 
 fn verdict_on(made: Blueprint, limit: Int = max_positions) -> Verdict {
   var check = Check(made, limit: limit)
@@ -56,25 +55,6 @@ test "a room needn't start with a door" {
 test "a check that gives up says so, and not that there's no way out" {
   expect verdict_on(made_from(0, tangle), limit: 500) == :refused(:too_tangled)
   expect verdict_on(made_from(18, []), limit: 100) == :refused(:too_tangled)
-}
-
-// One of the eighteen with a few squares changed, which often leaves it a puzzle.
-fn altered_room(edit dice: random.Rng) -> Blueprint {
-  var made = made_from(1 + dice.below(18), [])
-  for _ in 0..=dice.below(6) {
-    brush: Brush = match dice.below(8) {
-      0..=2 => :thing(Noun.all[dice.below(Noun.all.size)])
-      3 => :ground(:wall)
-      4 => :ground(:water)
-      5 => :ground(:floor)
-      6 => :traveler
-      else => :eraser
-    }
-
-    made = made.painted(dice.below(40), brush) catch _ { continue }
-  }
-
-  made
 }
 
 test "on rooms made at random, a par can be played, and a plain search finds none lower" {

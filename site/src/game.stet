@@ -1,7 +1,7 @@
 // The room that's being played, and what the player can do in it.
 import extra/undo
 import ./blueprint { Blueprint }
-import ./checking
+import ./guide { Guide }
 import ./hints { Hint }
 import ./levels
 import ./made { MadeRoom }
@@ -11,7 +11,6 @@ import ./pacing
 import ./progress
 import ./room { Room }
 import ./route
-import ./solver { Search }
 import ./spells { Refusal, Spell }
 import ./things { Direction, Square }
 import ./words { Noun, Rhyme }
@@ -42,6 +41,8 @@ var history = undo.History<Room>.new()
 pub live can_undo = @history.can_undo()
 pub live can_restart = @room != @fresh_room
 
+var guide = Guide.for_journey()
+
 pub var notice = Notice.tip
 
 // A hint is only ever shown to someone who can follow it.
@@ -66,6 +67,7 @@ pub live chosen: Rhyme? = {
 pub fn enter(next: Place) {
   @place = next
   (@room, @picked) = (@fresh_room, none)
+  @guide = if next is :made(made) { Guide.for_made(made.passed) } else { Guide.for_journey() }
   @history.clear()
   announce(:tip)
   remember_place()
@@ -185,12 +187,10 @@ pub action find_hint() {
   walk.stop()
   @notice = :told("Thinking…")
 
-  // The eighteen need no limit, since they're small enough, and the next move stops the search.
-  limit = if @place is :made(_) { some(checking.max_positions) } else { none }
-  var search = Search(@room, max_positions: limit)
+  var search = @guide.search_from(@room)
   verdict = await pacing.until_answered(() => search.advance(1))
   @notice = match verdict {
-    :solved(plan) => :hint(hints.from_plan(plan))
+    :solved(plan) => :hint(@guide.hint(@room, plan))
     :hopeless => :told("There's no way out from here. Undo, or restart the room.")
     :too_tangled => :told("It's too tangled from here for a hint. Undo, or restart the room.")
   }

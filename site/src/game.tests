@@ -6,6 +6,7 @@ import test_tabs { BrowserTab, css, open_tab, role, wait }
 import ./helpers { enter_room, play, stray }
 import ./layout
 import ./scores { Scores }
+import ./solver { Search }
 
 type Act =
   | press(Direction)

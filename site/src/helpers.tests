@@ -60,6 +60,25 @@ pub fn made_from(number: Int, strokes: [(Brush, Int, Int)]) -> Blueprint {
   drawn
 }
 
+// One of the eighteen with a few squares changed, which often leaves it a puzzle.
+pub fn altered_room(edit dice: random.Rng) -> Blueprint {
+  var made = made_from(1 + dice.below(18), [])
+  for _ in 0..=dice.below(6) {
+    brush: Brush = match dice.below(8) {
+      0..=2 => :thing(Noun.all[dice.below(Noun.all.size)])
+      3 => :ground(:wall)
+      4 => :ground(:water)
+      5 => :ground(:floor)
+      6 => :traveler
+      else => :eraser
+    }
+
+    made = made.painted(dice.below(40), brush) catch _ { continue }
+  }
+
+  made
+}
+
 pub fn blueprint_of(rows: [Str]) -> Blueprint {
   blueprint.copy_of(layout.parse(rows.join(" ")) else panic("a bad drawing"))
 }
