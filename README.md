@@ -41,6 +41,7 @@ The brief left the rest open, and these are the choices that were made.
 - The door is a noun like any other, so it can be changed, moved, sunk or made.
 - A step into danger is refused, but a spell isn't. One that sinks your boat or puts a bear beside you has to be undone.
 - Only spells are counted, and Undo gives them back, for up to 1,000 moves. Par earns three stars, one more spell earns two, and any other way out earns one. Hints are free, and every room is open from the start.
+- A room that opens has a hint at its start. Once a hint is given, obeying it and each one after leads out, in no more spells than it promised.
 
 ## Made rooms
 
@@ -61,7 +62,7 @@ Checking:
 
 - Check refuses a room where something would sink, be eaten or open before the first move, or where the traveler starts in danger. It names the thing and marks its square. It also refuses a room that needs no spell. Otherwise it gives the par, or says that there's no way out.
 - A change to any square drops the verdict, and stops a check that's running. A new title does neither.
-- A check gives up at the limit above, which is the same on every device, and then says that the room is too tangled to check. Hints in a made room give up in the same way, and those in the eighteen never do.
+- A check gives up at the limit above, which is the same on every device, and then says that the room is too tangled to check. A hint in a made room gives up in the same way, but only once the player has left the ways out that the check and earlier hints found. Those in the eighteen never do.
 - The limit may be raised, but is never lowered.
 
 Keeping:

@@ -4,7 +4,7 @@ import ./laws
 import ./layout { Layout }
 import ./physics
 import ./room { Room }
-import ./solver { Search }
+import ./solver { Move, Search }
 import ./things { Square, Thing }
 
 // The work after which a check gives up, unless the solver allows it leeway for new nouns. It may
@@ -13,7 +13,11 @@ pub const max_positions = 50_000
 
 // Only a check can make one of these, and it's never read from a link or from storage. Playing,
 // saving and sharing all need one.
-pub type Passed { pub readonly blueprint: Blueprint, pub readonly par: Int }
+pub type Passed {
+  pub readonly blueprint: Blueprint,
+  pub readonly par: Int,
+  pub readonly way_out: List<Move>,
+}
   claim @par >= 1
 
 // An unsettled thing has the fate that it would meet.
@@ -51,11 +55,11 @@ pub fn Check.advance(edit self, trials: Int) -> Verdict? {
     :hopeless => :refused(:no_way_out)
     :too_tangled => :refused(:too_tangled)
     :solved(plan) => {
-      par = plan.count(move => move.deed is :cast(_))
+      par = solver.spells_in(plan)
       if par == 0 {
         :refused(:needs_no_spell)
       } else {
-        :passed(Passed { blueprint: @blueprint, par })
+        :passed(Passed { blueprint: @blueprint, par, way_out: plan })
       }
     }
   }

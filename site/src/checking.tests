@@ -19,7 +19,8 @@ fn said_of(number: Int, strokes: [(Brush, Int, Int)]) -> Text {
 test "a copy of each of the eighteen passes with its own par, on a small part of the limit" {
   for i, level in levels.all {
     made = made_from(i + 1, [])
-    expect verdict_on(made, limit: 600) == :passed(Passed { blueprint: made, par: level.par })
+    :passed(passed) = verdict_on(made, limit: 600) else panic("it doesn't pass")
+    expect (passed.blueprint, passed.par) == (made, level.par)
   }
 }
 
@@ -66,9 +67,7 @@ test "on rooms made at random, a par can be played, and a plain search finds non
     match verdict_on(made, limit: 600) {
       :passed(found) => {
         expect found.blueprint == made and model_spells_needed(room) == found.par
-        var search = Search(room)
-        some(:solved(plan)) = search.advance(1_000_000) else panic("it has passed")
-        for move in plan { follow(edit room, move) }
+        for move in found.way_out { follow(edit room, move) }
         expect room.status() == :escaped and room.spells.size == found.par
         passed += 1
       }

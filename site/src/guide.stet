@@ -3,16 +3,42 @@ import ./checking { Passed }
 import ./hints { Hint }
 import ./room { Room }
 import ./solver { Move, Search }
+import ./things { Thing }
 
-pub type Guide { max_positions: Int? }
+// A search can give up partway along a way out that an earlier one found. So each way out that a
+// hint has begun is kept, with a signpost before every move of it.
+pub type Guide { max_positions: Int?, signposts: List<Signpost> = [] }
+
+type Signpost { things: List<Thing>, plan: List<Move> }
 
 // The eighteen need no limit, since they're small enough, and the next move stops the search.
 pub fn Guide.for_journey() -> Guide { Guide { max_positions: none } }
 
-pub fn Guide.for_made(_passed: Passed, limit: Int = checking.max_positions) -> Guide {
-  Guide { max_positions: limit }
+pub fn Guide.for_made(passed: Passed, limit: Int = checking.max_positions) -> Guide {
+  var guide = Guide { max_positions: limit }
+  guide.signpost(Room(passed.blueprint.layout()), passed.way_out)
+  guide
 }
 
-pub fn Guide.search_from(self, room: Room) -> Search { Search(room, max_positions: @max_positions) }
+// Where ways out cross, it takes the shortest, so that no hint goes back on an earlier one.
+pub fn Guide.search_from(self, room: Room) -> Search {
+  things = room.things_here()
+  plans = @signposts
+    .filter(post => post.things == things)
+    .filter_map(post => solver.resumed(post.plan, room))
+    .sorted_by(plan => (solver.spells_in(plan), plan.size))
+  Search(room, max_positions: @max_positions, known_plan: plans.first())
+}
 
-pub fn Guide.hint(edit self, _room: Room, plan: [Move]) -> Hint { hints.from_plan(plan) }
+pub fn Guide.hint(edit self, room: Room, plan: [Move]) -> Hint {
+  @signpost(room, plan)
+  hints.from_plan(plan)
+}
+
+fn Guide.signpost(edit self, take room: Room, plan: [Move]) {
+  for i, move in plan {
+    post = Signpost { things: room.things_here(), plan: plan[i..] }
+    if not @signposts.has(post) { @signposts.push(post) }
+    room = move.made_in(room)
+  }
+}

@@ -7,7 +7,7 @@ import ./things { Direction }
 pub data Hint { move: Move, spells_left: Int, tells_ending: Bool = false }
 
 pub fn from_plan(plan: [Move]) -> Hint {
-  Hint { move: plan[0], spells_left: plan.count(move => move.deed is :cast(_)) }
+  Hint { move: plan[0], spells_left: solver.spells_in(plan) }
 }
 
 pub fn Hint.wording(self, room: Room) -> Text {

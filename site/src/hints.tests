@@ -1,5 +1,5 @@
 import test_tabs { BrowserTab, becomes_true, css, open_tab, role, wait }
-import ./helpers { enter_room, hog, model_spells_needed, open_link_to, play, stray }
+import ./helpers { enter_room, hog, made_from, model_spells_needed, open_link_to, play, stray }
 import ./layout
 import ./levels { Level }
 import ./spells { Spell }
@@ -21,6 +21,12 @@ test "a hint names the rhyme first, and the ending when it's asked again" {
   expect ask(tab) == "You need no more spells. From the marked square, row right."
   play(tab, "rrrrr")
   expect ask(tab) == "You need no more spells. Walk to the door."
+}
+
+test "a spell that the check found is hinted at from wherever the player is, if that will do" {
+  tab = open_link_to("A Cat and a Bat", made_from(1, []))
+  play(tab, "ur")
+  expect ask(tab) == "It takes 1 more spell. From here, change -at. Ask again for the ending."
 }
 
 test "a hint marks where to stand, and lasts until something moves" {

@@ -46,6 +46,8 @@ pub fn Room.status(self) -> Status {
   if physics.has_at(@things, @traveler, :exit) { :escaped } else { :playing }
 }
 
+pub fn Room.things_here(self) -> List<Thing> { @things.filter(thing => thing.is_here()) }
+
 // The rhymes that a spell could change.
 pub fn Room.rhymes(self) -> List<Rhyme> {
   claim every rhyme: Rhyme {

@@ -11,6 +11,37 @@ import ./words { Rhyme }
 pub type Deed = step(Direction) | cast(Spell) | leave
 pub data Move { from: Square, deed: Deed }
 
+// The room as it is after the move.
+pub fn Move.made_in(self, before: Room) -> Room {
+  var room = before.with_traveler_at(@from)
+  match @deed {
+    :step(direction) => _ = room.step(direction)
+    :cast(spell) => room.cast(spell) catch _ { panic("a plan has no spell that's refused") }
+    :leave => {}
+  }
+
+  room
+}
+
+pub fn spells_in(plan: [Move]) -> Int { plan.count(move => move.deed is :cast(_)) }
+
+// Takes up a plan that was made when the things were as they are now, unless the traveler is cut
+// off from where it begins. If it begins with a spell, that's cast from the nearest square that
+// will do.
+pub fn resumed(take plan: List<Move>, room: Room) -> List<Move>? {
+  first = copy plan[0]
+  around = region_around(room, room.traveler)
+  if not around.squares.has(first.from) { return none }
+
+  if first.deed is :cast(_) {
+    afterward = region_around(first.made_in(room), first.from).squares
+    plan[0].from = around.in_order.first_where(square => afterward.has(square))
+      else panic("its own square will do")
+  }
+
+  plan
+}
+
 pub type Verdict = solved(List<Move>) | hopeless | too_tangled
 
 // A way that the room can be. It stands for all the squares that the traveler can then walk to, but
@@ -52,9 +83,13 @@ pub type Search {
 }
 
 // It gives up once it has found `max_positions`, or the leeway above. Each is tried twice at most,
-// so that bounds both its time and its memory.
-pub fn Search.new(room: Room, max_positions: Int? = none) -> Search {
-  var search = Search { max_positions }
+// so that bounds both its time and its memory. Given a `known_plan`, it answers with that at once.
+pub fn Search.new(
+  room: Room,
+  max_positions: Int? = none,
+  take known_plan: List<Move>? = none,
+) -> Search {
+  var search = Search { max_positions, plan: known_plan }
   search.visit(room, room.traveler, [])
   if has_only_originals(room) {
     search.original = Box.of(Search { ..search, keeps_to_originals: true })
@@ -122,7 +157,7 @@ fn Search.try_spells(edit self, position: Position) {
 
 // Takes note of the room with the traveler at `start`, unless that's unsafe or isn't new.
 fn Search.visit(edit self, room: Room, start: Square, moves: List<Move>) {
-  edit visited = @visited.get_or_insert(room.things.filter(thing => thing.is_here()), SquareSet())
+  edit visited = @visited.get_or_insert(room.things_here(), SquareSet())
   if @plan is not none or visited.has(start) or room.hazard_at(start) is not none { return }
 
   region = region_around(room, start).in_order
