@@ -93,6 +93,14 @@ pub fn open_link_to(title: Str, drawn: Blueprint) -> BrowserTab {
   tab
 }
 
+pub const kale = blueprint_of([
+  "@ . .    .    . . #     ~gale",
+  ". . kale .    . . #     #",
+  ". . .    kale . . hedge door",
+  ". . kale .    . . #     #",
+  ". . .    .    . . .     #",
+])
+
 // It can be left in four spells, by way of a seer, or in five with the original nouns.
 pub const hog = blueprint_of([
   ". .   .   . . #   .    pier",

@@ -1,7 +1,7 @@
 import test_tabs { BrowserTab, becomes_true, css, open_tab, role, wait }
 import ./helpers {
-  copy_link, hat_room, hat_room_solution, link_to, made_from, make_hat_room, paint, play, saved_rooms,
-  tangle, tiles_shown, wait_until_opened,
+  copy_link, hat_room, hat_room_solution, link_to, made_from, make_hat_room, paint, play,
+  saved_rooms, tangle, tiles_shown, wait_until_opened,
 }
 
 with test_tabs
