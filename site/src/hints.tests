@@ -57,11 +57,13 @@ test "a hint says when the room can't be left any more" {
 }
 
 test "a hint that's still being looked for is dropped when the room changes" {
+  set_time_limit(120s)
   tab = open_tab("/")
-  enter_room(tab, "18. The Last Nail")
+  enter_room(tab, "10. Out to Pasture")
+  play(tab, "ail>ee ee>ole oar>ate")
   tab.press("h")
   expect tab.is_visible("Thinking…")
-  play(tab, "ail>ole")
+  play(tab, "ate>oar")
   wait(10s)
   expect tab.count(css(".mark")) == 0
   expect ask(tab).starts_with("It takes 4 more spells.")

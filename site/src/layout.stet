@@ -8,20 +8,21 @@ pub const height = 5
 pub const squares: List<Square> =
   List.filled_by(width * height, i => Square { x: i % width, y: i / width })
 
-// Some of a room's squares, at one bit for each.
-pub type SquareSet { bits: Int = 0 }
+// Some of a room's squares, with a byte for each row. One number for all forty would be slow in a
+// browser, which works on 32 bits at a time.
+pub type SquareSet { rows: [u8; height] = [0; height] }
 
 pub fn SquareSet.new() -> SquareSet { SquareSet {} }
 
-pub fn SquareSet.has(self, square: Square) -> Bool { @bits & bit_for(square) != 0 }
-
-pub fn SquareSet.add(edit self, square: Square) { @bits |= bit_for(square) }
-
-// A square outside the room has no bit, so it's never in a set.
-fn bit_for(square: Square) -> Int {
-  is_inside = 0 <= square.x < width and 0 <= square.y < height
-  if is_inside { 1 << (square.y * width + square.x) } else { 0 }
+pub fn SquareSet.has(self, square: Square) -> Bool {
+  is_inside(square) and @rows[square.y] & (u8(1) << square.x) != 0
 }
+
+pub fn SquareSet.add(edit self, square: Square) {
+  if is_inside(square) { @rows[square.y] |= u8(1) << square.x }
+}
+
+fn is_inside(square: Square) -> Bool { 0 <= square.x < width and 0 <= square.y < height }
 
 pub type Ground = floor | wall | water
 
@@ -39,8 +40,7 @@ pub fn Terrain.at(self, square: Square) -> Ground {
     result == :wall
   }
 
-  is_inside = 0 <= square.x < width and 0 <= square.y < height
-  if is_inside { @cells[square.y * width + square.x] } else { :wall }
+  if is_inside(square) { @cells[square.y * width + square.x] } else { :wall }
 }
 
 pub data Layout { terrain: Terrain, things: List<Thing>, start: Square }

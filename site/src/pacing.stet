@@ -1,8 +1,8 @@
 // Does a long search in short bursts, so that the page stays lively.
 
 // A burst ends at whichever of these comes first. They change when an answer comes, and never what
-// it is.
-const trials_per_burst = 100
+// it is. A browser rests for 4 ms or more between bursts, so each has to be well over that.
+const trials_per_burst = 2000
 const burst_time = 15ms
 
 // Makes one trial after another, until one of them gives an answer.

@@ -58,7 +58,9 @@ pub fn Room.rhymes(self) -> List<Rhyme> {
 }
 
 // The same room, as it would be if the traveler had walked to `square`.
-pub fn Room.with_traveler_at(self, square: Square) -> Room { Room { ..self, traveler: square } }
+pub fn Room.with_traveler_at(self, square: Square) -> Room {
+  Room { ..copy self, traveler: square }
+}
 
 pub fn Room.cast(edit self, spell: Spell) {
   // The spell goes ahead just when the book has every new word, or the first missing one is named.

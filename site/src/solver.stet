@@ -5,7 +5,7 @@ import ./physics
 import ./room { Room }
 import ./spells { Spell }
 import ./things { Direction, Square, Thing }
-import ./words { Rhyme }
+import ./words { Noun, Rhyme }
 
 // Walking is free and changes nothing, so a plan leaves it out, and says where to stand instead.
 pub type Deed = step(Direction) | cast(Spell) | leave
@@ -44,25 +44,36 @@ pub fn resumed(take plan: List<Move>, room: Room) -> List<Move>? {
 
 pub type Verdict = solved(List<Move>) | hopeless | too_tangled
 
-// A way that the room can be. It stands for all the squares that the traveler can then walk to, but
-// a search holds too many positions to keep a list of those for each.
-type Position { room: Room, moves: List<Move> }
+// A way that the room can be, with all the squares that the traveler can then walk to.
+type Position { room: Room, squares: SquareSet, moves: List<Move> }
 
-fn Position.region(self) -> Region { region_around(@room, @room.traveler) }
+// A search holds too many positions to keep this list for each.
+fn Position.nearest_first(self) -> List<Square> {
+  spread(@room.traveler, square => @squares.has(square)).in_order
+}
 
 fn Position.followed_by(self, from: Square, deed: Deed) -> List<Move> {
   (copy @moves) + [Move { from, deed }]
 }
 
 // A position is tried twice: for its steps, and later for its spells. There are many spells, and
-// this way none is tried until every way out that's a spell shorter has been ruled out.
-type Trial { position: Frozen<Position>, tries_spells: Bool }
+// this way none is tried until every way out that's a spell shorter has been ruled out. `spells`
+// counts the one that would be cast.
+type Trial { position: Frozen<Position>, tries_spells: Bool, spells: Int, moves: Int }
 
-fn Trial.cost(self) -> (Int, Int) {
-  (@position.room.spells.size + if @tries_spells { 1 } else { 0 }, @position.moves.size)
+fn Trial.new(position: Frozen<Position>, tries_spells: Bool) -> Trial {
+  spells = position.room.spells.size + if tries_spells { 1 } else { 0 }
+  Trial { position, tries_spells, spells, moves: position.moves.size }
 }
 
-fn is_cheaper(a: Trial, b: Trial) -> Bool { a.cost() < b.cost() }
+fn is_cheaper(a: Trial, b: Trial) -> Bool {
+  if a.spells == b.spells { a.moves < b.moves } else { a.spells < b.spells }
+}
+
+// What each noun becomes with each ending. Most spells are refused, and this is quicker than
+// casting them to find that out.
+const new_names: List<List<Noun?>> =
+  Noun.all.map(noun => Rhyme.all.map(rhyme => words.find(noun.opening, rhyme)))
 
 // New nouns allow new spells, so a room that was once within the limit may now be far over it. Such
 // a room gets this many times the limit, so that its link and its saved copy still open.
@@ -90,7 +101,7 @@ pub fn Search.new(
   take known_plan: List<Move>? = none,
 ) -> Search {
   var search = Search { max_positions, plan: known_plan }
-  search.visit(room, room.traveler, [])
+  search.visit(room, [room.traveler], _ => [])
   if has_only_originals(room) {
     search.original = Box.of(Search { ..search, keeps_to_originals: true })
   }
@@ -125,64 +136,75 @@ pub fn Search.advance(edit self, trials: Int) -> Verdict? {
   :solved(try @plan)
 }
 
+// A step can only change the room if something that moves is ahead or underfoot.
 fn Search.try_steps(edit self, position: Position) {
-  region = position.region()
-  for from in region.in_order {
+  var movable = SquareSet()
+  for thing in position.room.things {
+    if thing.is_here() and physics.can_be_pushed(thing.noun.behavior) { movable.add(thing.at) }
+  }
+
+  for from in position.nearest_first() {
     for direction in Direction.all {
-      if region.squares.has(from.next(direction)) { continue }
+      to = from.next(direction)
+      if position.squares.has(to) or not (movable.has(to) or movable.has(from)) { continue }
       var room = position.room.with_traveler_at(from)
       if room.step(direction) is :blocked(_) { continue }
-      @visit(room, room.traveler, position.followed_by(from, :step(direction)))
+      @visit(room, [to], _ => position.followed_by(from, :step(direction)))
     }
   }
 }
 
 fn Search.try_spells(edit self, position: Position) {
-  region = position.region()
+  squares = position.nearest_first()
   for from in position.room.rhymes() {
+    group = position.room.things.filter(thing => thing.is_here() and thing.noun.rhyme == from)
     for to in Rhyme.all {
-      if to == from { continue }
+      if to == from or group.any(it => new_names[Int(it.noun)][Int(to)] is none) { continue }
       spell = Spell { from, to }
       var room = copy position.room
-      room.cast(spell) catch _ { continue }
+      room.cast(spell) catch _ { panic("the book has every new name") }
       if @keeps_to_originals and not has_only_originals(room) { continue }
 
       // A spell can cut the region in two, so it matters where the traveler stands.
-      for square in region.in_order {
-        @visit(room, square, position.followed_by(square, :cast(spell)))
-      }
+      @visit(room, squares, square => position.followed_by(square, :cast(spell)))
     }
   }
 }
 
-// Takes note of the room with the traveler at `start`, unless that's unsafe or isn't new.
-fn Search.visit(edit self, room: Room, start: Square, moves: List<Move>) {
+// Takes note of the room with the traveler at each of `starts`, unless that's unsafe or isn't new.
+fn Search.visit(edit self, room: Room, starts: [Square], moves_to: fn(Square) -> List<Move>) {
   edit visited = @visited.get_or_insert(room.things_here(), SquareSet())
-  if @plan is not none or visited.has(start) or room.hazard_at(start) is not none { return }
+  for start in starts {
+    if @plan is not none or visited.has(start) or room.hazard_at(start) is not none { continue }
 
-  region = region_around(room, start).in_order
-  for square in region { visited.add(square) }
-  if region.first_where(square => physics.has_at(room.things, square, :exit)) is some(door) {
-    @plan = moves + [Move { from: door, deed: :leave }]
-    return
+    Region { in_order, squares } = region_around(room, start)
+    for square in in_order { visited.add(square) }
+    moves = moves_to(start)
+    if in_order.first_where(square => physics.has_at(room.things, square, :exit)) is some(door) {
+      @plan = moves + [Move { from: door, deed: :leave }]
+      return
+    }
+
+    @positions_found += 1
+    position = Frozen.of(Position { room: room.with_traveler_at(start), squares, moves })
+    for tries_spells in [false, true] { @trials.push(Trial(position, tries_spells), is_cheaper) }
   }
-
-  @positions_found += 1
-  position = Frozen.of(Position { room: room.with_traveler_at(start), moves })
-  @trials.push(Trial { position, tries_spells: false }, is_cheaper)
-  @trials.push(Trial { position, tries_spells: true }, is_cheaper)
 }
 
 // The squares that can be reached without moving anything. `in_order` has the nearest first.
 type Region { in_order: List<Square>, squares: SquareSet }
 
 fn region_around(room: Room, start: Square) -> Region {
+  spread(start, square => room.hazard_at(square) is none)
+}
+
+fn spread(start: Square, is_open: fn(Square) -> Bool) -> Region {
   var in_order: List<Square> = [start], squares = SquareSet(), done = 0
   squares.add(start)
   while done < in_order.size {
     for direction in Direction.all {
       next = in_order[done].next(direction)
-      if squares.has(next) or room.hazard_at(next) is not none { continue }
+      if squares.has(next) or not is_open(next) { continue }
       in_order.push(next)
       squares.add(next)
     }
