@@ -13,19 +13,12 @@ In the Workshop, choose what to put down, and then a square. Tab reaches the squ
 
 It's written in Stet, whose pages are experimental. It needs Node 22.15 or later to build, and has only been tried in Chromium.
 
-## Questions for the owner
-
-- Should room 14 be redrawn, so that it takes three spells again? A seer can be pushed out of the hall where its sea was, which saves a spell. A par has to be the fewest possible, so the room was left alone and its par is now 2. Saved scores are kept, but one of 3 or 4 spells earns a star less than it did.
-- What should become of an old made room that's too tangled even at 1,000,000 positions? Six sails on an open floor can do it, since they can now become seers and be pushed about. Its link or saved copy is refused, because nobody can tell that its par is still the fewest. The saved copy stays listed, and can be edited. It could open instead with just the original nouns, or with a par that's only the best known, but each of those breaks a rule. Of 13,861 random rooms that passed with 62 nouns, 28 now need over 50,000 positions, and none needs over 1,000,000.
-
 ## Limits
 
 - Moves in a room aren't kept. A reload, or a visit to another room, starts it afresh.
 - Undo goes back 1,000 moves. Every step counts as one, so after that many only Restart gives an earlier spell back.
 - Play by screen reader alone isn't promised. The room's description has the traveler and each thing, and spells, refusals and blocked steps are announced. A plain step, push or row isn't, and nothing says where the walls, the river, the guarded squares or a hint's marked square are.
-- A check gives up once it has found 50,000 positions. A position is one arrangement of the things, with all the squares that the traveler can then walk to. Each of the eighteen takes under 800.
-- The limit is raised to 1,000,000 for a room that the original 62 nouns would have solved within 50,000, so that older links and saved rooms still open. Finding that out takes a second search, of up to 50,000 positions.
-- In Chromium on a desktop, three tangled rooms were given up on in 4 to 8 seconds, and held up to 85 MB. An old room that needs 75,000 positions opened in 9 seconds. The raised limit took over a minute to reach, and held 675 MB. A phone will be several times slower, and may not have that much memory.
+- A search gives up once it has found 50,000 positions. A position is one arrangement of the things, with all the squares that the traveler can then walk to. Each of the eighteen takes under 800. A check makes up to three searches.
 
 ## The rules
 
@@ -47,7 +40,9 @@ The brief left the rest open, and these are the choices that were made.
 
 These must always hold:
 
-- A made room can be played, saved or shared only if it has a way out, and its par is the fewest spells possible.
+- A link or saved room that once opened always opens, as the same room.
+- A made room can be played, saved or shared only if it has a way out in the spells shown, and a number is called a par only if it's the fewest possible.
+- Obeying the hints gets you out.
 - A link opens exactly the room that was shared.
 - Nothing done with made rooms changes the eighteen rooms or their scores.
 
@@ -60,14 +55,16 @@ Making:
 
 Checking:
 
-- Check refuses a room where something would sink, be eaten or open before the first move, or where the traveler starts in danger. It names the thing and marks its square. It also refuses a room that needs no spell. Otherwise it gives the par, or says that there's no way out.
+- Check refuses a room where something would sink, be eaten or open before the first move, or where the traveler starts in danger. It names the thing and marks its square. It also refuses a room that needs no spell. Otherwise it gives the par or the best known, or says that there's no way out.
 - A change to any square drops the verdict, and stops a check that's running. A new title does neither.
-- A check gives up at the limit above, which is the same on every device, and then says that the room is too tangled to check. A hint in a made room gives up in the same way, but only once the player has left the ways out that the check and earlier hints found. Those in the eighteen never do.
-- The limit may be raised, but is never lowered.
+- A check searches with the whole book first. If that reaches the limit above, and the room has only the original 62 nouns, it repeats the searches by which earlier versions passed rooms. One keeps to those 62, and the other also allows a new noun that sinks at once. If none finds a way out, it says that the room is too tangled to check. The verdict is the same in the Workshop as for a link, and on every device.
+- A way out from those later searches is a par if the first had ruled out anything shorter. Otherwise the room shows "best known 4" wherever it would show "par 4". Stars go by that number, and fewer spells also earn three, without changing it. Such a room is played with the whole book, and is saved and shared like any other.
+- A hint in a made room searches in the same way, and can only give up once the player has left the ways out that the check and earlier hints found. Those in the eighteen never give up.
+- The 50,000 is never lowered, and a search never changes the order in which it tries things. When the book gains nouns, the search with today's book has to join those that are repeated.
 
 Keeping:
 
-- A room with a par can be played, and saved under "My rooms". It doesn't count toward the 54 stars, and is never offered as the next room.
+- A room that passes can be played, and saved under "My rooms". It doesn't count toward the 54 stars, and is never offered as the next room.
 - Saving an edit replaces the room, and a draft that's saved as a new room is from then on an edit of it. To keep both, start from a copy. Saving a layout that's already listed only gives it the new title. So an edit that's given another saved room's layout only renames that other room, and the edited one stays as it was.
 - A best score belongs to the layout, whether or not the room has been saved yet. Renaming keeps it, and changing any square starts afresh.
 - A reload comes back to the made room that was in play, saved or not.
@@ -77,7 +74,7 @@ Sharing:
 
 - A link holds the whole room and its title. Opening it leaves the draft alone, and lists the room only if the player saves it.
 - A link that's cut short or can't be read, or whose room fails the check, gets a message that says why, and changes nothing.
-- Links and saved rooms hold nouns by name, so they keep working if the book gains more, unless it puts them over even the raised limit. A new noun could lower a par, so a saved room is checked afresh whenever it's opened, just as a link is. If the book has grown, the list shows no par or stars for it until then. Its best score is kept, and is judged by the new par.
+- Links and saved rooms hold nouns by name, so they keep working if the book gains more. A new noun could lower a par, so a saved room is checked afresh whenever it's opened, just as a link is. If the book has grown since its par was found, the list shows no par or stars for it until then. Its best score is kept, and is judged by the new number.
 
 ## What's proved
 

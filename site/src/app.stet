@@ -123,7 +123,7 @@ view Notice() {
 
 view Tally() {
   <p class="tally">
-    <b>{game.room.spells.size.with_noun("spell", "spells")}</b>" cast · par {game.par}"
+    <b>{game.room.spells.size.with_noun("spell", "spells")}</b>" cast · {game.target.label()}"
   </p>
 }
 

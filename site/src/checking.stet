@@ -1,24 +1,25 @@
-// Decides whether a made room can be played, and what its par is.
+// Decides whether a made room can be played, and how few spells it takes.
 import ./blueprint { Blueprint }
 import ./laws
 import ./layout { Layout }
 import ./physics
 import ./room { Room }
 import ./solver { Move, Search }
+import ./targets { Target }
 import ./things { Square, Thing }
 
-// The work after which a check gives up, unless the solver allows it leeway for new nouns. It may
-// be raised, but never lowered. The most that one of the eighteen takes is under 800.
+// The work after which a search gives up. Rooms that passed depend on it, so it's never lowered.
+// The most that one of the eighteen takes is under 800.
 pub const max_positions = 50_000
 
 // Only a check can make one of these, and it's never read from a link or from storage. Playing,
 // saving and sharing all need one.
 pub type Passed {
   pub readonly blueprint: Blueprint,
-  pub readonly par: Int,
+  pub readonly target: Target,
   pub readonly way_out: List<Move>,
 }
-  claim @par >= 1
+  claim @target.spells >= 1 and @target.spells == solver.spells_in(@way_out)
 
 // An unsettled thing has the fate that it would meet.
 pub type Flaw = unsettled(Thing) | danger(Thing) | needs_no_spell | no_way_out | too_tangled
@@ -55,12 +56,10 @@ pub fn Check.advance(edit self, trials: Int) -> Verdict? {
     :hopeless => :refused(:no_way_out)
     :too_tangled => :refused(:too_tangled)
     :solved(plan) => {
-      par = solver.spells_in(plan)
-      if par == 0 {
-        :refused(:needs_no_spell)
-      } else {
-        :passed(Passed { blueprint: @blueprint, par, way_out: plan })
-      }
+      spells = solver.spells_in(plan)
+      if spells == 0 { return :refused(:needs_no_spell) }
+      target = Target { spells, is_par: spells == @search.fewest_possible }
+      :passed(Passed { blueprint: @blueprint, target, way_out: plan })
     }
   }
 }

@@ -1,6 +1,6 @@
 import random
 import ./blueprint { Brush }
-import ./helpers { altered_room, follow, made_from, model_spells_needed, tangle }
+import ./helpers { altered_room, expect_to_be_fair, made_from, model_spells_needed, tangle }
 import ./levels
 import ./narration
 
@@ -11,7 +11,7 @@ fn verdict_on(made: Blueprint, limit: Int = max_positions) -> Verdict {
 
 fn said_of(number: Int, strokes: [(Brush, Int, Int)]) -> Text {
   match verdict_on(made_from(number, strokes)) {
-    :passed(passed) => "par {passed.par}"
+    :passed(passed) => passed.target.label()
     :refused(flaw) => narration.flaw(flaw)
   }
 }
@@ -20,7 +20,7 @@ test "a copy of each of the eighteen passes with its own par, on a small part of
   for i, level in levels.all {
     made = made_from(i + 1, [])
     :passed(passed) = verdict_on(made, limit: 600) else panic("it doesn't pass")
-    expect (passed.blueprint, passed.par) == (made, level.par)
+    expect (passed.blueprint, passed.target.label()) == (made, "par {level.par}")
   }
 }
 
@@ -63,12 +63,11 @@ test "on rooms made at random, a par can be played, and a plain search finds non
   var dice = random.new(1), passed = 0, hopeless = 0, spell_free = 0
   for _ in 0..300 {
     made = altered_room(edit dice)
-    var room = Room(made.layout())
+    room = Room(made.layout())
     match verdict_on(made, limit: 600) {
       :passed(found) => {
-        expect found.blueprint == made and model_spells_needed(room) == found.par
-        for move in found.way_out { follow(edit room, move) }
-        expect room.status() == :escaped and room.spells.size == found.par
+        expect found.blueprint == made
+        expect_to_be_fair(found)
         passed += 1
       }
       :refused(:no_way_out) => {

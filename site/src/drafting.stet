@@ -50,7 +50,7 @@ pub var verdict: Verdict? = none
 // A verdict is never shown for any squares but its own.
 tested claim if @verdict is not none { @under_check == @draft.blueprint }
 
-// The draft, once it has both a title and a par.
+// The draft, once it has a title and has passed the check.
 pub live finished: MadeRoom? = match (@title, @verdict) {
   (some(title), some(:passed(passed))) => MadeRoom { title, passed }
   else => none

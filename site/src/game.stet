@@ -12,6 +12,7 @@ import ./progress
 import ./room { Room }
 import ./route
 import ./spells { Refusal, Spell }
+import ./targets { Target }
 import ./things { Direction, Square }
 import ./words { Noun, Rhyme }
 
@@ -24,9 +25,9 @@ pub type Place = journey(index: Int) | made(MadeRoom)
 
 pub var place = Place.journey(progress.last_room())
 
-pub live par = match @place {
-  :journey(index) => levels.all[index].par
-  :made(made) => made.passed.par
+pub live target = match @place {
+  :journey(index) => Target { spells: levels.all[index].par, is_par: true }
+  :made(made) => made.passed.target
 }
 
 live fresh_room = match @place {

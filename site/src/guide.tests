@@ -68,7 +68,7 @@ test "a room that passes has a hint at its start, and obeying any hint leads out
       detours += 1
     }
 
-    expect_hints_to_lead_out(edit guide, start, passed.par, edit dice)
+    expect_hints_to_lead_out(edit guide, start, passed.target.spells, edit dice)
     rooms += 1
   }
 

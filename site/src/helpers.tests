@@ -1,7 +1,7 @@
 import random
 import test_tabs { BrowserTab, becomes_true, css, open_tab, role }
 import ./blueprint { Blueprint, Brush, Tile }
-import ./checking { Check }
+import ./checking { Check, Passed }
 import ./layout
 import ./levels
 import ./links
@@ -187,6 +187,15 @@ pub fn model_spells_needed(start: Room) -> Int? {
   }
 
   none
+}
+
+// The way out can be played in the spells shown, and they're only called a par if they're the
+// fewest.
+pub fn expect_to_be_fair(passed: Passed) {
+  var room = Room(passed.blueprint.layout())
+  if passed.target.is_par { expect model_spells_needed(room) == passed.target.spells }
+  for move in passed.way_out { follow(edit room, move) }
+  expect room.status() == :escaped and room.spells.size == passed.target.spells
 }
 
 // Lists what's still in the room, as in "cat 1,0".

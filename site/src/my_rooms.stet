@@ -28,12 +28,12 @@ pub fn delete(blueprint: Blueprint) {
   if @last_room?.blueprint == blueprint { remember_room(none) }
 }
 
-pub fn update_par(passed: Passed) {
+pub fn update_target(passed: Passed) {
   is_stale = @shelf.entries.any(it => {
-    it.design.blueprint == passed.blueprint and it.known_par() != passed.par
+    it.design.blueprint == passed.blueprint and it.known_target() != passed.target
   })
 
-  if is_stale { @saved_shelf.change(it => it.update_par(passed)) }
+  if is_stale { @saved_shelf.change(it => it.update_target(passed)) }
 }
 
 pub fn record(blueprint: Blueprint, spells: Size) {

@@ -5,6 +5,7 @@ import ./links { BadLink }
 import ./physics { Hazard }
 import ./room { Room }
 import ./spells { Refusal }
+import ./targets { Target }
 import ./things { Square, Thing }
 import ./words { Noun }
 
@@ -69,6 +70,13 @@ pub fn trouble(hazard: Hazard) -> Text {
     :occupied(noun) => "The {noun.name} has knocked you off your feet!"
     :wall => panic("a spell can't move a wall or the traveler")
   }
+}
+
+pub fn comparison(spells: Int, target: Target) -> Text {
+  if spells > target.spells { return "It can be done in {target.spells}." }
+  if target.is_par { return "It can't be done in fewer." }
+  verb = if spells < target.spells { "beats" } else { "matches" }
+  "That {verb} the best known, which is {target.spells}."
 }
 
 pub fn place(square: Square) -> Text { "column {square.x + 1}, row {square.y + 1}" }

@@ -38,3 +38,11 @@ expect obstacle(:guarded(:bear)) == "The bear won't let you that close."
 expect out_of_reach(:hat) == "To move the hat, get beside it first."
 expect trouble(:guarded(:bear)) == "The bear has caught you!"
 expect trouble(:occupied(:cat)) == "The cat has knocked you off your feet!"
+
+test "only a par is said to be the fewest spells" {
+  (par, best_known) = (Target { spells: 4, is_par: true }, Target { spells: 4, is_par: false })
+  expect comparison(4, par) == "It can't be done in fewer."
+  expect comparison(3, best_known) == "That beats the best known, which is 4."
+  expect comparison(4, best_known) == "That matches the best known, which is 4."
+  expect comparison(5, each(par, best_known)) == "It can be done in 4."
+}

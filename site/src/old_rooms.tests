@@ -22,9 +22,9 @@ test "Kale opens from its old link and from its old saved copy, and two spells e
   }
 
   expect tab.texts(css("h2")) == ["A made room Kale"] and tiles_shown(tab) == kale.tiles
-  expect tab.texts(css(".tally")) == ["0 spells cast · par 2"]
+  expect tab.texts(css(".tally")) == ["0 spells cast · best known 2"]
   play(tab, "oar>eer eer>oar rrrrrddrr")
   expect tab.count(css(".outcome .earned")) == 3
   tab.click("Save")
-  expect saved_rooms(tab) == ["Kale, par 2, 3 stars"]
+  expect saved_rooms(tab) == ["Kale, best known 2, 3 stars"]
 }

@@ -41,7 +41,7 @@ pub action open(request: Request) {
 
 fn grant(request: Request, room: MadeRoom) {
   @stage = none
-  my_rooms.update_par(room.passed)
+  my_rooms.update_target(room.passed)
   if request is :share(_) { return sharing.share(room) }
 
   game.enter(:made(room))

@@ -121,7 +121,7 @@ test "an old link that new nouns have put over the limit still opens, and still 
   tab = open_tab(sedges_link)
   wait_until_opened(tab)
   expect tab.texts(css("h2")) == ["A made room Sedges"]
-  expect tab.texts(css(".tally")) == ["0 spells cast · par 4"]
+  expect tab.texts(css(".tally")) == ["0 spells cast · best known 4"]
   tab.press("h")
   expect becomes_true(60s, () => not tab.is_visible("Thinking…"))
   expect tab.has_text(role(:status), "It takes 4 more spells.")

@@ -23,7 +23,7 @@ pub view Outcome() {
 
 view Escape() {
   spells = game.room.spells.size
-  par = game.par
+  target = game.target
 
   // A made room is no part of the journey, so it leads nowhere and lifts no curse.
   next = match game.place {
@@ -34,14 +34,11 @@ view Escape() {
   is_lifted = game.place is :journey(_) and next is none
 
   <Card>
-    <div class="prize"><Stars earned={scores.stars(spells, par)}/></div>
+    <div class="prize"><Stars earned={scores.stars(spells, target.spells)}/></div>
     <h3>
       if is_lifted { "The curse is lifted!" } else { "Through the door!" }
     </h3>
-    <p>
-      "You cast {spells.with_noun("spell", "spells")}. "
-      if spells <= par { "It can't be done in fewer." } else { "It can be done in {par}." }
-    </p>
+    <p>"You cast {spells.with_noun("spell", "spells")}. {narration.comparison(spells, target)}"</p>
     if is_lifted { <Farewell/> }
     <div class="row">
       <button on.click={game.restart()}>"Play again"</button>

@@ -3,8 +3,8 @@
 // what passes, is added to `lowest_limit`.
 import random
 import ./blueprint { Blueprint }
-import ./checking { Check }
-import ./helpers { altered_room, follow, model_spells_needed }
+import ./checking { Check, Passed }
+import ./helpers { altered_room, blueprint_of, expect_to_be_fair }
 import ./physics
 import ./room { Room }
 import ./spells { Spell }
@@ -123,26 +123,37 @@ fn drawn_room(edit dice: random.Rng) -> Blueprint {
   drawn.painted(index, :ground(:water)).painted(index, :thing(noun)) catch _ { drawn }
 }
 
+// Returns what the check makes of the room, and the search that passed it before.
+fn recheck(drawn: Blueprint) -> (Passed, Book)? {
+  (limit, book) = try lowest_limit(Room(drawn.layout()))
+  var check = Check(drawn, limit: limit)
+  verdict = check.advance(1_000_000) else panic("a check always ends")
+  if verdict is :refused(:unsettled(_) | :danger(_) | :needs_no_spell) { return none }
+
+  :passed(passed) = verdict else panic("a room that once passed is refused")
+  expect_to_be_fair(passed)
+  (passed, book)
+}
+
 test "a room that any version only just passed still passes, with a way out in the spells shown" {
   set_time_limit(300s)
   var dice = random.new(3), tried = List<Book>()
-  for _ in 0..600 {
-    drawn = drawn_room(edit dice)
-    var room = Room(drawn.layout())
-    (limit, book) = lowest_limit(room) else continue
-    var check = Check(drawn, limit: limit)
-    verdict = check.advance(1_000_000) else panic("a check always ends")
-    if verdict is :refused(:unsettled(_) | :danger(_) | :needs_no_spell) { continue }
+  for _ in 0..400 { tried.push(recheck(drawn_room(edit dice))?.1 else continue) }
+  expect tried.count(it => it == :of_62) >= 100 and tried.count(it => it == :of_67) >= 20
+}
 
-    expect verdict is :passed(_)
-    :passed(passed) = verdict else continue
-    expect model_spells_needed(room) == passed.par
-    for move in passed.way_out { follow(edit room, move) }
-    expect room.status() == :escaped and room.spells.size == passed.par
-    tried.push(book)
-  }
+// Few drawn rooms need the third search, or are left with a best known. These were picked from
+// many.
+test "so do rooms that were only passed because a new noun sinks" {
+  (top, gap, label) = each(
+    ("@ . . . . # . ~gale", ". . . . kale gnat . door", "best known 2"),
+    ("@ . . . . # ~gale .", ". . . . . moat kale door", "best known 2"),
+    ("@ . . . sail # . ~gale", ". . . . . pear . door", "par 4"),
+    ("@ . . . . # troll ~gale", ". . . . . rat sail door", "par 3"),
+  )
 
-  for book in Book.all {
-    expect (book, tried.count(it => it == book) >= 5) == (book, true)
-  }
+  row = ". . . . . # . ."
+  some((passed, book)) =
+    recheck(blueprint_of([top, row, gap, row, row])) else panic("it once passed")
+  expect (book, passed.target.label()) == (:of_62_and_what_sinks, label)
 }

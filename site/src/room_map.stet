@@ -69,9 +69,10 @@ view SavedRoom(entry: Entry, on.enter) {
     <Miniature room={Room(drawn.layout())}/>
     <b>{title}</b>
     <small>
-      if entry.known_par() is some(par) {
+      if entry.known_target() is some(target) {
         best = my_rooms.shelf.best.get(drawn)
-        <Stars earned={best.map(spells => scores.stars(spells, par)) else 0}/>"par {par}"
+        <Stars earned={best.map(spells => scores.stars(spells, target.spells)) else 0}/>
+        {target.label()}
       } else {
         "Open it to see its par"
       }

@@ -33,7 +33,8 @@ view Link(room: MadeRoom) {
   }
 
   <p>
-    "This link holds the whole of “" <bdi>{room.title}</bdi> "”, whose par is {room.passed.par}. "
+    "This link holds the whole of “" <bdi>{room.title}</bdi> "”, "
+    "whose {room.passed.target.name()} is {room.passed.target.spells}. "
     "Anyone who opens it can play the room and save it."
   </p>
   <textarea aria-label="Link" readonly value={@link}></textarea>

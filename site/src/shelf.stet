@@ -3,16 +3,31 @@ import json { Json }
 import ./blueprint { Blueprint }
 import ./checking { Passed }
 import ./made { Design, MadeRoom }
+import ./targets { Target }
 import ./words { Noun }
 
-// `id` is that of the draft that was saved. `par` is only for the list to show, and was found when
-// the book had `book_size` nouns.
-pub data Entry { key id: Text, design: Design, par: Int, book_size: Int }
+// `id` is that of the draft that was saved. `par` is only for the list to show, and was the fewest
+// possible when the book had `book_size` nouns. If it's only the best known, that size is 0, so
+// that an earlier version of the page in another tab won't call it a par.
+pub data Entry {
+  key id: Text,
+  design: Design,
+  par: Int,
+  book_size: Int,
+  is_best_known: Bool = false,
+}
+
 pub Entry is Json
 
+fn Entry.new(id: Str, design: Design, target: Target) -> Entry {
+  book_size = if target.is_par { Noun.all.size } else { 0 }
+  Entry { id, design, par: target.spells, book_size, is_best_known: not target.is_par }
+}
+
 // A new noun allows new spells, which may be a shorter way out.
-pub fn Entry.known_par(self) -> Int? {
-  if @book_size == Noun.all.size { @par } else { none }
+pub fn Entry.known_target(self) -> Target? {
+  if not @is_best_known and @book_size != Noun.all.size { return none }
+  Target { spells: @par, is_par: not @is_best_known }
 }
 
 pub type Shelf {
@@ -43,11 +58,11 @@ pub fn Shelf.save(edit self, id: Str, room: MadeRoom) {
   spec was_listed = (old @entries).any(it => it.design.blueprint == room.passed.blueprint)
   spec is_edit = (old @entries).any(it => it.id == id)
 
-  // The room is then listed, under its title and with its par.
+  // The room is then listed, under its title and with its par or best known.
   claim any it in @entries {
     it.design.blueprint == room.passed.blueprint
       and it.design.title == room.title
-      and it.par == room.passed.par
+      and it.known_target() == room.passed.target
       and (was_listed or it.id == id)
   }
 
@@ -69,7 +84,7 @@ pub fn Shelf.save(edit self, id: Str, room: MadeRoom) {
 
   claim identical(@best, old @best)
 
-  entry = Entry { id, design: room.design(), par: room.passed.par, book_size: Noun.all.size }
+  entry = Entry(id, room.design(), room.passed.target)
   match @saving(id, room.blueprint()) {
     :adds => @entries.push(entry)
     :renames(i) => @entries[i] = Entry { ..entry, id: @entries[i].id }
@@ -77,18 +92,19 @@ pub fn Shelf.save(edit self, id: Str, room: MadeRoom) {
   }
 }
 
-// Brings a listed room's par up to date with a check that has just been made.
-pub fn Shelf.update_par(edit self, passed: Passed) {
+// Brings a listed room up to date with a check that has just been made.
+pub fn Shelf.update_target(edit self, passed: Passed) {
   claim @entries.size == (old @entries).size and identical(@best, old @best)
   claim every i, before in old @entries {
-    @entries[i].design == before.design
-      and @entries[i].par
-        == if before.design.blueprint == passed.blueprint { passed.par } else { before.par }
+    if before.design.blueprint == passed.blueprint {
+      @entries[i].design == before.design and @entries[i].known_target() == passed.target
+    } else {
+      @entries[i] == before
+    }
   }
 
   i = @entries.find_where(it => it.design.blueprint == passed.blueprint) else return
-  edit entry = @entries[i]
-  (entry.par, entry.book_size) = (passed.par, Noun.all.size)
+  @entries[i] = Entry(@entries[i].id, @entries[i].design, passed.target)
 }
 
 pub fn Shelf.delete(edit self, blueprint: Blueprint) {

@@ -48,7 +48,16 @@ test "a par that was found with a smaller book isn't known until the room is che
     saved.replace(`"par":2,"book_size":` + "{Noun.all.size}", `"par":3,"book_size":61`)
   )
 
-  expect shelf.entries.map(it => it.known_par()) == [some(1), none]
-  shelf.update_par(checked("Any", made_from(8, [])).passed)
+  expect shelf.entries.map(it => it.known_target()?.spells) == [some(1), none]
+  shelf.update_target(checked("Any", made_from(8, [])).passed)
   expect shelf == two_rooms()
+}
+
+// Such a version keeps only the fields that it knows.
+test "a best known never becomes a par, even if an earlier version saves the list again" {
+  design = checked("First", made_from(1, [])).design()
+  best_known = Target { spells: 4, is_par: false }
+  saved = json.encode(Entry("a", design, best_known))
+  expect json.decode<Entry>(saved).known_target() == best_known
+  expect json.decode<Entry>(saved.replace(`,"is_best_known":true`, "")).known_target() is none
 }

@@ -1,5 +1,5 @@
-// Finds a way out that takes the fewest spells. It gives the hints and the pars of made rooms, and
-// tests hold the other pars to it.
+// Finds a way out that takes the fewest spells, or failing that, one that an earlier version found.
+// It gives the hints and the pars of made rooms, and tests hold the other pars to it.
 import ./layout { SquareSet }
 import ./physics
 import ./room { Room }
@@ -75,38 +75,49 @@ fn is_cheaper(a: Trial, b: Trial) -> Bool {
 const new_names: List<List<Noun?>> =
   Noun.all.map(noun => Rhyme.all.map(rhyme => words.find(noun.opening, rhyme)))
 
-// New nouns allow new spells, so a room that was once within the limit may now be far over it. Such
-// a room gets this many times the limit, so that its link and its saved copy still open.
-const leeway_for_new_nouns = 20
+// The spells that a search tries. New nouns allow new spells, so a room that an earlier version
+// passed may now be far over the limit. So where the whole book gives no answer, the search begins
+// again as each of those versions made it, and finds just what they found.
+table Scope            | fallback: Scope? {
+  whole_book           | :original_nouns
+  original_nouns       | :originals_left_after
+  originals_left_after | none  // A new noun may be made, if it sinks at once.
+}
+
+fn Scope.can_rename(self, noun: Noun, rhyme: Rhyme) -> Bool {
+  new_names[Int(noun)][Int(rhyme)] is some(name) and (self != :original_nouns or name.is_original())
+}
 
 // A search goes a little at a time, so that a page can keep drawing while it thinks.
 pub type Search {
+  start: Room,
+  max_positions: Int?,
+  scope: Scope = :whole_book,
   trials: Heap<Trial> = Heap(),
   visited: Map<List<Thing>, SquareSet> = Map(),
-  plan: List<Move>? = none,
   positions_found: Int = 0,
-  max_positions: Int?,
-  keeps_to_originals: Bool = false,
+  plan: List<Move>? = none,
 
-  // The same search as it went before there were new nouns. It's only run if this one reaches its
-  // limit, and only decides whether that's raised, since its way out may no longer be the shortest.
-  original: Box<Search>? = none,
+  // No way out takes fewer spells than this, counting any that were cast before the search.
+  pub readonly fewest_possible: Int = 0,
 }
 
-// It gives up once it has found `max_positions`, or the leeway above. Each is tried twice at most,
-// so that bounds both its time and its memory. Given a `known_plan`, it answers with that at once.
+// It gives up on a scope once it has found `max_positions` there. Each is tried twice at most, so
+// that bounds both its time and its memory. Given a `known_plan`, it answers with that at once.
 pub fn Search.new(
   room: Room,
   max_positions: Int? = none,
   take known_plan: List<Move>? = none,
 ) -> Search {
-  var search = Search { max_positions, plan: known_plan }
-  search.visit(room, [room.traveler], _ => [])
-  if has_only_originals(room) {
-    search.original = Box.of(Search { ..search, keeps_to_originals: true })
-  }
-
+  var search = Search { start: room, max_positions, plan: known_plan }
+  search.begin(:whole_book)
   search
+}
+
+fn Search.begin(edit self, scope: Scope) {
+  (@scope, @trials, @visited, @positions_found) = (scope, Heap(), Map(), 0)
+  start = copy @start
+  @visit(start, [start.traveler], _ => [])
 }
 
 fn has_only_originals(room: Room) -> Bool {
@@ -117,15 +128,15 @@ fn has_only_originals(room: Room) -> Bool {
 pub fn Search.advance(edit self, trials: Int) -> Verdict? {
   for _ in 0..trials {
     if @plan is not none { break }
-    if @max_positions is some(limit) and @positions_found >= limit {
-      edit original = @original else return :too_tangled
-      verdict = original.advance(1) else continue
-      if verdict is :solved(_) { @max_positions = limit * leeway_for_new_nouns }
-      @original = none
+    if @trials.is_empty() and @scope == :whole_book { return :hopeless }
+    if @trials.is_empty() or (@max_positions is some(limit) and @positions_found >= limit) {
+      if not has_only_originals(@start) { return :too_tangled }
+      @begin(@scope.fallback else return :too_tangled)
       continue
     }
 
-    trial = @trials.pop(is_cheaper) else return :hopeless
+    trial = @trials.pop(is_cheaper) else panic("there's a trial left")
+    if @scope == :whole_book { @fewest_possible = trial.spells }
     if trial.tries_spells {
       @try_spells(trial.position.value)
     } else {
@@ -159,11 +170,11 @@ fn Search.try_spells(edit self, position: Position) {
   for from in position.room.rhymes() {
     group = position.room.things.filter(thing => thing.is_here() and thing.noun.rhyme == from)
     for to in Rhyme.all {
-      if to == from or group.any(it => new_names[Int(it.noun)][Int(to)] is none) { continue }
+      if to == from or not group.all(it => @scope.can_rename(it.noun, to)) { continue }
       spell = Spell { from, to }
       var room = copy position.room
       room.cast(spell) catch _ { panic("the book has every new name") }
-      if @keeps_to_originals and not has_only_originals(room) { continue }
+      if @scope == :originals_left_after and not has_only_originals(room) { continue }
 
       // A spell can cut the region in two, so it matters where the traveler stands.
       @visit(room, squares, square => position.followed_by(square, :cast(spell)))

@@ -84,38 +84,35 @@ test "a limit gives the full verdict or none, however the work is split up" {
   expect verdict == if max_positions >= 83 { solve(room) } else { some(Verdict.too_tangled) }
 }
 
-fn positions_needed(take search: Search) -> Int {
+fn positions_needed(room: Room, scope: Scope) -> Int {
+  var search = Search(room)
+  search.begin(scope)
   expect search.advance(1_000_000) is some(:solved(_))
   search.positions_found
 }
 
-// These were counted by the last version that had 62 nouns. If they change, the leeway no longer
-// goes to just the rooms that it passed.
+// These were counted by the last version that had 62 nouns. If they change, some room that it
+// passed no longer opens.
 test "with the original nouns, a search does the same work that it did before there were others" {
-  counts = levels.all.map(level => {
-    original = Search(level.room()).original else panic("it has only original nouns")
-    positions_needed(original.value)
-  })
-
-  expect counts
+  expect levels.all.map(level => positions_needed(level.room(), :original_nouns))
     == [13, 30, 71, 18, 13, 83, 4, 170, 340, 568, 378, 477, 306, 281, 180, 161, 156, 483]
 }
 
 test "with every noun, each of the eighteen takes under 800 positions" {
-  for level in levels.all { expect positions_needed(Search(level.room())) < 800 }
+  for level in levels.all { expect positions_needed(level.room(), :whole_book) < 800 }
 }
 
 // Room 2 needed a limit of 31, and needs more now that its gale can be pushed about as ghee.
-test "a room gets leeway just when the original nouns would have solved it within the limit" {
+test "a room over the limit is solved just when the original nouns solve it within the limit" {
   room = levels.all[1].room()
-  expect positions_needed(Search(room)) > 40
+  expect positions_needed(room, :whole_book) > 40
   (max_positions, burst) = (each(30, 31), each(1, 7, 1000))
   var search = Search(room, max_positions: max_positions), verdict: Verdict? = none
   while verdict is none { verdict = search.advance(burst) }
   expect verdict == if max_positions == 31 { solve(room) } else { some(Verdict.too_tangled) }
 }
 
-test "a room that gets leeway is given its shortest way out, and not the one that it used to have" {
+test "a way out that's no longer the shortest isn't said to be" {
   room = room_of([
     ". @    .    ~ ~ . . .",
     ". .    bale ~ ~ . . .",
@@ -125,23 +122,17 @@ test "a room that gets leeway is given its shortest way out, and not the one tha
   ])
 
   // It used to take four spells.
-  expect positions_needed(Search(room)) > 170 and model_spells_needed(room) == 3
+  expect positions_needed(room, :whole_book) > 170 and model_spells_needed(room) == 3
   var search = Search(room, max_positions: 150)
-  some(:solved(plan)) = search.advance(1_000_000) else panic("it got no leeway")
-  expect plan.count(move => move.deed is :cast(_)) == 3
+  some(:solved(plan)) = search.advance(1_000_000) else panic("the old way out wasn't found")
+  expect spells_in(plan) == 4 and search.fewest_possible <= 3
 }
 
-// This took 238 positions while sails could never be moved. With six seers it takes over a million.
-test "a search gives up once it has used its leeway too" {
-  room = room_of([
-    ". . sail .    sail #    . .",
-    ". . .    .    .    #    . .",
-    "@ . .    sail .    pear . door",
-    ". . sail .    sail #    . .",
-    ". sail . .    .    #    . .",
-  ])
-
-  var search = Search(room, max_positions: 250)
+// Only a seer can open this gate.
+test "a room isn't called hopeless just because the original nouns have no way out" {
+  room = room_of(["@ . sole gate door"])
+  expect spells_needed(room) == 2
+  var search = Search(room)
+  search.begin(:original_nouns)
   expect search.advance(1_000_000) == Verdict.too_tangled
-  expect 5000 <= search.positions_found < 5100
 }

@@ -89,7 +89,9 @@ pub view Notice() {
   } else if drafting.check.running {
     <span><span class="spinner" aria-hidden="true"></span>" Checking…"</span>
   } else if drafting.verdict is some(:passed(passed)) {
-    <span class="passed">"There's a way out, and the par is {passed.par}."</span>
+    <span class="passed">
+      "There's a way out, and the {passed.target.name()} is {passed.target.spells}."
+    </span>
     if my_rooms.shelf.saving(drafting.draft.id, passed.blueprint) is :replaces(i) {
       <span class="tip">" Saving replaces “{my_rooms.shelf.entries[i].design.title}”."</span>
     }
