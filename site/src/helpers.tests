@@ -101,6 +101,22 @@ pub const kale = blueprint_of([
   ". . .    .    . . .     #",
 ])
 
+pub const soles = blueprint_of([
+  "@    .    .    .    .    # .   .",
+  "gear .    .    .    .    # .   .",
+  ".    .    .    .    .    # .   ~sea",
+  ".    tree sole sole kale # .   .",
+  ".    .    .    .    .    . bee door",
+])
+
+pub const six_sails = blueprint_of([
+  ". .    sail .    sail #    . .",
+  ". .    .    .    .    #    . .",
+  "@ .    .    sail .    pear . door",
+  ". .    sail .    sail #    . .",
+  ". sail .    .    .    #    . .",
+])
+
 // It can be left in four spells, by way of a seer, or in five with the original nouns.
 pub const hog = blueprint_of([
   ". .   .   . . #   .    pier",

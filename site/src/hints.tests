@@ -1,5 +1,5 @@
 import test_tabs { BrowserTab, becomes_true, css, open_tab, role, wait }
-import ./helpers { enter_room, hog, made_from, model_spells_needed, open_link_to, play, stray }
+import ./helpers { enter_room, hog, kale, made_from, model_spells_needed, open_link_to, play, six_sails, soles, stray }
 import ./layout
 import ./levels { Level }
 import ./spells { Spell }
@@ -202,7 +202,7 @@ test "someone who has strayed and then obeys the hints gets out in the spells th
 
 test "in a tangled made room, obeying every hint from the start earns three stars" {
   set_time_limit(300s)
-  tab = open_link_to("Hog", hog)
+  tab = open_link_to("Tangled", each(hog, kale, soles, six_sails))
   promised = obey_every_hint(tab)
   expect tab.count(css(".outcome .earned")) == 3 and promised.all(it => spells_cast(tab) <= it)
 }

@@ -1,7 +1,10 @@
 // Links and saved rooms from earlier versions of the page.
 import json
-import test_tabs { css, open_tab }
-import ./helpers { kale, play, play_saved, saved_rooms, tiles_shown, wait_until_opened }
+import test_tabs { css, open_tab, role }
+import ./helpers {
+  blueprint_of, edit_saved, hog, kale, open_link_to, play, play_saved, saved_rooms, six_sails,
+  soles, tiles_shown, wait_until_opened,
+}
 
 with test_tabs
 
@@ -27,4 +30,65 @@ test "Kale opens from its old link and from its old saved copy, and two spells e
   expect tab.count(css(".outcome .earned")) == 3
   tab.click("Save")
   expect saved_rooms(tab) == ["Kale, best known 2, 3 stars"]
+}
+
+const three_sails = blueprint_of([
+  ". . sail .    . #    . .",
+  ". . .    .    . #    . .",
+  "@ . .    sail . pear . door",
+  ". . sail .    . #    . .",
+  ". . .    .    . #    . .",
+])
+
+test "a best known is shown in the room, the Share dialog, the list and the Workshop" {
+  set_time_limit(300s)
+  tab = open_link_to("Old", each(soles, six_sails, three_sails))
+  expect tab.texts(css(".tally")) == ["0 spells cast · best known 4"]
+  tab.click("Share")
+  expect tab.has_text(css("dialog"), "“Old”, whose best known is 4.")
+  tab.click("Close")
+  tab.click("Save")
+  expect saved_rooms(tab) == ["Old, best known 4, 0 stars"]
+  tab.reload()
+  wait_until_opened(tab)
+  expect saved_rooms(tab) == ["Old, best known 4, 0 stars"]
+
+  edit_saved(tab, "Old")
+  expect tab.texts(role(:status)) == ["There's a way out, and the best known is 4."]
+  tab.type("Title", "Renamed")
+  tab.click("Save")
+  expect saved_rooms(tab) == ["Renamed, best known 4, 0 stars"]
+}
+
+test "a room with a best known is played with the whole book" {
+  set_time_limit(120s)
+  tab = open_link_to("Six Sails", six_sails)
+  play(tab, "ail>eer")
+  expect tab.count(css(".tag", text: "seer")) == 6
+}
+
+test "fewer spells than the best known earn three stars, and aren't said to be the fewest" {
+  set_time_limit(120s)
+  tab = open_link_to("Hog", hog)
+  expect tab.texts(css(".tally")) == ["0 spells cast · best known 5"]
+  play(tab, "ee>eer rrrrddr eer>ail oar>eer eer>oar rr")
+  expect tab.texts(css(".outcome p"))
+    == ["You cast 4 spells. That beats the best known, which is 5."]
+  expect tab.count(css(".outcome .earned")) == 3
+  tab.click("Save")
+  expect saved_rooms(tab) == ["Hog, best known 5, 3 stars"]
+}
+
+// The version with 62 nouns gave up on this. The next passed it, with 54,000 positions.
+test "a room that only passed because its sea can sink as a seer still opens" {
+  set_time_limit(120s)
+  tab = open_link_to("Boats", blueprint_of([
+    "@     .    .    . . #    ~sea .",
+    ".     boat .    . . #    .    .",
+    ".     kale sail . . boat .    door",
+    ".     .    .    . . #    .    .",
+    "sedge .    .    . . #    .    .",
+  ]))
+
+  expect tab.texts(css(".tally")) == ["0 spells cast · best known 3"]
 }
