@@ -51,7 +51,7 @@ test "in room 13 the hare still keeps the mare from becoming a mere" {
   enter_room(tab, "13. The Menagerie")
   play(tab, "air>eer")
   expect tab.texts(role(:status))
-    == ["The hare would become “heer”, which isn't in the book. Nothing changes."]
+    == ["The hare would become “here”, which isn't in the book. Nothing changes."]
   expect tab.texts(css(".tag")) == ["bear", "hare", "pear", "mare", "door"]
   expect tab.texts(css(".tally")) == ["0 spells cast · par 3"]
 }

@@ -36,9 +36,25 @@ test "a refused spell names the word that failed, changes nothing and costs noth
   tab = open_tab("/")
   tab.click("Cast -air")
   expect tab.texts(role(:status))
-    == ["The cat would become “cair”, which isn't in the book. Nothing changes."]
-  expect tab.texts(css(".missing[data-at='3,2']")) == ["cair?"]
+    == ["The cat would become “care”, which isn't in the book. Nothing changes."]
+  expect tab.texts(css(".missing[data-at='3,2']")) == ["care?"]
   expect tab.texts(css(".tag")) == ["cat", "bat", "door"]
+  expect tab.texts(css(".tally")) == ["0 spells cast · par 1"]
+}
+
+test "a refusal spells a real word as it's really spelled" {
+  (heading, spell, noun, word) = each(
+    ("1. A Cat and a Bat", "oar>ail", "door", "dale"),
+    ("1. A Cat and a Bat", "oar>oat", "door", "dote"),
+    ("1. A Cat and a Bat", "oar>ite", "door", "dite"),
+    ("4. Mind the Mats", "at>oar", "mat", "more"),
+  )
+
+  tab = open_tab("/")
+  enter_room(tab, heading)
+  play(tab, spell)
+  expect tab.texts(role(:status))
+    == ["The {noun} would become “{word}”, which isn't in the book. Nothing changes."]
   expect tab.texts(css(".tally")) == ["0 spells cast · par 1"]
 }
 
