@@ -22,7 +22,7 @@ test "one missing word refuses the whole spell, and is named" {
 }
 
 test "of several missing words, the first is named" {
-  expect after(:at, :ite, [:cat, :mat, :hat, :rat]) fails Refusal { noun: :hat, word: "hite" }
+  expect after(:at, :ite, [:cat, :mat, :hat, :rat]) fails Refusal { noun: :hat, word: "height" }
   expect after(:at, :ite, [:door, :rat, :hat, :mat]) fails Refusal { noun: :rat, word: "rite" }
 }
 

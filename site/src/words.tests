@@ -60,12 +60,29 @@ test "a missing word is never spelled like one that's in the book" {
   }
 }
 
+test "every word that a spell can be refused for has the spelling that the owner wants" {
+  missing = Opening.all.map(opening => {
+    Rhyme.all.filter(it => find(opening, it) is none).map(it => sound_out(opening, it)).join(" ")
+  })
+
+  expect missing == [
+    "bedge bite",
+    "dale dare dat dedge dee dite dote dole",
+    "gair gat ghedge ghite gore gog",
+    "hate he here height hoar hoat",
+    "care cate kedge keer",
+    "lail lat late lee leer lore loat lole",
+    "mate medge me more mog",
+    "nair nate nedge near nor nog",
+    "pat pate pedge pite pour poat pog",
+    "rare rate redge ree rear rite roar rote rog",
+    "sair sat sate site soar soat sog",
+    "trair trat trait tredge treer trite troar troat trog",
+  ]
+}
+
 expect find(:n, :oat) == Noun.note
 expect find(:h, :oat) is none
-expect sound_out(:h, :oat) == "hoat"
-expect sound_out(:k, :air) == "cair"
-expect sound_out(:k, :edge) == "kedge"
-expect sound_out(:g, :ite) == "ghite"
 expect Noun.knight.halves() == ("kn", "ight")
 
 test "62 of the nouns are the original ones" {
