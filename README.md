@@ -24,6 +24,7 @@ It's written in Stet, whose pages are experimental. It needs Node 22.15 or later
 
 - A spell changes every thing in its rhyme group, or none. Each thing keeps its opening sound.
 - A spell is allowed only when every new word is in the book. A refusal names the first word that failed, and costs nothing.
+- A refused word is spelled from its two sounds, as in "hoat", except for care, dale, dare, dote, gore, he, height, here, lore, me, more, near, nor, pour, rare, rear, rote and trait.
 - Rhymes and openings go by the sounds that the book lists. A note rhymes with a boat, and a gear doesn't rhyme with a bear.
 - Nouns of one kind behave exactly alike. Ghee is pushed like a pea, a knee won't budge like a cat, a mere is water like a bog, a mite eats plants like a goat, and a seer opens gates like a key.
 

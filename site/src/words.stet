@@ -126,6 +126,8 @@ pub fn find(opening: Opening, rhyme: Rhyme) -> Noun? {
 
 // Spells two sounds the way a reader would say them, for a word that the book doesn't have.
 pub fn sound_out(opening: Opening, rhyme: Rhyme) -> Text {
+  if real_spelling(opening, rhyme) is some(word) { return word }
+
   // Before an e or an i, a plain c or g would be read as soft.
   softens = rhyme is :edge | :ee | :eer | :ite
   letters = match opening {
@@ -135,6 +137,29 @@ pub fn sound_out(opening: Opening, rhyme: Rhyme) -> Text {
   }
 
   "{letters}{rhyme.name}"
+}
+
+// Real words that the book doesn't have, and that their sounds alone would misspell.
+table real_spelling(opening: Opening, rhyme: Rhyme) -> Str? {
+  :d  | :ail => "dale"
+  :d  | :air => "dare"
+  :d  | :oat => "dote"
+  :g  | :oar => "gore"
+  :h  | :ee  => "he"
+  :h  | :eer => "here"
+  :h  | :ite => "height"
+  :k  | :air => "care"
+  :l  | :oar => "lore"
+  :m  | :ee  => "me"
+  :m  | :oar => "more"
+  :n  | :eer => "near"
+  :n  | :oar => "nor"
+  :p  | :oar => "pour"
+  :r  | :air => "rare"
+  :r  | :eer => "rear"
+  :r  | :oat => "rote"
+  :tr | :ate => "trait"
+  _   | _    => none
 }
 
 // Splits the spelling where the rhyme begins, as in "kn" and "ight".
