@@ -93,6 +93,14 @@ pub fn open_link_to(title: Str, drawn: Blueprint) -> BrowserTab {
   tab
 }
 
+pub const pea = blueprint_of([
+  ". .   . . #   . . .",
+  ". .   . . #   . . .",
+  "@ pea ~ . cat . . door",
+  ". .   . . #   . . .",
+  ". .   . . #   . . .",
+])
+
 pub const kale = blueprint_of([
   "@ . .    .    . . #     ~gale",
   ". . kale .    . . #     #",
