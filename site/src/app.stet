@@ -23,6 +23,11 @@ import ./workshop
 // Nothing deletes a saved room unless the player has said yes.
 claim before my_rooms.delete(_) { dialog.confirm returned true }
 
+// Editing a saved room never costs the player an unsaved draft unless they've said yes.
+claim before drafting.start_editing(_) {
+  drafting.has_unsaved_squares() returned false or dialog.confirm returned true
+}
+
 view Page() {
   <div class="page dark" on.keydown={commands.press(event)}>
     <header class="masthead">

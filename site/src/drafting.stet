@@ -7,6 +7,7 @@ import ./blueprint { Blueprint, Brush }
 import ./checking { Check, Verdict }
 import ./keeping
 import ./made { MadeRoom }
+import ./my_rooms
 import ./narration
 import ./pacing
 import ./room { Room }
@@ -75,6 +76,12 @@ pub fn retitle(typed: Str) {
 
 pub fn start_afresh(model_title: Str, model: Blueprint) {
   change_to(Draft { id: page.uuid(), title: model_title, blueprint: model })
+}
+
+// Whether the draft's squares would be lost if something took its place.
+pub fn has_unsaved_squares() -> Bool {
+  @draft.blueprint != blueprint.empty_floor
+    and not my_rooms.shelf.entries.any(it => it.design.blueprint == @draft.blueprint)
 }
 
 // It's checked at once, so that it's ready to be saved under a new title.

@@ -88,6 +88,15 @@ fn take_turn(tab: BrowserTab, edit model: Model, edit dice: random.Rng, turn: In
     8 => if model.listed.get(position) is some(sheet) {
       tab.click("Rooms")
       tab.click(css("{row} [aria-label^=Edit]"))
+      is_unsaved = not model.listed.any(it => it.extra == model.draft.extra)
+      expect tab.is_visible("Replace your draft?") == is_unsaved
+      if is_unsaved and turn % 2 == 0 {
+        tab.click("Cancel")
+        tab.click("Close")
+        return
+      }
+
+      if is_unsaved { tab.click("Replace") }
       expect becomes_true(5s, () => tab.is_disabled("Stop"))
       model.change(copy sheet)
       model.is_checked = true
