@@ -50,6 +50,7 @@ These must always hold:
 Making:
 
 - The list of rooms leads to the Workshop. A draft starts from an empty floor or a copy of any room, and survives a reload. Undo takes back up to 1,000 edits, including a fresh start, but none from before a reload or an edit in another tab.
+- Edit on a saved room asks before it replaces the draft, unless the draft's squares are those of a saved room or of the untouched empty floor. Cancel changes nothing, and after a yes Undo can bring the draft back.
 - Each square is floor, wall or water. A room has up to eight things, one to a square and none in a wall, and one traveler, on empty floor.
 - A noun replaces the thing on its square, and so does a wall. Floor or water goes under it. Nothing can be put on the traveler.
 - A title has 1 to 40 characters, as a reader would count them, and can't be all spaces.

@@ -87,7 +87,9 @@ test "a saved room that's opened for editing during a check gets its own verdict
   start_from(tab, "An empty floor")
   for (brush, column, row) in tangle { paint(tab, brush, column, row) }
   tab.click("Check")
-  helpers.edit_saved(tab, "Hats Off")
+  tab.click("Rooms")
+  tab.click("Edit Hats Off")
+  tab.click("Replace")
   wait(60s)
   expect tab.texts(role(:status)) == ["There's a way out, and the par is 2."]
 }
@@ -130,4 +132,20 @@ test "Edit doesn't ask if the draft is untouched, or has a saved room's squares"
     expect tab.value("Title") == "Pea"
     tab.type("Title", "Another title")
   }
+}
+
+test "a room that another tab changes while Edit is asking is edited as it then is" {
+  tab = open_link_to("Pea", pea)
+  tab.click("Save")
+  other = open_tab("/#workshop")
+  wait_until_opened(other)
+  paint(other, :ground(:wall), 3, 1)
+  press_edit_on_pea(tab)
+
+  press_edit_on_pea(other)
+  other.click("Replace")
+  other.type("Title", "Renamed")
+  other.click("Save")
+  tab.click("Replace")
+  expect tab.value("Title") == "Renamed" and tiles_shown(tab) == pea.tiles
 }
