@@ -1,5 +1,5 @@
 import test_tabs { css, open_tab, role, wait }
-import ./helpers { enter_room, play }
+import ./helpers { enter_room, open_link_to, pea, play }
 
 with test_tabs
 
@@ -75,6 +75,31 @@ test "a double click that sinks the last of a rhyme doesn't go on to change the 
   expect tab.count(css(".endings [aria-disabled=true]")) == 12
   play(tab, "oar>og")
   expect tab.texts(css(".tag")) == ["dog"]
+}
+
+test "when the rhyme that a room opened with sinks, nothing is cast until another is chosen" {
+  tab = open_link_to("Pea", pea)
+  expect tab.texts(css(".groups [aria-pressed=true]")) == ["-ee"]
+  tab.press("right")
+  tab.press_in("Cast -ole", "enter")
+  expect tab.texts(css(".tag")) == ["cat", "door"]
+  expect tab.count(css(".groups [aria-pressed=true]")) == 0
+  expect tab.texts(css(".tally")) == ["0 spells cast · par 1"]
+  play(tab, "at>oat")
+  expect tab.texts(css(".tag")) == ["coat", "door"]
+}
+
+test "the same goes for a rhyme that's chosen by undoing a Restart" {
+  tab = open_tab("/")
+  enter_room(tab, "6. Locked Out")
+  play(tab, "ite>og")
+  tab.click("Restart")
+  tab.click("Undo")
+  expect tab.texts(css(".groups [aria-pressed=true]")) == ["-og"]
+  play(tab, "rrurdd")
+  tab.press_in("Cast -ail", "enter")
+  expect tab.texts(css(".tag")) == ["gate", "door"]
+  expect tab.texts(css(".tally")) == ["1 spell cast · par 1"]
 }
 
 test "a rhyme is chosen in the panel or by a name tag, and groups that come to rhyme merge" {
