@@ -1,0 +1,92 @@
+// Which rhyme is shown as chosen, in random play that seldom chooses one and often sinks things.
+import random
+import test_tabs { BrowserTab, css }
+import ./helpers { blueprint_of, open_link_to }
+import ./room { Room }
+import ./spells { Spell }
+import ./things { Direction }
+import ./words { Rhyme }
+
+with test_tabs
+
+fn shown(tab: BrowserTab) -> Rhyme? {
+  label = try tab.texts(css(".groups [aria-pressed=true]")).first()
+  Rhyme.from_name(label[1..])
+}
+
+// The positions in the room's list of the things that have that rhyme.
+fn group(room: Room, rhyme: Rhyme?) -> List<Int> {
+  List
+    .filled_by(room.things.size, i => i)
+    .filter(i => room.things[i].is_here() and room.things[i].noun.rhyme == rhyme)
+}
+
+fn after_ending(take room: Room, from: Rhyme?, to: Rhyme) -> Room {
+  if from is some(rhyme) and rhyme != to and room.status() == :playing {
+    room.cast(Spell { from: rhyme, to }) catch _ {}
+  }
+
+  room
+}
+
+test "the choice stays with its things, and never passes to others unless the player chooses them" {
+  set_time_limit(300s)
+  (top, middle) = each(
+    (". .    . . # . . .", "@ pea  ~ . cat . . door"),
+    (". ~bee . . # . . .", "@ mail ~ . cat . . door"),
+    (". ~bog . . # . . .", "@ hat  ~ . gate . . door"),
+    (". ~bat . . # . . .", "@ key  ~ . kale . . door"),
+  )
+
+  drawn = blueprint_of([top, middle, ". beer ~ . # . . .", "# ".repeat(8), "# ".repeat(8)])
+  tab = open_link_to("Choices", drawn)
+  start = Room(drawn.layout())
+  var room = copy start, earlier = List<Room>(), dice = random.new(1), times_lost = 0
+  for _ in 0..400 {
+    (before, chosen) = (copy room, shown(tab))
+    var asked_for: Rhyme? = none
+    roll = dice.below(12)
+    match roll {
+      0..=3 => {
+        direction = [Direction.right, :right, :left, :up, :down][dice.below(5)]
+        tab.press(direction.name)
+        if room.status() == :playing { _ = room.step(direction) }
+      }
+      4..=6 => if room.status() == :playing {
+        working = Rhyme.all.filter(to => after_ending(room, chosen, to) != room)
+        endings = if working.is_empty() { Rhyme.all.list() } else { working }
+        to = endings[dice.below(endings.size)]
+        tab.press_in("Cast -{to.name}", "enter")
+        room = after_ending(room, chosen, to)
+      }
+      7 => if room.rhymes().get(dice.below(4)) is some(rhyme) {
+        tab.click("Change -{rhyme.name}")
+        asked_for = rhyme
+      }
+      8 | 9 => if room != start {
+        tab.press("r")
+        (room, asked_for) = (start, start.things[0].noun.rhyme)
+      }
+      else => if earlier.pop() is some(restored) {
+        tab.press("z")
+        (room, asked_for) = (restored, before.spells.get(restored.spells.size)?.from)
+      }
+    }
+
+    if roll < 10 and room != before { earlier.push(before) }
+    expect tab.texts(css(".tag")) == room.things_here().map(it => "{it.noun.name}")
+
+    staying = group(before, chosen).filter(i => room.things[i].is_here())
+    if asked_for is not none {
+      expect shown(tab) == asked_for
+    } else if staying.first() is some(i) {
+      expect shown(tab) == room.things[i].noun.rhyme
+    } else {
+      // Only Undo, by bringing back what had gone, can show a rhyme again.
+      expect group(room, shown(tab)).all(i => chosen is none and not before.things[i].is_here())
+      if chosen is not none { times_lost += 1 }
+    }
+  }
+
+  expect times_lost >= 5
+}
