@@ -31,7 +31,7 @@ It's written in Stet, whose pages are experimental. It needs Node 22.15 or later
 The brief left the rest open, and these are the choices that were made.
 
 - After each spell or push, whatever can't float or hover sinks in water. Then grazers eat the plants beside them, and keys and seers open the gates beside them. A thing that's gone no longer belongs to a rhyme group.
-- The chosen rhyme follows its things through a spell. If the last of them goes, no spell is cast until you choose another.
+- A room opens with a rhyme chosen. The chosen rhyme follows its things through a spell, or the undoing of a Restart. If the last of them goes, no spell is cast until you choose another, however it came to be chosen, and even if other things have the ending that was just cast.
 - The door is a noun like any other, so it can be changed, moved, sunk or made.
 - A step into danger is refused, but a spell isn't. One that sinks your boat or puts a bear beside you has to be undone.
 - Only spells are counted, and Undo gives them back, for up to 1,000 moves. Par earns three stars, one more spell earns two, and any other way out earns one. Hints are free, and every room is open from the start.

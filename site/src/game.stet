@@ -52,22 +52,30 @@ tested claim if @notice is :hint(_) { @status == :playing }
 // This counts the notices, so that the page can animate one that's the same as the last.
 pub var notices_shown = 0
 
-var picked: Rhyme? = none
+var picked = first_choice(@room)
 
-// The rhyme that the next spell will change. Until one is picked, it's one that leaves the door
-// alone, where there's a choice. If the picked one has left the room, none takes its place, or the
-// second half of a double click would cast a spell on that.
-pub live chosen: Rhyme? = {
-  on_offer = @room.things.filter(thing => {
-    thing.is_here() and (@picked is none or thing.noun.rhyme == @picked)
-  })
+// The rhyme that the next spell will change. If the picked one has left the room, none takes its
+// place, or an ending would cast a spell on things that the player never chose.
+pub live chosen: Rhyme? = @room.rhymes().first_where(rhyme => rhyme == @picked)
 
-  on_offer.min_by(thing => thing.noun.rhyme == Noun.door.rhyme)?.noun.rhyme
+// A room opens with a rhyme that leaves the door alone, where there's a choice.
+fn first_choice(fresh: Room) -> Rhyme? {
+  fresh.things.min_by(thing => thing.noun.rhyme == Noun.door.rhyme)?.noun.rhyme
+}
+
+// The ending that a rhyme's things have come to have, unless they've all gone.
+fn followed(rhyme: Rhyme, before: Room, after: Room) -> Rhyme? {
+  for i, was in before.things {
+    now = after.things[i]
+    if was.is_here() and was.noun.rhyme == rhyme and now.is_here() { return now.noun.rhyme }
+  }
+
+  none
 }
 
 pub fn enter(next: Place) {
   @place = next
-  (@room, @picked) = (@fresh_room, none)
+  (@room, @picked) = (@fresh_room, first_choice(@fresh_room))
   @guide = if next is :made(made) { Guide.for_made(made.passed) } else { Guide.for_journey() }
   @history.clear()
   announce(:tip)
@@ -109,7 +117,7 @@ pub fn cast(to: Rhyme) {
     return
   }
 
-  @picked = to
+  @picked = followed(from, before, @room)
   announce(:told(narration.changes(before, @room)))
   @history.record(before)
 }
@@ -160,11 +168,16 @@ action walk(steps: List<Direction>) {
 }
 
 pub fn take_back() {
-  cast_so_far = copy @room.spells
+  (before, shown) = (copy @room, @chosen)
   if not @history.undo(edit @room) { return }
 
   // Someone who takes back a spell usually wants to try another on the same things.
-  if cast_so_far.get(@room.spells.size) is some(undone) { @picked = undone.from }
+  if before.spells.get(@room.spells.size) is some(undone) {
+    @picked = undone.from
+  } else if shown is some(rhyme) {
+    @picked = followed(rhyme, before, @room)
+  }
+
   announce(:tip)
 }
 
@@ -172,7 +185,7 @@ pub fn take_back() {
 pub fn restart() {
   if not @can_restart { return }
   @history.record(@room)
-  (@room, @picked) = (@fresh_room, none)
+  (@room, @picked) = (@fresh_room, first_choice(@fresh_room))
   announce(:tip)
 }
 
