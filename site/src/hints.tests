@@ -1,5 +1,8 @@
 import test_tabs { BrowserTab, becomes_true, css, open_tab, role, wait }
-import ./helpers { enter_room, hog, kale, made_from, model_spells_needed, open_link_to, play, six_sails, soles, stray }
+import ./helpers {
+  enter_room, hog, kale, made_from, model_spells_needed, open_link_to, play, six_sails, soles,
+  stray,
+}
 import ./layout
 import ./levels { Level }
 import ./spells { Spell }

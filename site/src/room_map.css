@@ -28,7 +28,10 @@ li { margin: 0 }
 .plain:hover { background: var(--raised) }
 .plain[aria-current="true"] { border-color: var(--gold) }
 b { font: bold 0.95rem/1.15 var(--font-heading); white-space: pre-wrap; overflow-wrap: anywhere }
-small { display: flex; justify-content: space-between; align-items: center; color: var(--faded) }
+small {
+  display: flex; flex-wrap: wrap; justify-content: space-between; align-items: center;
+  color: var(--faded)
+}
 
 svg { width: 100%; height: auto; border-radius: 8px; background: var(--wall) }
 rect { shape-rendering: crispEdges }
