@@ -19,6 +19,12 @@ It's written in Stet, whose pages are experimental. It needs Node 22.15 or later
 - Undo goes back 1,000 moves. Every step counts as one, so after that many only Restart gives an earlier spell back.
 - Play by screen reader alone isn't promised. The room's description has the traveler and each thing, and spells, refusals and blocked steps are announced. A plain step, push or row isn't, and nothing says where the walls, the river, the guarded squares or a hint's marked square are.
 - A search gives up once it has found 50,000 positions. A position is one arrangement of the things, with all the squares that the traveler can then walk to. Each of the eighteen takes under 800. A check makes up to three searches.
+- In Chromium on a desktop, most tangled rooms got their verdict in 1 to 3 seconds. The slowest that was found took 7, and none held over 130 MB. A phone will be several times slower.
+- A link waits for the last made room's check, and Stop there drops both.
+- A reload goes to the made room that was last opened in any tab.
+- A room that can never have a door may be called too tangled.
+- The book's Word column sorts by rhyme.
+- A hint far into one of the eighteen can take about 20 seconds.
 
 ## The rules
 
@@ -80,9 +86,9 @@ Sharing:
 
 ## What's proved
 
-These hold for every room that could be drawn, and not just the eighteen. They take the book's sounds and behaviors as given, and don't rule out a crash. Apart from the question before a deletion, they cover the rules and not the page. That the page uses the rules, shows their answers and stores them in the browser is only tested.
+These hold for every room that could be drawn, and not just the eighteen. They take the book's sounds and behaviors as given, and don't rule out a crash. Apart from the questions before a deletion and an Edit, they cover the rules and not the page. That the page uses the rules, shows their answers and stores them in the browser is only tested.
 
-Nothing is proved about the search for a way out. So pars, hints, "no way out", "needs no spell", "too tangled" and the raising of the limit are all only tested.
+Nothing is proved about the search for a way out. So pars, best knowns, hints, "no way out", "needs no spell", "too tangled" and that old rooms open are all only tested.
 
 Spells:
 
@@ -115,11 +121,12 @@ Made rooms:
 
 - An edit changes only its own square, and the one that the traveler leaves. It's refused exactly when it would put a wall, water or a thing on the traveler, a thing in a wall, a ninth thing in the room, or the traveler off empty floor. What it leaves on its own square is only tested.
 - A drawing is read as just the ground, the things and the traveler's square that it shows. That play and the search then start from those is only tested.
-- The check finds fault with a room's start exactly when something would sink, be eaten or open, or something fierce is beside the traveler. The thing that it names is one that's at fault. A room with such a fault doesn't pass, and no par is below 1.
+- The check finds fault with a room's start exactly when something would sink, be eaten or open, or something fierce is beside the traveler. The thing that it names is one that's at fault. A room with such a fault doesn't pass, and no par or best known is below 1. That number is the count of spells in the way out that the check keeps, but that this leads out is only tested.
 - What's written into a link reads back as the same title and the same forty squares. That doesn't mean that the link will open, since its room has to pass the check again.
-- No layout is listed twice. Saving lists the room with its title and par. It changes just the room with that layout, or else the one that was being edited, or else adds one, and it changes no score.
+- No layout is listed twice. Saving lists the room with its title, and its par or best known as the check gave it. It changes just the room with that layout, or else the one that was being edited, or else adds one, and it changes no score.
 - Recording a made room's score keeps the lower count, and changes no other layout's. The stars that the list shows for it are only tested.
 - Deleting a room removes just that room and its score, and the page never deletes without a yes. Saving an edit replaces the old layout without asking.
+- Edit never replaces the draft without a yes, unless the page has just found that its squares are saved or empty. Finding that is only tested.
 
 ## What's only tested
 
@@ -128,9 +135,12 @@ Made rooms:
 - That each noun gets the drawing that's named for it, and that no two drawings have the same shapes. Whether a drawing looks like its noun, and the animations, were only looked at.
 - How a room's drawing is read, and that each par is the fewest spells possible. The solver and a plain search of every step and spell agree on all eighteen, and a page test plays them all at par.
 - The hints, which come from that solver. It agrees with the plain search after four random detours in each room, and in each room a page test strays and then gets out by obeying the hints, in the spells that they promised.
-- That a hint in the eighteen always finds a way out or says that there's none. The page's verdict agrees with the plain search after each spell that can be cast as a room's first move. There the search has no limit, and the longest that was found within three spells of a room's start, in room 10, took 33,000 positions and 3 seconds. A new room with more things to push could take far longer.
+- That obeying the hints leads out of a made room. Rooms are altered at random and given the lowest limit that they pass at, and the hints are obeyed from the start and after detours. Page tests do so in four rooms that are over the real limit.
+- That a hint in the eighteen always finds a way out or says that there's none. The page's verdict agrees with the plain search after each spell that can be cast as a room's first move. There the search has no limit, and the longest that was found, in room 10, takes 156,000 positions. A new room with more things to push could take far longer.
 - A made room's verdict, which comes from the same solver. On 300 rooms that were altered at random, each par, "no way out" and "needs no spell" agrees with the plain search, and each par is played out. That test has a lower limit, and passes over the rooms that reach it.
-- That links and saved rooms from the version with 62 nouns still open. The tests have a link that's now over 50,000 positions and a saved room whose par has fallen. The search that decides whether to raise the limit finds as many positions in each of the eighteen as that version did. REVIEWS.md has an old room that should open and doesn't.
+- That links and saved rooms from earlier versions still open. The tests keep those versions' searches, and check random rooms at the lowest limit at which one of them passed. Each way out is played, and each par is compared with the plain search. Page tests open seven old rooms that are now over the real limit, and a saved room whose par has fallen.
+- How all 77 refused words are spelled, against a list written by hand.
+- That the choice of rhyme never passes to other things unasked, in random play in four rooms.
 - That only a room which has passed the check is played, saved or shared. Those all take a value that only the check can make.
 - That a link which is cut short, or has a character changed, is refused, and that a link from the first version still reads.
 - That made rooms leave the eighteen's scores alone. They're stored apart, and random edits, checks, saves, wins, deletions, links and reloads are compared with a plain model after every turn.
@@ -148,8 +158,8 @@ It's all in site/src.
 | words, spells | The book, and what a spell does to names |
 | things, layout, physics, room | A room, and what steps and spells do in it |
 | laws | How things have to behave, for the claims. None of it runs |
-| solver, route, hints, pacing | The shortest way out, the way to a square, and searching in bursts |
-| levels, levels/, scores, narration | The rooms, the stars and the messages |
+| solver, route, guide, hints, pacing | The shortest way out, the way to a square, the hints, and searching in bursts |
+| levels, levels/, scores, targets, narration | The rooms, the stars, a par or best known, and the messages |
 | blueprint, titles, checking, made, shelf, links | The rules of made rooms: their squares and titles, the check, the saved list and links |
 | game, progress, commands, screens | The page's state, what's saved, and the keys |
 | drafting, my_rooms, keeping, opening, sharing | The draft, and storing, opening and sharing made rooms |
