@@ -1,7 +1,7 @@
 // Which rhyme is shown as chosen, in random play that seldom chooses one and often sinks things.
 import random
-import test_tabs { BrowserTab, css }
-import ./helpers { blueprint_of, open_link_to }
+import test_tabs { BrowserTab, css, open_tab, role }
+import ./helpers { blueprint_of, enter_room, open_link_to, play }
 import ./room { Room }
 import ./spells { Spell }
 import ./things { Direction }
@@ -89,4 +89,25 @@ test "the choice stays with its things, and never passes to others unless the pl
   }
 
   expect times_lost >= 5
+}
+
+test "taking back a spell that knocked the traveler over chooses the rhyme that it changed" {
+  tab = open_tab("/")
+  play(tab, "at>oat rrr oat>at")
+  expect tab.texts(css(".outcome h3")) == ["The cat has knocked you off your feet!"]
+  tab.click("Take it back")
+  expect tab.attribute(css(".traveler"), "data-at") == "3,2"
+  expect tab.texts(css(".tag[data-at='3,2']")) == ["coat"]
+  expect tab.texts(css(".tally")) == ["1 spell cast · par 1"] and shown(tab) == :oat
+}
+
+test "a click on a hat that's too far off to push chooses its rhyme, and isn't a move" {
+  tab = open_tab("/")
+  enter_room(tab, "3. No Such Word")
+  tab.click("Change -oar")
+  expect shown(tab) == :oar
+  tab.click(css(".target[data-at='1,2']"))
+  expect tab.texts(role(:status)) == ["To move the hat, get beside it first."]
+  expect shown(tab) == :at
+  expect tab.attribute(css(".traveler"), "data-at") == "0,4" and tab.is_disabled("Undo")
 }

@@ -209,3 +209,13 @@ test "in a tangled made room, obeying every hint from the start earns three star
   promised = obey_every_hint(tab)
   expect tab.count(css(".outcome .earned")) == 3 and promised.all(it => spells_cast(tab) <= it)
 }
+
+test "off the way out that its check found, a tangled room has no hint until Undo leads back" {
+  set_time_limit(120s)
+  tab = open_link_to("Hog", hog)
+  play(tab, "ee>eer")
+  expect ask(tab) == "It's too tangled from here for a hint. Undo, or restart the room."
+  tab.click("Undo")
+  _ = ask(tab)
+  expect ask(tab) == "It takes 5 more spells. From here, change -ee to -ole."
+}

@@ -207,3 +207,44 @@ test "an edit that's saved while it's being tried out replaces its room too" {
   expect saved_rooms(tab) == ["Hats Off, par 1, 0 stars"]
   expect tab.texts(css(".tally")) == ["1 spell cast · par 1"]
 }
+
+test "Save says whether it added a room, gave one a new title or replaced its layout" {
+  tab = open_tab("/#workshop")
+  start_from(tab, "2. Overgrown")
+  _ = run_check(tab)
+  tab.click("Save")
+  expect tab.texts(css(".notice")) == ["It's saved under My rooms."]
+
+  tab.type("Title", "Mine")
+  tab.click("Save")
+  expect tab.texts(css(".notice"))
+    == ["This layout is already under My rooms, and is listed with this title."]
+
+  paint(tab, :ground(:wall), 3, 1)
+  _ = run_check(tab)
+  tab.click("Save")
+  expect tab.texts(css(".notice")) == ["It's saved under My rooms, in place of the old layout."]
+  expect saved_rooms(tab) == ["Mine, par 1, 0 stars"]
+}
+
+fn save_as(tab: BrowserTab, title: Str) {
+  tab.type("Title", title)
+  _ = run_check(tab)
+  tab.click("Save")
+}
+
+test "an edit that's given another saved room's layout only renames that other room" {
+  tab = open_tab("/#workshop")
+  start_from(tab, "2. Overgrown")
+  save_as(tab, "Plain")
+  start_from(tab, "2. Overgrown")
+  paint(tab, :ground(:wall), 3, 1)
+  save_as(tab, "Walled")
+
+  edit_saved(tab, "Plain")
+  paint(tab, :ground(:wall), 3, 1)
+  save_as(tab, "Third")
+  expect saved_rooms(tab) == ["Plain, par 1, 0 stars", "Third, par 1, 0 stars"]
+  play_saved(tab, "Plain")
+  expect tiles_shown(tab)[2] == :floor and tiles_shown(tab) == made_from(2, []).tiles
+}

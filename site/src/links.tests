@@ -1,4 +1,5 @@
-import ./helpers { hat_room, made_from }
+import test_tabs { css, open_tab, role }
+import ./helpers { hat_room, made_from, pea, play }
 import ./titles { Title }
 import ./words { Noun }
 
@@ -54,3 +55,17 @@ test "a whole link is refused if it doesn't hold a room that could have been mad
 }
 
 expect not is_link("") and not is_link("workshop")
+
+test "a whole link with an unknown noun is put down to a newer version, and changes nothing"
+    with test_tabs {
+  contents = json.encode(Design { title: "Pea", blueprint: pea })
+  tab = open_tab("/")
+  play(tab, "at>oat")
+  tab.visit("/#{sealed(contents.replace(`"cat"`, `"hoat"`))}")
+  expect tab.texts(role(:alert))
+    == ["The link can't be read as a room. It may be from a newer version of the game."]
+  tab.click("Close")
+  expect tab.texts(css("h2")) == ["Room 1 of 18 A Cat and a Bat"]
+  expect tab.texts(css(".tag")) == ["coat", "boat", "door"]
+  expect tab.texts(css(".tally")) == ["1 spell cast · par 1"]
+}

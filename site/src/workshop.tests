@@ -139,3 +139,15 @@ test "in the Workshop, the book is narrowed to what the draft's things could bec
   tab.click("Only this room's openings")
   expect tab.texts(css("tbody .name")) == ["trail", "tree", "troll"]
 }
+
+test "the browser's Back leaves the Workshop for the room as it was, where Undo still works" {
+  tab = open_tab("/")
+  play(tab, "at>oat")
+  open_workshop(tab)
+  tab.back()
+  expect tab.texts(css(".tag")) == ["coat", "boat", "door"]
+  expect tab.texts(css(".tally")) == ["1 spell cast · par 1"]
+  tab.press("ctrl+z")
+  expect tab.texts(css(".tag")) == ["cat", "bat", "door"]
+  expect tab.texts(css(".tally")) == ["0 spells cast · par 1"]
+}
