@@ -3,8 +3,9 @@ import ./blueprint { Blueprint }
 import ./laws
 import ./layout { Layout }
 import ./physics
+import ./plans { Move }
 import ./room { Room }
-import ./solver { Move, Search }
+import ./solver { Search }
 import ./targets { Target }
 import ./things { Square, Thing }
 
@@ -19,7 +20,7 @@ pub type Passed {
   pub readonly target: Target,
   pub readonly way_out: List<Move>,
 }
-  claim @target.spells >= 1 and @target.spells == solver.spells_in(@way_out)
+  claim @target.spells >= 1 and @target.spells == plans.spells_in(@way_out)
 
 // An unsettled thing has the fate that it would meet.
 pub type Flaw = unsettled(Thing) | danger(Thing) | needs_no_spell | no_way_out | too_tangled
@@ -56,7 +57,7 @@ pub fn Check.advance(edit self, trials: Int) -> Verdict? {
     :hopeless => :refused(:no_way_out)
     :too_tangled => :refused(:too_tangled)
     :solved(plan) => {
-      spells = solver.spells_in(plan)
+      spells = plans.spells_in(plan)
       if spells == 0 { return :refused(:needs_no_spell) }
       target = Target { spells, is_par: spells == @search.fewest_possible }
       :passed(Passed { blueprint: @blueprint, target, way_out: plan })

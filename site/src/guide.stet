@@ -1,8 +1,9 @@
 // Decides which way out the hints follow, for as long as the player is in one room.
 import ./checking { Passed }
 import ./hints { Hint }
+import ./plans { Move }
 import ./room { Room }
-import ./solver { Move, Search }
+import ./solver { Search }
 import ./things { Thing }
 
 // A search can give up partway along a way out that an earlier one found. So each way out that a
@@ -23,11 +24,11 @@ pub fn Guide.for_made(passed: Passed, limit: Int = checking.max_positions) -> Gu
 // Where ways out cross, it takes the shortest, so that no hint goes back on an earlier one.
 pub fn Guide.search_from(self, room: Room) -> Search {
   things = room.things_here()
-  plans = @signposts
+  known = @signposts
     .filter(post => post.things == things)
-    .filter_map(post => solver.resumed(post.plan, room))
-    .sorted_by(plan => (solver.spells_in(plan), plan.size))
-  Search(room, max_positions: @max_positions, known_plan: plans.first())
+    .filter_map(post => plans.resumed(post.plan, room))
+    .sorted_by(plan => (plans.spells_in(plan), plan.size))
+  Search(room, max_positions: @max_positions, known_plan: known.first())
 }
 
 pub fn Guide.hint(edit self, room: Room, plan: [Move]) -> Hint {

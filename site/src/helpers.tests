@@ -6,9 +6,9 @@ import ./layout
 import ./levels
 import ./links
 import ./made { Design, MadeRoom }
+import ./plans { Move }
 import ./room { Room, Step }
 import ./route
-import ./solver { Move }
 import ./spells { Spell }
 import ./things { Direction, Square, Thing }
 import ./words { Noun, Rhyme }

@@ -1,13 +1,13 @@
 // Turns the solver's plan into a nudge.
+import ./plans { Move }
 import ./room { Room }
-import ./solver { Move }
 import ./things { Direction }
 
 // A hint first keeps the new ending to itself, and tells it if it's asked again.
 pub data Hint { move: Move, spells_left: Int, tells_ending: Bool = false }
 
 pub fn from_plan(plan: [Move]) -> Hint {
-  Hint { move: plan[0], spells_left: solver.spells_in(plan) }
+  Hint { move: plan[0], spells_left: plans.spells_in(plan) }
 }
 
 pub fn Hint.wording(self, room: Room) -> Text {

@@ -2,45 +2,12 @@
 // It gives the hints and the pars of made rooms, and tests hold the other pars to it.
 import ./layout { SquareSet }
 import ./physics
+import ./plans { Deed, Move }
+import ./regions { Region }
 import ./room { Room }
 import ./spells { Spell }
 import ./things { Direction, Square, Thing }
 import ./words { Noun, Rhyme }
-
-// Walking is free and changes nothing, so a plan leaves it out, and says where to stand instead.
-pub type Deed = step(Direction) | cast(Spell) | leave
-pub data Move { from: Square, deed: Deed }
-
-// The room as it is after the move.
-pub fn Move.made_in(self, before: Room) -> Room {
-  var room = before.with_traveler_at(@from)
-  match @deed {
-    :step(direction) => _ = room.step(direction)
-    :cast(spell) => room.cast(spell) catch _ { panic("a plan has no spell that's refused") }
-    :leave => {}
-  }
-
-  room
-}
-
-pub fn spells_in(plan: [Move]) -> Int { plan.count(move => move.deed is :cast(_)) }
-
-// Takes up a plan that was made when the things were as they are now, unless the traveler is cut
-// off from where it begins. If it begins with a spell, that's cast from the nearest square that
-// will do.
-pub fn resumed(take plan: List<Move>, room: Room) -> List<Move>? {
-  first = copy plan[0]
-  around = region_around(room, room.traveler)
-  if not around.squares.has(first.from) { return none }
-
-  if first.deed is :cast(_) {
-    afterward = region_around(first.made_in(room), first.from).squares
-    plan[0].from = around.in_order.first_where(square => afterward.has(square))
-      else panic("its own square will do")
-  }
-
-  plan
-}
 
 pub type Verdict = solved(List<Move>) | hopeless | too_tangled
 
@@ -49,7 +16,7 @@ type Position { room: Room, squares: SquareSet, moves: List<Move> }
 
 // A search holds too many positions to keep this list for each.
 fn Position.nearest_first(self) -> List<Square> {
-  spread(@room.traveler, square => @squares.has(square)).in_order
+  regions.spread(@room.traveler, square => @squares.has(square)).in_order
 }
 
 fn Position.followed_by(self, from: Square, deed: Deed) -> List<Move> {
@@ -188,7 +155,7 @@ fn Search.visit(edit self, room: Room, starts: [Square], moves_to: fn(Square) ->
   for start in starts {
     if @plan is not none or visited.has(start) or room.hazard_at(start) is not none { continue }
 
-    Region { in_order, squares } = region_around(room, start)
+    Region { in_order, squares } = regions.around(room, start)
     for square in in_order { visited.add(square) }
     moves = moves_to(start)
     if in_order.first_where(square => physics.has_at(room.things, square, :exit)) is some(door) {
@@ -200,28 +167,4 @@ fn Search.visit(edit self, room: Room, starts: [Square], moves_to: fn(Square) ->
     position = Frozen.of(Position { room: room.with_traveler_at(start), squares, moves })
     for tries_spells in [false, true] { @trials.push(Trial(position, tries_spells), is_cheaper) }
   }
-}
-
-// The squares that can be reached without moving anything. `in_order` has the nearest first.
-type Region { in_order: List<Square>, squares: SquareSet }
-
-fn region_around(room: Room, start: Square) -> Region {
-  spread(start, square => room.hazard_at(square) is none)
-}
-
-fn spread(start: Square, is_open: fn(Square) -> Bool) -> Region {
-  var in_order: List<Square> = [start], squares = SquareSet(), done = 0
-  squares.add(start)
-  while done < in_order.size {
-    for direction in Direction.all {
-      next = in_order[done].next(direction)
-      if squares.has(next) or not is_open(next) { continue }
-      in_order.push(next)
-      squares.add(next)
-    }
-
-    done += 1
-  }
-
-  Region { in_order, squares }
 }

@@ -125,7 +125,7 @@ test "a way out that's no longer the shortest isn't said to be" {
   expect positions_needed(room, :whole_book) > 170 and model_spells_needed(room) == 3
   var search = Search(room, max_positions: 150)
   some(:solved(plan)) = search.advance(1_000_000) else panic("the old way out wasn't found")
-  expect spells_in(plan) == 4 and search.fewest_possible <= 3
+  expect plans.spells_in(plan) == 4 and search.fewest_possible <= 3
 }
 
 // Only a seer can open this gate.
