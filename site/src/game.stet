@@ -7,7 +7,6 @@ import ./levels
 import ./made { MadeRoom }
 import ./my_rooms
 import ./narration
-import ./pacing
 import ./progress
 import ./room { Room }
 import ./route
@@ -201,9 +200,8 @@ pub action find_hint() {
   walk.stop()
   @notice = :told("Thinking…")
 
-  var search = @guide.search_from(@room)
-  verdict = await pacing.until_answered(() => search.advance(1))
-  @notice = match verdict {
+  answer = await @guide.find_way_out(@room)
+  @notice = match answer {
     :solved(plan) => :hint(@guide.hint(@room, plan))
     :hopeless => :told("There's no way out from here. Undo, or restart the room.")
     :too_tangled => :told("It's too tangled from here for a hint. Undo, or restart the room.")

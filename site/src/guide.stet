@@ -1,9 +1,10 @@
 // Decides which way out the hints follow, for as long as the player is in one room.
 import ./checking { Passed }
 import ./hints { Hint }
+import ./pacing
 import ./plans { Move }
 import ./room { Room }
-import ./solver { Search }
+import ./solver { Answer, Search }
 import ./things { Thing }
 
 // A search can give up partway along a way out that an earlier one found. So each way out that a
@@ -21,14 +22,22 @@ pub fn Guide.for_made(passed: Passed, limit: Int = checking.max_positions) -> Gu
   guide
 }
 
+// It only searches where no signpost shows the way.
+pub fn Guide.find_way_out(self, room: Room) -> Answer {
+  if @signposted_plan(room) is some(plan) { return :solved(plan) }
+
+  var search = Search(room, max_positions: @max_positions)
+  await pacing.until_answered(() => search.advance(1))
+}
+
 // Where ways out cross, it takes the shortest, so that no hint goes back on an earlier one.
-pub fn Guide.search_from(self, room: Room) -> Search {
+fn Guide.signposted_plan(self, room: Room) -> List<Move>? {
   things = room.things_here()
-  known = @signposts
+  @signposts
     .filter(post => post.things == things)
     .filter_map(post => plans.resumed(post.plan, room))
     .sorted_by(plan => (plans.spells_in(plan), plan.size))
-  Search(room, max_positions: @max_positions, known_plan: known.first())
+    .first()
 }
 
 pub fn Guide.hint(edit self, room: Room, plan: [Move]) -> Hint {

@@ -23,8 +23,7 @@ fn lowest_limit(drawn: Blueprint) -> Int? {
 }
 
 fn ask(edit guide: Guide, room: Room) -> Hint? {
-  var search = guide.search_from(room)
-  some(:solved(plan)) = search.advance(1_000_000) else return none
+  :solved(plan) = guide.find_way_out(room) else return none
   guide.hint(room, plan)
 }
 

@@ -9,7 +9,7 @@ import ./spells { Spell }
 import ./things { Direction, Square, Thing }
 import ./words { Noun, Rhyme }
 
-pub type Verdict = solved(List<Move>) | hopeless | too_tangled
+pub type Answer = solved(List<Move>) | hopeless | too_tangled
 
 // A way that the room can be, with all the squares that the traveler can then walk to.
 type Position { room: Room, squares: SquareSet, moves: List<Move> }
@@ -70,13 +70,9 @@ pub type Search {
 }
 
 // It gives up on a scope once it has found `max_positions` there. Each is tried twice at most, so
-// that bounds both its time and its memory. Given a `known_plan`, it answers with that at once.
-pub fn Search.new(
-  room: Room,
-  max_positions: Int? = none,
-  take known_plan: List<Move>? = none,
-) -> Search {
-  var search = Search { start: room, max_positions, plan: known_plan }
+// that bounds both its time and its memory.
+pub fn Search.new(room: Room, max_positions: Int? = none) -> Search {
+  var search = Search { start: room, max_positions }
   search.begin(:whole_book)
   search
 }
@@ -92,7 +88,7 @@ fn has_only_originals(room: Room) -> Bool {
 }
 
 // Makes up to `trials` more trials, and returns none if that wasn't enough to tell.
-pub fn Search.advance(edit self, trials: Int) -> Verdict? {
+pub fn Search.advance(edit self, trials: Int) -> Answer? {
   for _ in 0..trials {
     if @plan is not none { break }
     if @trials.is_empty() and @scope == :whole_book { return :hopeless }

@@ -2,7 +2,7 @@ import ./helpers { model_spells_needed, room_of, stray }
 import ./levels
 import ./words { Noun }
 
-fn solve(room: Room) -> Verdict? {
+fn solve(room: Room) -> Answer? {
   var search = Search(room)
   search.advance(1_000_000)
 }
@@ -37,12 +37,12 @@ test "it agrees with that search in each room after the player has strayed" {
     }
   }
 
-  // The detours have to try both verdicts.
+  // The detours have to try both answers.
   expect solved >= 30 and hopeless >= 15
 }
 
 test "a plan says where to stand and what to do" {
-  plan = Verdict.solved([
+  plan = Answer.solved([
     Move { from: Square { x: 1, y: 0 }, deed: :step(:right) },
     Move { from: Square { x: 2, y: 1 }, deed: :leave },
   ])
@@ -52,10 +52,10 @@ test "a plan says where to stand and what to do" {
 
 test "an open door takes no spells, and a walled one is hopeless" {
   expect spells_needed(room_of(["@ . door"])) == 0
-  expect solve(room_of(["@ # door"])) == Verdict.hopeless
+  expect solve(room_of(["@ # door"])) == Answer.hopeless
 }
 
-test "a search that's cut short gives no verdict, and can go on" {
+test "a search that's cut short gives no answer, and can go on" {
   var search = Search(room_of(["@ cat ~bat door"]))
   expect search.advance(1) is none
   expect search.advance(100) is some(:solved(_))
@@ -68,20 +68,20 @@ test "a way out that's found by the very last trial is given" {
 
 test "a search that reaches its limit gives up, and never calls the room hopeless" {
   room = room_of(["@ . . . # door", ". hat . . # #", ". . . ."])
-  expect solve(room) == Verdict.hopeless
+  expect solve(room) == Answer.hopeless
 
   var search = Search(room, max_positions: 10)
-  expect search.advance(1_000_000) == Verdict.too_tangled
-  expect search.advance(1) == Verdict.too_tangled
+  expect search.advance(1_000_000) == Answer.too_tangled
+  expect search.advance(1) == Answer.too_tangled
 }
 
 // With the original nouns, the trial that finds this room's way out also finds its 83rd position.
-test "a limit gives the full verdict or none, however the work is split up" {
+test "a limit gives the full answer or none, however the work is split up" {
   room = levels.all[5].room()
   (max_positions, burst) = (each(1, 40, 82, 83, 84, 500), each(1, 7, 1000))
-  var search = Search(room, max_positions: max_positions), verdict: Verdict? = none
-  while verdict is none { verdict = search.advance(burst) }
-  expect verdict == if max_positions >= 83 { solve(room) } else { some(Verdict.too_tangled) }
+  var search = Search(room, max_positions: max_positions), answer: Answer? = none
+  while answer is none { answer = search.advance(burst) }
+  expect answer == if max_positions >= 83 { solve(room) } else { some(Answer.too_tangled) }
 }
 
 fn positions_needed(room: Room, scope: Scope) -> Int {
@@ -107,9 +107,9 @@ test "a room over the limit is solved just when the original nouns solve it with
   room = levels.all[1].room()
   expect positions_needed(room, :whole_book) > 40
   (max_positions, burst) = (each(30, 31), each(1, 7, 1000))
-  var search = Search(room, max_positions: max_positions), verdict: Verdict? = none
-  while verdict is none { verdict = search.advance(burst) }
-  expect verdict == if max_positions == 31 { solve(room) } else { some(Verdict.too_tangled) }
+  var search = Search(room, max_positions: max_positions), answer: Answer? = none
+  while answer is none { answer = search.advance(burst) }
+  expect answer == if max_positions == 31 { solve(room) } else { some(Answer.too_tangled) }
 }
 
 test "a way out that's no longer the shortest isn't said to be" {
@@ -134,5 +134,5 @@ test "a room isn't called hopeless just because the original nouns have no way o
   expect spells_needed(room) == 2
   var search = Search(room)
   search.begin(:original_nouns)
-  expect search.advance(1_000_000) == Verdict.too_tangled
+  expect search.advance(1_000_000) == Answer.too_tangled
 }
