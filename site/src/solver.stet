@@ -1,5 +1,6 @@
 // Finds a way out that takes the fewest spells, or failing that, one that an earlier version found.
 // It gives the hints and the pars of made rooms, and tests hold the other pars to it.
+import ./editions { Scope }
 import ./layout { SquareSet }
 import ./physics
 import ./plans { Deed, Move }
@@ -7,7 +8,7 @@ import ./regions { Region }
 import ./room { Room }
 import ./spells { Spell }
 import ./things { Direction, Square, Thing }
-import ./words { Noun, Rhyme }
+import ./words { Rhyme }
 
 pub type Answer = solved(List<Move>) | hopeless | too_tangled
 
@@ -35,24 +36,6 @@ fn Trial.new(position: Frozen<Position>, tries_spells: Bool) -> Trial {
 
 fn is_cheaper(a: Trial, b: Trial) -> Bool {
   if a.spells == b.spells { a.moves < b.moves } else { a.spells < b.spells }
-}
-
-// What each noun becomes with each ending. Most spells are refused, and this is quicker than
-// casting them to find that out.
-const new_names: List<List<Noun?>> =
-  Noun.all.map(noun => Rhyme.all.map(rhyme => words.find(noun.opening, rhyme)))
-
-// The spells that a search tries. New nouns allow new spells, so a room that an earlier version
-// passed may now be far over the limit. So where the whole book gives no answer, the search begins
-// again as each of those versions made it, and finds just what they found.
-table Scope            | fallback: Scope? {
-  whole_book           | :original_nouns
-  original_nouns       | :originals_left_after
-  originals_left_after | none  // A new noun may be made, if it sinks at once.
-}
-
-fn Scope.can_rename(self, noun: Noun, rhyme: Rhyme) -> Bool {
-  new_names[Int(noun)][Int(rhyme)] is some(name) and (self != :original_nouns or name.is_original())
 }
 
 // A search goes a little at a time, so that a page can keep drawing while it thinks.
@@ -83,18 +66,13 @@ fn Search.begin(edit self, scope: Scope) {
   @visit(start, [start.traveler], _ => [])
 }
 
-fn has_only_originals(room: Room) -> Bool {
-  room.things.all(thing => not thing.is_here() or thing.noun.is_original())
-}
-
 // Makes up to `trials` more trials, and returns none if that wasn't enough to tell.
 pub fn Search.advance(edit self, trials: Int) -> Answer? {
   for _ in 0..trials {
     if @plan is not none { break }
     if @trials.is_empty() and @scope == :whole_book { return :hopeless }
     if @trials.is_empty() or (@max_positions is some(limit) and @positions_found >= limit) {
-      if not has_only_originals(@start) { return :too_tangled }
-      @begin(@scope.fallback else return :too_tangled)
+      @begin(@scope.fallback(@start) else return :too_tangled)
       continue
     }
 
@@ -137,7 +115,7 @@ fn Search.try_spells(edit self, position: Position) {
       spell = Spell { from, to }
       var room = copy position.room
       room.cast(spell) catch _ { panic("the book has every new name") }
-      if @scope == :originals_left_after and not has_only_originals(room) { continue }
+      if not @scope.admits(room) { continue }
 
       // A spell can cut the region in two, so it matters where the traveler stands.
       @visit(room, squares, square => position.followed_by(square, :cast(spell)))

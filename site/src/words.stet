@@ -92,11 +92,9 @@ pub table Noun | opening: Opening | rhyme: Rhyme | behavior: Behavior {
   troll        | :tr              | :ole         | :fierce
 }
 
-// Links and saved rooms hold nouns by name, so one can be added anywhere, but not renamed.
+// Links and saved rooms hold nouns by name, so one can be added anywhere, but not renamed. A new
+// one also needs its place in editions.stet.
 pub Noun is Json
-
-// Whether it's one of the 62 nouns that the first links and saved rooms were checked with.
-pub fn Noun.is_original(self) -> Bool { self is not :ghee | :knee | :mere | :mite | :seer }
 
 // No two nouns sound the same, so a spell never has to choose between them.
 claim every a: Noun {

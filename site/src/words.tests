@@ -84,7 +84,3 @@ test "every word that a spell can be refused for has the spelling that the owner
 expect find(:n, :oat) == Noun.note
 expect find(:h, :oat) is none
 expect Noun.knight.halves() == ("kn", "ight")
-
-test "62 of the nouns are the original ones" {
-  expect Noun.all.count(noun => noun.is_original()) == 62
-}
