@@ -5,7 +5,7 @@ import ./layout { Layout }
 import ./physics
 import ./plans { Move }
 import ./room { Room }
-import ./solver { Search }
+import ./solver { Solver }
 import ./targets { Target }
 import ./things { Square, Thing }
 
@@ -34,13 +34,13 @@ pub fn Flaw.culprit(self) -> Thing? {
   }
 }
 
-pub type Check { blueprint: Blueprint, flaw: Flaw?, search: Search }
+pub type Check { blueprint: Blueprint, flaw: Flaw?, solver: Solver }
 
 pub fn Check.new(blueprint: Blueprint, limit: Int = max_positions) -> Check {
   claim result.blueprint == blueprint and result.flaw == flaw_at_start(blueprint.layout())
 
   found = blueprint.layout()
-  Check { blueprint, flaw: flaw_at_start(found), search: Search(Room(found), max_positions: limit) }
+  Check { blueprint, flaw: flaw_at_start(found), solver: Solver(Room(found), max_positions: limit) }
 }
 
 // Makes up to `trials` more trials, and returns none if that wasn't enough to tell.
@@ -53,13 +53,13 @@ pub fn Check.advance(edit self, trials: Int) -> Verdict? {
 
   if @flaw is some(flaw) { return :refused(flaw) }
 
-  match try @search.advance(trials) {
+  match try @solver.advance(trials) {
     :hopeless => :refused(:no_way_out)
     :too_tangled => :refused(:too_tangled)
     :solved(plan) => {
       spells = plans.spells_in(plan)
       if spells == 0 { return :refused(:needs_no_spell) }
-      target = Target { spells, is_par: spells == @search.fewest_possible }
+      target = Target { spells, is_par: spells == @solver.fewest_possible }
       :passed(Passed { blueprint: @blueprint, target, way_out: plan })
     }
   }

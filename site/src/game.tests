@@ -6,7 +6,7 @@ import test_tabs { BrowserTab, css, open_tab, role, wait }
 import ./helpers { enter_room, play, stray }
 import ./layout
 import ./scores { Scores }
-import ./solver { Search }
+import ./solver { Solver }
 
 type Act =
   | press(Direction)
@@ -174,8 +174,8 @@ fn works(take trial: Room, spell: Spell) -> Bool {
 }
 
 fn way_out(now: Room) -> List<Act> {
-  var search = Search(now)
-  some(:solved(plan)) = search.advance(500) else return []
+  var solver = Solver(now)
+  some(:solved(plan)) = solver.advance(500) else return []
   plan.flat_map(move => match move.deed {
     :step(direction) => [Act.click(move.from), :press(direction)]
     :cast(spell) => [Act.click(move.from), :cast(spell)]

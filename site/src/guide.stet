@@ -4,7 +4,7 @@ import ./hints { Hint }
 import ./pacing
 import ./plans { Move }
 import ./room { Room }
-import ./solver { Answer, Search }
+import ./solver { Answer, Solver }
 import ./things { Thing }
 
 // A search can give up partway along a way out that an earlier one found. So each way out that a
@@ -26,8 +26,8 @@ pub fn Guide.for_made(passed: Passed, limit: Int = checking.max_positions) -> Gu
 pub fn Guide.find_way_out(self, room: Room) -> Answer {
   if @signposted_plan(room) is some(plan) { return :solved(plan) }
 
-  var search = Search(room, max_positions: @max_positions)
-  await pacing.until_answered(() => search.advance(1))
+  var solver = Solver(room, max_positions: @max_positions)
+  await pacing.until_answered(() => solver.advance(1))
 }
 
 // Where ways out cross, it takes the shortest, so that no hint goes back on an earlier one.

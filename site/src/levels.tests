@@ -1,11 +1,11 @@
 import ./helpers { follow }
 import ./physics
-import ./solver { Search }
+import ./solver { Solver }
 
 test "the solver's shortest way out of each room can be played, and takes exactly par" {
   for level in all {
-    var room = level.room(), search = Search(level.room())
-    some(:solved(moves)) = search.advance(2000) else panic("no way out was found")
+    var room = level.room(), solver = Solver(level.room())
+    some(:solved(moves)) = solver.advance(2000) else panic("no way out was found")
     for move in moves {
       expect room.status() is :playing or move.deed == :leave
       follow(edit room, move)
@@ -20,8 +20,8 @@ test "someone who follows one hint after another gets out at par" {
   for level in all {
     var room = level.room()
     for _ in 0..40 {
-      var search = Search(room)
-      some(:solved(moves)) = search.advance(2000) else panic("no way out was found")
+      var solver = Solver(room)
+      some(:solved(moves)) = solver.advance(2000) else panic("no way out was found")
       follow(edit room, moves[0])
       if room.status() != :playing { break }
     }

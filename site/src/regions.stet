@@ -10,6 +10,7 @@ pub fn around(room: Room, start: Square) -> Region {
   spread(start, square => room.hazard_at(square) is none)
 }
 
+// A search tries squares in this order, so old links depend on it (see search.stet).
 pub fn spread(start: Square, is_open: fn(Square) -> Bool) -> Region {
   var in_order: List<Square> = [start], squares = SquareSet(), done = 0
   squares.add(start)

@@ -1,10 +1,12 @@
 import ./helpers { model_spells_needed, room_of, stray }
 import ./levels
+import ./search { Search, positions_needed }
+import ./things { Square }
 import ./words { Noun }
 
 fn solve(room: Room) -> Answer? {
-  var search = Search(room)
-  search.advance(1_000_000)
+  var solver = Solver(room)
+  solver.advance(1_000_000)
 }
 
 fn spells_needed(room: Room) -> Int? {
@@ -56,50 +58,32 @@ test "an open door takes no spells, and a walled one is hopeless" {
 }
 
 test "a search that's cut short gives no answer, and can go on" {
-  var search = Search(room_of(["@ cat ~bat door"]))
-  expect search.advance(1) is none
-  expect search.advance(100) is some(:solved(_))
+  var solver = Solver(room_of(["@ cat ~bat door"]))
+  expect solver.advance(1) is none
+  expect solver.advance(100) is some(:solved(_))
 }
 
 test "a way out that's found by the very last trial is given" {
-  var search = Search(room_of(["@ hat .", "# door #"]))
-  expect search.advance(1) is some(:solved(_))
+  var solver = Solver(room_of(["@ hat .", "# door #"]))
+  expect solver.advance(1) is some(:solved(_))
 }
 
 test "a search that reaches its limit gives up, and never calls the room hopeless" {
   room = room_of(["@ . . . # door", ". hat . . # #", ". . . ."])
   expect solve(room) == Answer.hopeless
 
-  var search = Search(room, max_positions: 10)
-  expect search.advance(1_000_000) == Answer.too_tangled
-  expect search.advance(1) == Answer.too_tangled
+  var solver = Solver(room, max_positions: 10)
+  expect solver.advance(1_000_000) == Answer.too_tangled
+  expect solver.advance(1) == Answer.too_tangled
 }
 
 // With the original nouns, the trial that finds this room's way out also finds its 83rd position.
 test "a limit gives the full answer or none, however the work is split up" {
   room = levels.all[5].room()
   (max_positions, burst) = (each(1, 40, 82, 83, 84, 500), each(1, 7, 1000))
-  var search = Search(room, max_positions: max_positions), answer: Answer? = none
-  while answer is none { answer = search.advance(burst) }
+  var solver = Solver(room, max_positions: max_positions), answer: Answer? = none
+  while answer is none { answer = solver.advance(burst) }
   expect answer == if max_positions >= 83 { solve(room) } else { some(Answer.too_tangled) }
-}
-
-fn positions_needed(room: Room, scope: Scope) -> Int {
-  var search = Search(room)
-  search.begin(scope)
-  expect search.advance(1_000_000) is some(:solved(_))
-  search.positions_found
-}
-
-// These were counted by the last version that had 62 nouns. If they change, some room that it
-// passed no longer opens.
-test "with the original nouns, a search does the same work that it did before there were others" {
-  expect levels.all.map(level => positions_needed(level.room(), :original_nouns))
-    == [13, 30, 71, 18, 13, 83, 4, 170, 340, 568, 378, 477, 306, 281, 180, 161, 156, 483]
-}
-
-test "with every noun, each of the eighteen takes under 800 positions" {
-  for level in levels.all { expect positions_needed(level.room(), :whole_book) < 800 }
 }
 
 // Room 2 needed a limit of 31, and needs more now that its gale can be pushed about as ghee.
@@ -107,8 +91,8 @@ test "a room over the limit is solved just when the original nouns solve it with
   room = levels.all[1].room()
   expect positions_needed(room, :whole_book) > 40
   (max_positions, burst) = (each(30, 31), each(1, 7, 1000))
-  var search = Search(room, max_positions: max_positions), answer: Answer? = none
-  while answer is none { answer = search.advance(burst) }
+  var solver = Solver(room, max_positions: max_positions), answer: Answer? = none
+  while answer is none { answer = solver.advance(burst) }
   expect answer == if max_positions == 31 { solve(room) } else { some(Answer.too_tangled) }
 }
 
@@ -123,16 +107,16 @@ test "a way out that's no longer the shortest isn't said to be" {
 
   // It used to take four spells.
   expect positions_needed(room, :whole_book) > 170 and model_spells_needed(room) == 3
-  var search = Search(room, max_positions: 150)
-  some(:solved(plan)) = search.advance(1_000_000) else panic("the old way out wasn't found")
-  expect plans.spells_in(plan) == 4 and search.fewest_possible <= 3
+  var solver = Solver(room, max_positions: 150)
+  some(:solved(plan)) = solver.advance(1_000_000) else panic("the old way out wasn't found")
+  expect plans.spells_in(plan) == 4 and solver.fewest_possible <= 3
 }
 
 // Only a seer can open this gate.
 test "a room isn't called hopeless just because the original nouns have no way out" {
   room = room_of(["@ . sole gate door"])
   expect spells_needed(room) == 2
-  var search = Search(room)
-  search.begin(:original_nouns)
-  expect search.advance(1_000_000) == Answer.too_tangled
+  var solver = Solver(room)
+  solver.search = Search(room, :original_nouns)
+  expect solver.advance(1_000_000) == Answer.too_tangled
 }

@@ -1,6 +1,7 @@
 // The objects in a room, and the squares that they stand on.
 import ./words { Noun }
 
+// A search tries these in this order, so old links depend on it (see search.stet).
 pub table Direction | dx: Int | dy: Int {
   up                | 0       | -1
   down              | 0       | 1

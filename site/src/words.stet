@@ -4,7 +4,8 @@ import json { Json }
 // The sound that a word opens with, however it's spelled. "Knight" and "note" share one.
 pub type Opening = b | d | g | h | k | l | m | n | p | r | s | tr
 
-// The sound that a word ends with. Each is named for its most familiar spelling.
+// The sound that a word ends with. Each is named for its most familiar spelling. A search tries
+// them in this order, so old links depend on it (see search.stet).
 pub type Rhyme = ail | air | at | ate | edge | ee | eer | ite | oar | oat | og | ole
 
 pub table Behavior | title: Str    | meaning: Str {
