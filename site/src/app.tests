@@ -1,5 +1,5 @@
 import test_tabs { css, open_tab, role, wait }
-import ./helpers { enter_room, open_link_to, pea, play }
+import ./helpers { enter_room, play }
 
 with test_tabs
 
@@ -62,58 +62,6 @@ test "a double click casts one spell" {
   tab = open_tab("/")
   tab.double_click("Cast -oat")
   expect tab.texts(css(".tally")) == ["1 spell cast · par 1"]
-}
-
-test "a double click that sinks the last of a rhyme doesn't go on to change the door" {
-  tab = open_tab("/")
-  play(tab, "rr at>og r")
-  tab.double_click("Cast -ate")
-  expect tab.texts(css(".tag")) == ["door"]
-  expect tab.texts(css(".tally")) == ["2 spells cast · par 1"]
-
-  // The endings are dimmed until another rhyme is chosen.
-  expect tab.count(css(".endings [aria-disabled=true]")) == 12
-  play(tab, "oar>og")
-  expect tab.texts(css(".tag")) == ["dog"]
-}
-
-test "when the rhyme that a room opened with sinks, nothing is cast until another is chosen" {
-  tab = open_link_to("Pea", pea)
-  expect tab.texts(css(".groups [aria-pressed=true]")) == ["-ee"]
-  tab.press("right")
-  tab.press_in("Cast -ole", "enter")
-  expect tab.texts(css(".tag")) == ["cat", "door"]
-  expect tab.count(css(".groups [aria-pressed=true]")) == 0
-  expect tab.texts(css(".tally")) == ["0 spells cast · par 1"]
-  play(tab, "at>oat")
-  expect tab.texts(css(".tag")) == ["coat", "door"]
-}
-
-test "the same goes for a rhyme that's chosen by undoing a Restart" {
-  tab = open_tab("/")
-  enter_room(tab, "6. Locked Out")
-  play(tab, "ite>og")
-  tab.click("Restart")
-  tab.click("Undo")
-  expect tab.texts(css(".groups [aria-pressed=true]")) == ["-og"]
-  play(tab, "rrurdd")
-  tab.press_in("Cast -ail", "enter")
-  expect tab.texts(css(".tag")) == ["gate", "door"]
-  expect tab.texts(css(".tally")) == ["1 spell cast · par 1"]
-}
-
-test "a rhyme is chosen in the panel or by a name tag, and groups that come to rhyme merge" {
-  tab = open_tab("/")
-  tab.click("Change -oar")
-  expect tab.texts(css(".inventory .chosen .name")) == ["door"]
-  tab.click("Cast -og")
-  expect tab.count(css(".guarded")) == 3
-  tab.click(css(".tag text", text: "cat"))
-  tab.click("Cast -og")
-  expect tab.texts(css(".groups button")) == ["-og"]
-  tab.click("Cast -oar")
-  expect tab.texts(role(:status)) == ["cog → core, bog → boar, dog → door. The boar sinks."]
-  expect tab.texts(css(".tag")) == ["core", "door"]
 }
 
 test "Undo gives back steps and spells, and passes over what was refused" {
@@ -182,13 +130,6 @@ test "a click walks and rows to a square, and is undone in one go" {
   tab.click("Undo")
   expect tab.attribute(css(".traveler"), "data-at") == "0,2"
   expect tab.attribute(css(".piece[data-noun=boat]"), "data-at") == "4,2"
-}
-
-test "a click on a thing that's out of reach chooses its rhyme" {
-  tab = open_tab("/")
-  tab.click(css(".target[data-at='7,2']"))
-  expect tab.texts(role(:status)) == ["You can't get to the door from here."]
-  expect tab.texts(css(".groups [aria-pressed=true]")) == ["-oar"]
 }
 
 test "a spell, a key or Undo cuts a walk short" {

@@ -1,7 +1,6 @@
-// Which rhyme is shown as chosen, in random play that seldom chooses one and often sinks things.
 import random
 import test_tabs { BrowserTab, css, open_tab, role }
-import ./helpers { blueprint_of, enter_room, open_link_to, play }
+import ./helpers { blueprint_of, enter_room, open_link_to, pea, play }
 import ./room { Room }
 import ./spells { Spell }
 import ./things { Direction }
@@ -12,6 +11,86 @@ with test_tabs
 fn shown(tab: BrowserTab) -> Rhyme? {
   label = try tab.texts(css(".groups [aria-pressed=true]")).first()
   Rhyme.from_name(label[1..])
+}
+
+test "a rhyme is chosen in the panel or by a name tag, and groups that come to rhyme merge" {
+  tab = open_tab("/")
+  tab.click("Change -oar")
+  expect tab.texts(css(".inventory .chosen .name")) == ["door"]
+  tab.click("Cast -og")
+  expect tab.count(css(".guarded")) == 3
+  tab.click(css(".tag text", text: "cat"))
+  tab.click("Cast -og")
+  expect tab.texts(css(".groups button")) == ["-og"]
+  tab.click("Cast -oar")
+  expect tab.texts(role(:status)) == ["cog → core, bog → boar, dog → door. The boar sinks."]
+  expect tab.texts(css(".tag")) == ["core", "door"]
+}
+
+test "a click on a thing that's out of reach chooses its rhyme" {
+  tab = open_tab("/")
+  tab.click(css(".target[data-at='7,2']"))
+  expect tab.texts(role(:status)) == ["You can't get to the door from here."]
+  expect tab.texts(css(".groups [aria-pressed=true]")) == ["-oar"]
+}
+
+test "a click on a hat that's too far off to push chooses its rhyme, and isn't a move" {
+  tab = open_tab("/")
+  enter_room(tab, "3. No Such Word")
+  tab.click("Change -oar")
+  expect shown(tab) == :oar
+  tab.click(css(".target[data-at='1,2']"))
+  expect tab.texts(role(:status)) == ["To move the hat, get beside it first."]
+  expect shown(tab) == :at
+  expect tab.attribute(css(".traveler"), "data-at") == "0,4" and tab.is_disabled("Undo")
+}
+
+test "taking back a spell that knocked the traveler over chooses the rhyme that it changed" {
+  tab = open_tab("/")
+  play(tab, "at>oat rrr oat>at")
+  expect tab.texts(css(".outcome h3")) == ["The cat has knocked you off your feet!"]
+  tab.click("Take it back")
+  expect tab.attribute(css(".traveler"), "data-at") == "3,2"
+  expect tab.texts(css(".tag[data-at='3,2']")) == ["coat"]
+  expect tab.texts(css(".tally")) == ["1 spell cast · par 1"] and shown(tab) == :oat
+}
+
+test "a double click that sinks the last of a rhyme doesn't go on to change the door" {
+  tab = open_tab("/")
+  play(tab, "rr at>og r")
+  tab.double_click("Cast -ate")
+  expect tab.texts(css(".tag")) == ["door"]
+  expect tab.texts(css(".tally")) == ["2 spells cast · par 1"]
+
+  // The endings are dimmed until another rhyme is chosen.
+  expect tab.count(css(".endings [aria-disabled=true]")) == 12
+  play(tab, "oar>og")
+  expect tab.texts(css(".tag")) == ["dog"]
+}
+
+test "when the rhyme that a room opened with sinks, nothing is cast until another is chosen" {
+  tab = open_link_to("Pea", pea)
+  expect tab.texts(css(".groups [aria-pressed=true]")) == ["-ee"]
+  tab.press("right")
+  tab.press_in("Cast -ole", "enter")
+  expect tab.texts(css(".tag")) == ["cat", "door"]
+  expect tab.count(css(".groups [aria-pressed=true]")) == 0
+  expect tab.texts(css(".tally")) == ["0 spells cast · par 1"]
+  play(tab, "at>oat")
+  expect tab.texts(css(".tag")) == ["coat", "door"]
+}
+
+test "when a rhyme that was chosen by undoing a Restart sinks, no other takes its place" {
+  tab = open_tab("/")
+  enter_room(tab, "6. Locked Out")
+  play(tab, "ite>og")
+  tab.click("Restart")
+  tab.click("Undo")
+  expect tab.texts(css(".groups [aria-pressed=true]")) == ["-og"]
+  play(tab, "rrurdd")
+  tab.press_in("Cast -ail", "enter")
+  expect tab.texts(css(".tag")) == ["gate", "door"]
+  expect tab.texts(css(".tally")) == ["1 spell cast · par 1"]
 }
 
 // The positions in the room's list of the things that have that rhyme.
@@ -29,6 +108,7 @@ fn after_ending(take room: Room, from: Rhyme?, to: Rhyme) -> Room {
   room
 }
 
+// This is random play that seldom chooses a rhyme, and often sinks things.
 test "the choice stays with its things, and never passes to others unless the player chooses them" {
   set_time_limit(300s)
   (top, middle) = each(
@@ -89,25 +169,4 @@ test "the choice stays with its things, and never passes to others unless the pl
   }
 
   expect times_lost >= 5
-}
-
-test "taking back a spell that knocked the traveler over chooses the rhyme that it changed" {
-  tab = open_tab("/")
-  play(tab, "at>oat rrr oat>at")
-  expect tab.texts(css(".outcome h3")) == ["The cat has knocked you off your feet!"]
-  tab.click("Take it back")
-  expect tab.attribute(css(".traveler"), "data-at") == "3,2"
-  expect tab.texts(css(".tag[data-at='3,2']")) == ["coat"]
-  expect tab.texts(css(".tally")) == ["1 spell cast · par 1"] and shown(tab) == :oat
-}
-
-test "a click on a hat that's too far off to push chooses its rhyme, and isn't a move" {
-  tab = open_tab("/")
-  enter_room(tab, "3. No Such Word")
-  tab.click("Change -oar")
-  expect shown(tab) == :oar
-  tab.click(css(".target[data-at='1,2']"))
-  expect tab.texts(role(:status)) == ["To move the hat, get beside it first."]
-  expect shown(tab) == :at
-  expect tab.attribute(css(".traveler"), "data-at") == "0,4" and tab.is_disabled("Undo")
 }

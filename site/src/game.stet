@@ -1,6 +1,7 @@
 // The room that's being played, and what the player can do in it.
 import extra/undo
 import ./blueprint { Blueprint }
+import ./choosing { Choice }
 import ./guide { Guide }
 import ./hints { Hint }
 import ./levels
@@ -13,7 +14,7 @@ import ./route
 import ./spells { Refusal, Spell }
 import ./targets { Target }
 import ./things { Direction, Square }
-import ./words { Noun, Rhyme }
+import ./words { Rhyme }
 
 const step_time = 110ms
 
@@ -51,34 +52,22 @@ tested claim if @notice is :hint(_) { @status == :playing }
 // This counts the notices, so that the page can animate one that's the same as the last.
 pub var notices_shown = 0
 
-var picked = first_choice(@room)
+var choice = Choice.at_start(@room)
 
-// The rhyme that the next spell will change. If the picked one has left the room, none takes its
-// place, or an ending would cast a spell on things that the player never chose.
-pub live chosen: Rhyme? = @room.rhymes().first_where(rhyme => rhyme == @picked)
-
-// A room opens with a rhyme that leaves the door alone, where there's a choice.
-fn first_choice(fresh: Room) -> Rhyme? {
-  fresh.things.min_by(thing => thing.noun.rhyme == Noun.door.rhyme)?.noun.rhyme
-}
-
-// The ending that a rhyme's things have come to have, unless they've all gone.
-fn followed(rhyme: Rhyme, before: Room, after: Room) -> Rhyme? {
-  for i, was in before.things {
-    now = after.things[i]
-    if was.is_here() and was.noun.rhyme == rhyme and now.is_here() { return now.noun.rhyme }
-  }
-
-  none
-}
+// The rhyme that the next spell will change.
+pub live chosen: Rhyme? = @choice.rhyme_in(@room)
 
 pub fn enter(next: Place) {
   @place = next
-  (@room, @picked) = (@fresh_room, first_choice(@fresh_room))
+  start_afresh()
   @guide = if next is :made(made) { Guide.for_made(made.passed) } else { Guide.for_journey() }
   @history.clear()
   announce(:tip)
   remember_place()
+}
+
+fn start_afresh() {
+  (@room, @choice) = (@fresh_room, Choice.at_start(@fresh_room))
 }
 
 fn remember_place() {
@@ -104,7 +93,7 @@ pub fn follow_renaming(renamed: MadeRoom) {
 
 pub fn tell(news: Str) { announce(:told(news)) }
 
-pub fn choose(rhyme: Rhyme) { @picked = rhyme }
+pub fn choose(rhyme: Rhyme) { @choice = Choice.of(rhyme) }
 
 pub fn cast(to: Rhyme) {
   from = @chosen else return
@@ -116,7 +105,7 @@ pub fn cast(to: Rhyme) {
     return
   }
 
-  @picked = followed(from, before, @room)
+  @choice.follow_things(before, @room)
   announce(:told(narration.changes(before, @room)))
   @history.record(before)
 }
@@ -149,7 +138,7 @@ pub fn go_to(square: Square) {
     announce(notice_while_walking())
     walk(steps)
   } else if @room.things.last_where(thing => thing.is_on(square)) is some(thing) {
-    @picked = thing.noun.rhyme
+    choose(thing.noun.rhyme)
     announce(:told(narration.out_of_reach(thing.noun)))
   } else {
     announce(:told("You can't get there from here."))
@@ -167,16 +156,10 @@ action walk(steps: List<Direction>) {
 }
 
 pub fn take_back() {
-  (before, shown) = (copy @room, @chosen)
+  before = copy @room
   if not @history.undo(edit @room) { return }
 
-  // Someone who takes back a spell usually wants to try another on the same things.
-  if before.spells.get(@room.spells.size) is some(undone) {
-    @picked = undone.from
-  } else if shown is some(rhyme) {
-    @picked = followed(rhyme, before, @room)
-  }
-
+  @choice.follow_undo(before, @room)
   announce(:tip)
 }
 
@@ -184,7 +167,7 @@ pub fn take_back() {
 pub fn restart() {
   if not @can_restart { return }
   @history.record(@room)
-  (@room, @picked) = (@fresh_room, first_choice(@fresh_room))
+  start_afresh()
   announce(:tip)
 }
 
