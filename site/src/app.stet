@@ -12,6 +12,7 @@ import ./levels
 import ./made { MadeRoom }
 import ./my_rooms
 import ./narration
+import ./notices
 import ./opening { Opening }
 import ./outcome { Outcome }
 import ./palette { Palette }
@@ -116,12 +117,12 @@ view MadeRoomHeading(made: MadeRoom) {
 view Notice() {
   tip = if game.place is :journey(index) { levels.all[index].tip } else { none }
 
-  <p class="notice" role="status" class.refused={game.notice is :refused(_)}>
-    match game.notice {
+  <p class="notice" role="status" class.refused={notices.shown is :refused(_)}>
+    match notices.shown {
       :tip => if game.status == :playing { <span class="tip">{tip else ""}</span> }
       :told(news) => <span>{news}</span>
       :hint(hint) => <span class="hint">{hint.wording(game.room)}</span>
-      :refused(refusal) => <span key={game.notices_shown}>{narration.refusal(refusal)}</span>
+      :refused(refusal) => <span key={notices.count}>{narration.refusal(refusal)}</span>
     }
   </p>
 }

@@ -4,6 +4,7 @@ import ./art/traveler
 import ./game
 import ./layout
 import ./narration { place }
+import ./notices
 import ./room { Room }
 import ./scenery { Scenery }
 import ./spells { Refusal }
@@ -21,7 +22,7 @@ pub view Board() {
     <Things are_underfoot={true}/>
     <GuardedSquares room={game.room}/>
     <Halos/>
-    if game.notice is :hint(hint) { <Mark at={hint.move.from}/> }
+    if notices.shown is :hint(hint) { <Mark at={hint.move.from}/> }
     <Traveler room={game.room}/>
     <Things are_underfoot={false}/>
     <Targets/>
@@ -30,8 +31,8 @@ pub view Board() {
         <NameTag thing={thing} row={tags_before(i)} on.click={game.choose(thing.noun.rhyme)}/>
       }
     }
-    if game.notice is :refused(refusal) {
-      <MissingWord refusal={refusal} key={game.notices_shown}/>
+    if notices.shown is :refused(refusal) {
+      <MissingWord refusal={refusal} key={notices.count}/>
     }
   </svg>
 }

@@ -8,17 +8,16 @@ import ./levels
 import ./made { MadeRoom }
 import ./my_rooms
 import ./narration
+import ./notices { Notice }
 import ./progress
 import ./room { Room }
 import ./route
-import ./spells { Refusal, Spell }
+import ./spells { Spell }
 import ./targets { Target }
 import ./things { Direction, Square }
 import ./words { Rhyme }
 
 const step_time = 110ms
-
-pub type Notice = tip | told(Text) | refused(Refusal) | hint(Hint)
 
 // One of the eighteen, or a room that a player has made.
 pub type Place = journey(index: Int) | made(MadeRoom)
@@ -44,13 +43,8 @@ pub live can_restart = @room != @fresh_room
 
 var guide = Guide.for_journey()
 
-pub var notice = Notice.tip
-
 // A hint is only ever shown to someone who can follow it.
-tested claim if @notice is :hint(_) { @status == :playing }
-
-// This counts the notices, so that the page can animate one that's the same as the last.
-pub var notices_shown = 0
+tested claim if notices.shown is :hint(_) { @status == :playing }
 
 var choice = Choice.at_start(@room)
 
@@ -149,7 +143,7 @@ action walk(steps: List<Direction>) {
   restart if running
 
   for direction in steps {
-    if @room.step(direction) == :rowed { @notice = :tip }
+    if @room.step(direction) == :rowed { notices.show(:tip) }
     finish_if_out()
     await sleep(step_time)
   }
@@ -175,25 +169,25 @@ pub action find_hint() {
   skip if running
 
   if @status != :playing { return }
-  if @notice is :hint(shown) {
-    @notice = :hint(Hint { ..shown, tells_ending: true })
+  if notices.shown is :hint(hint) {
+    notices.show(:hint(Hint { ..hint, tells_ending: true }))
     return
   }
 
   walk.stop()
-  @notice = :told("Thinking…")
+  notices.show(:told("Thinking…"))
 
   answer = await @guide.find_way_out(@room)
-  @notice = match answer {
+  notices.show(match answer {
     :solved(plan) => :hint(@guide.hint(@room, plan))
     :hopeless => :told("There's no way out from here. Undo, or restart the room.")
     :too_tangled => :told("It's too tangled from here for a hint. Undo, or restart the room.")
-  }
+  })
 }
 
 // A hint stays up while the traveler walks to the square that it marks.
 fn notice_while_walking() -> Notice {
-  if @notice is :hint(_) { @notice } else { :tip }
+  if notices.shown is :hint(_) { notices.shown } else { :tip }
 }
 
 // Only a step needs this, since `Room.cast` claims that a spell never gets the traveler out.
@@ -205,13 +199,14 @@ fn finish_if_out() {
     :made(made) => my_rooms.record(made.blueprint(), @room.spells.size)
   }
 
-  if @notice is :hint(_) { @notice = :tip }
+  if notices.shown is :hint(_) { notices.show(:tip) }
 }
 
-// Whatever the player does next stops a walk or a search, which may no longer fit the room.
+// Answers something that the player has done, and stops any walk or search, which may no longer fit
+// the room. What a walk or a search has to say goes straight to `notices.show`, or it would stop
+// itself.
 fn announce(news: Notice) {
   walk.stop()
   find_hint.stop()
-  @notice = news
-  @notices_shown += 1
+  notices.show(news)
 }

@@ -30,7 +30,7 @@ fn Model.enter(edit self, index: Int) {
 }
 
 // Returns the refusal, if it was a spell that got one.
-fn Model.apply(edit self, act: Act) -> Refusal? {
+fn Model.apply(edit self, act: Act) -> spells.Refusal? {
   var next = copy @now
   is_playing = @now.status() == :playing
   match act {
