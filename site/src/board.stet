@@ -25,7 +25,7 @@ pub view Board() {
     if notices.shown is :hint(hint) { <Mark at={hint.move.from}/> }
     <Traveler room={game.room}/>
     <Things are_underfoot={false}/>
-    <Targets/>
+    <SquareButtons/>
     for i, thing in game.room.things key i {
       if thing.is_here() {
         <NameTag thing={thing} row={tags_before(i)} on.click={game.choose(thing.noun.rhyme)}/>
@@ -72,7 +72,7 @@ view Placed(at: Square, children: view(), ...g) {
 }
 
 // An invisible button over each square. The keyboard has the arrow keys instead.
-view Targets() {
+view SquareButtons() {
   for i, square in layout.squares key i {
     if game.room.terrain.value.at(square) != :wall {
       <Placed at={square} class="target" role="presentation" on.click={game.go_to(square)}>

@@ -13,7 +13,6 @@ import ./progress
 import ./room { Room }
 import ./route
 import ./spells { Spell }
-import ./targets { Target }
 import ./things { Direction, Square }
 import ./words { Rhyme }
 
@@ -25,7 +24,7 @@ pub type Place = journey(index: Int) | made(MadeRoom)
 pub var place = Place.journey(progress.last_room())
 
 pub live target = match @place {
-  :journey(index) => Target { spells: levels.all[index].par, is_par: true }
+  :journey(index) => levels.all[index].target()
   :made(made) => made.passed.target
 }
 

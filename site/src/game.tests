@@ -7,6 +7,7 @@ import ./helpers { enter_room, play, stray }
 import ./layout
 import ./scores { Scores }
 import ./solver { Solver }
+import ./spells { Refusal }
 
 type Act =
   | press(Direction)
@@ -30,7 +31,7 @@ fn Model.enter(edit self, index: Int) {
 }
 
 // Returns the refusal, if it was a spell that got one.
-fn Model.apply(edit self, act: Act) -> spells.Refusal? {
+fn Model.apply(edit self, act: Act) -> Refusal? {
   var next = copy @now
   is_playing = @now.status() == :playing
   match act {

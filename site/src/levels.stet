@@ -4,6 +4,7 @@ import ./levels/first_words
 import ./levels/last_lines
 import ./levels/second_thoughts
 import ./room { Room }
+import ./targets { Target }
 
 // `par` is the fewest spells that can solve it, and `drawing` is in the notation of layout.stet.
 // Scores are saved by title, so a room that's renamed starts afresh.
@@ -20,6 +21,12 @@ pub table Chapter | title: Str {
 pub fn chapter_of(index: Int) -> Chapter {
   if index < first_words.rooms.size { return :first_words }
   if index < all.size - last_lines.rooms.size { :second_thoughts } else { :last_lines }
+}
+
+pub fn Level.target(self) -> Target {
+  claim result.spells == @par and result.is_par
+
+  Target { spells: @par, is_par: true }
 }
 
 pub fn Level.layout(self) -> Layout {

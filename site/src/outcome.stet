@@ -4,8 +4,8 @@ import ./game
 import ./levels
 import ./narration
 import ./progress
-import ./scores
 import ./stars { Stars }
+import ./targets
 
 pub view Outcome() {
   match game.status {
@@ -34,7 +34,7 @@ view Escape() {
   is_lifted = game.place is :journey(_) and next is none
 
   <Card>
-    <div class="prize"><Stars earned={scores.stars(spells, target.spells)}/></div>
+    <div class="prize"><Stars earned={target.stars_for(spells)}/></div>
     <h3>
       if is_lifted { "The curse is lifted!" } else { "Through the door!" }
     </h3>
@@ -57,7 +57,7 @@ view Farewell() {
   <p class="farewell">
     "A cat is a cat now, for better or worse, and nothing is left of it all but the verse."
   </p>
-  <p>"You have {progress.total_stars} of {levels.all.size * scores.max_stars} stars."</p>
+  <p>"You have {progress.total_stars} of {levels.all.size * targets.max_stars} stars."</p>
 }
 
 // It keeps to the half of the room that the traveler isn't in, so they can see what happened.

@@ -12,14 +12,14 @@ import ./my_rooms
 import ./opening
 import ./progress
 import ./room { Room }
-import ./scores
 import ./screens
 import ./shelf { Entry }
 import ./stars { Stars }
+import ./targets
 
 pub view RoomMap(on.enter) {
   <div class="summary">
-    <p class="total">"{progress.total_stars} of {levels.all.size * scores.max_stars} stars"</p>
+    <p class="total">"{progress.total_stars} of {levels.all.size * targets.max_stars} stars"</p>
     <button
       on.click={
         screens.show_workshop()
@@ -92,7 +92,7 @@ view SavedRoom(entry: Entry, on.enter) {
     <small>
       if entry.known_target() is some(target) {
         best = my_rooms.shelf.best.get(drawn)
-        <Stars earned={best.map(spells => scores.stars(spells, target.spells)) else 0}/>
+        <Stars earned={best.map(spells => target.stars_for(spells)) else 0}/>
         {target.label()}
       } else {
         "Open it to see its par"
@@ -139,7 +139,7 @@ view RoomButton(index: Int, on.enter) {
   >
     <Miniature room={level.room()}/>
     <b>"{index + 1}. {level.title}"</b>
-    <small><Stars earned={progress.all_scores.stars_for(level)}/>"par {level.par}"</small>
+    <small><Stars earned={progress.all_scores.stars_for(level)}/>{level.target().label()}</small>
   </button>
 }
 

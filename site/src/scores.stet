@@ -20,20 +20,11 @@ pub fn Scores.record(edit self, title: Str, spells: Size) {
   @best[title] = min(spells, @best.get(title) else spells)
 }
 
-pub const max_stars = 3
-
-pub fn stars(spells: Int, par: Int) -> Int {
-  // Each spell over par costs a star, but any way out earns one.
-  claim result == max(1, 3 - max(0, spells - par))
-
-  if spells <= par { 3 } else if spells - 1 == par { 2 } else { 1 }
-}
-
 pub fn Scores.stars_for(self, level: Level) -> Int {
   claim (result == 0) == not @best.has(level.title)
-  claim if @best.get(level.title) is some(spells) { result == stars(spells, level.par) }
+  claim if @best.get(level.title) is some(spells) { result == level.target().stars_for(spells) }
 
-  stars(@best.get(level.title) else return 0, level.par)
+  level.target().stars_for(@best.get(level.title) else return 0)
 }
 
 // The first room after `current` that hasn't been solved, going around to the start if need be.

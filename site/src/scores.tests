@@ -1,5 +1,3 @@
-expect [1, 2, 3, 4, 9].map(spells => stars(spells, 2)) == [3, 3, 2, 1, 1]
-
 test "the next room skips those that are solved, and wraps around" {
   rooms = levels.all[..4]
   var scores = Scores {}

@@ -6,28 +6,33 @@ import ./made { Design, MadeRoom }
 import ./targets { Target }
 import ./words { Noun }
 
-// `id` is that of the draft that was saved. `par` is only for the list to show, and was the fewest
-// possible when the book had `book_size` nouns. If it's only the best known, that size is 0, so
-// that an earlier version of the page in another tab won't call it a par.
-pub data Entry {
-  key id: Text,
-  design: Design,
-  par: Int,
+// `id` is that of the draft that was saved. The private fields are a Target, in the shape that
+// browsers have stored. It's only for the list to show, since opening a room checks it afresh.
+pub type Entry {
+  pub readonly key id: Text,
+  pub readonly design: Design,
+  spells: Int,
+
+  // `spells` was the fewest possible when the book had this many nouns.
   book_size: Int,
   is_best_known: Bool = false,
 }
 
-pub Entry is Json
+pub Entry is Json { spells as "par" }
+
+// A best known has this for its book size. An earlier version of the page, in another tab, knows
+// nothing of `is_best_known`, and would otherwise call the number a par.
+const no_book = 0
 
 fn Entry.new(id: Str, design: Design, target: Target) -> Entry {
-  book_size = if target.is_par { Noun.all.size } else { 0 }
-  Entry { id, design, par: target.spells, book_size, is_best_known: not target.is_par }
+  book_size = if target.is_par { Noun.all.size } else { no_book }
+  Entry { id, design, spells: target.spells, book_size, is_best_known: not target.is_par }
 }
 
 // A new noun allows new spells, which may be a shorter way out.
 pub fn Entry.known_target(self) -> Target? {
   if not @is_best_known and @book_size != Noun.all.size { return none }
-  Target { spells: @par, is_par: not @is_best_known }
+  Target { spells: @spells, is_par: not @is_best_known }
 }
 
 pub type Shelf {

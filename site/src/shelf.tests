@@ -4,7 +4,7 @@ import ./helpers { checked, made_from }
 fn listing(shelf: Shelf) -> List<Text> {
   shelf.entries.map(it => {
     best = if shelf.best.get(it.design.blueprint) is some(spells) { ", best {spells}" } else { "" }
-    "{it.id}: {it.design.title}, par {it.par}{best}"
+    "{it.id}: {it.design.title}, par {it.spells}{best}"
   })
 }
 
@@ -60,4 +60,15 @@ test "a best known never becomes a par, even if an earlier version saves the lis
   saved = json.encode(Entry("a", design, best_known))
   expect json.decode<Entry>(saved).known_target() == best_known
   expect json.decode<Entry>(saved.replace(`,"is_best_known":true`, "")).known_target() is none
+}
+
+test "an entry is stored under the names that earlier versions read" {
+  design = checked("First", made_from(1, [])).design()
+  (is_par, ending) = each(
+    (true, `"par":4,"book_size":` + "{Noun.all.size}" + `,"is_best_known":false}`),
+    (false, `"par":4,"book_size":0,"is_best_known":true}`),
+  )
+
+  expect json.encode(Entry("a", design, Target { spells: 4, is_par }))
+    == `{"id":"a","design":` + json.encode(design) + ",{ending}"
 }

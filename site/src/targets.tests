@@ -3,6 +3,11 @@ import ./helpers { kale, open_link_to, play }
 
 with test_tabs
 
+test "the target or fewer earns three stars, one more spell earns two, and any more earn one" {
+  target = Target { spells: 2, is_par: each(false, true) }
+  expect [1, 2, 3, 4, 9].map(spells => target.stars_for(spells)) == [3, 3, 2, 1, 1]
+}
+
 test "the last card judges a way out by the best known, when the room has no par" {
   set_time_limit(120s)
   tab = open_link_to("Kale", kale)
