@@ -121,7 +121,7 @@ view Notice() {
     match notices.shown {
       :tip => if game.status == :playing { <span class="tip">{tip else ""}</span> }
       :told(news) => <span>{news}</span>
-      :hint(hint) => <span class="hint">{hint.wording(game.room)}</span>
+      :hint(hint) => <span class="hint">{narration.hint(hint, game.room)}</span>
       :refused(refusal) => <span key={notices.count}>{narration.refusal(refusal)}</span>
     }
   </p>

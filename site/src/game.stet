@@ -2,8 +2,7 @@
 import extra/undo
 import ./blueprint { Blueprint }
 import ./choosing { Choice }
-import ./guide { Guide }
-import ./hints { Hint }
+import ./hints { Guide, Hint }
 import ./levels
 import ./made { MadeRoom }
 import ./my_rooms

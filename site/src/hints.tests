@@ -1,14 +1,16 @@
+import random
 import test_tabs { BrowserTab, becomes_true, css, open_tab, role, wait }
+import ./blueprint { Blueprint }
+import ./checking { Check }
 import ./helpers {
-  enter_room, hog, kale, made_from, model_spells_needed, open_link_to, play, six_sails, soles,
-  stray,
+  altered_room, enter_room, follow, hog, kale, made_from, model_spells_needed, open_link_to, play,
+  six_sails, soles, stray,
 }
 import ./layout
 import ./levels { Level }
 import ./spells { Spell }
+import ./things { Direction }
 import ./words { Rhyme }
-
-with test_tabs
 
 fn ask(tab: BrowserTab) -> Text {
   tab.click("Hint")
@@ -16,7 +18,7 @@ fn ask(tab: BrowserTab) -> Text {
   tab.texts(role(:status)).join("")
 }
 
-test "a hint names the rhyme first, and the ending when it's asked again" {
+test "a hint names the rhyme first, and the ending when it's asked again" with test_tabs {
   tab = open_tab("/")
   expect ask(tab) == "It takes 1 more spell. From here, change -at. Ask again for the ending."
   expect ask(tab) == "It takes 1 more spell. From here, change -at to -oat."
@@ -26,13 +28,14 @@ test "a hint names the rhyme first, and the ending when it's asked again" {
   expect ask(tab) == "You need no more spells. Walk to the door."
 }
 
-test "a spell that the check found is hinted at from wherever the player is, if that will do" {
+test "a spell that the check found is hinted at from wherever the player is, if that will do"
+    with test_tabs {
   tab = open_link_to("A Cat and a Bat", made_from(1, []))
   play(tab, "ur")
   expect ask(tab) == "It takes 1 more spell. From here, change -at. Ask again for the ending."
 }
 
-test "a hint marks where to stand, and lasts until something moves" {
+test "a hint marks where to stand, and lasts until something moves" with test_tabs {
   tab = open_tab("/")
   enter_room(tab, "3. No Such Word")
   expect ask(tab) == "It takes 1 more spell. From the marked square, push the hat up."
@@ -43,7 +46,7 @@ test "a hint marks where to stand, and lasts until something moves" {
   expect tab.count(css(".mark")) == 0
 }
 
-test "the hint to walk to the door goes once the traveler is out" {
+test "the hint to walk to the door goes once the traveler is out" with test_tabs {
   tab = open_tab("/")
   play(tab, "at>oat rrrrr")
   expect ask(tab) == "You need no more spells. Walk to the door."
@@ -52,14 +55,14 @@ test "the hint to walk to the door goes once the traveler is out" {
   expect not tab.has_text(css("main"), "Walk to the door") and tab.count(css(".mark")) == 0
 }
 
-test "a hint says when the room can't be left any more" {
+test "a hint says when the room can't be left any more" with test_tabs {
   tab = open_tab("/")
   enter_room(tab, "8. The Far Shore")
   play(tab, "at>air")
   expect ask(tab) == "There's no way out from here. Undo, or restart the room."
 }
 
-test "a hint that's still being looked for is dropped when the room changes" {
+test "a hint that's still being looked for is dropped when the room changes" with test_tabs {
   set_time_limit(120s)
   tab = open_tab("/")
   enter_room(tab, "10. Out to Pasture")
@@ -73,7 +76,7 @@ test "a hint that's still being looked for is dropped when the room changes" {
 }
 
 // From here a way out takes some 31,000 trials to find.
-test "a way out that takes a very long search is still found" {
+test "a way out that takes a very long search is still found" with test_tabs {
   set_time_limit(120s)
   tab = open_tab("/")
   enter_room(tab, "10. Out to Pasture")
@@ -85,7 +88,7 @@ test "a way out that takes a very long search is still found" {
 }
 
 // This one takes some 7,000.
-test "a long search that begins with a push gives its hint" {
+test "a long search that begins with a push gives its hint" with test_tabs {
   set_time_limit(120s)
   tab = open_tab("/")
   enter_room(tab, "6. Locked Out")
@@ -101,7 +104,8 @@ fn spells_cast(tab: BrowserTab) -> Int {
   first_number(tab.texts(css(".tally"))[0]) else panic("the tally has no count")
 }
 
-test "whatever spell a room is begun with, the hint gives the verdict of a plain search" {
+test "whatever spell a room is begun with, the hint gives the verdict of a plain search"
+    with test_tabs {
   set_time_limit(300s)
   index = each(0..levels.all.size)
   level = levels.all[index]
@@ -191,7 +195,8 @@ fn obey_every_hint(tab: BrowserTab) -> List<Int> {
   promised
 }
 
-test "someone who has strayed and then obeys the hints gets out in the spells that each promised" {
+test "someone who has strayed and then obeys the hints gets out in the spells that each promised"
+    with test_tabs {
   set_time_limit(300s)
   tab = open_tab("/")
   for index, level in levels.all {
@@ -203,14 +208,15 @@ test "someone who has strayed and then obeys the hints gets out in the spells th
   }
 }
 
-test "in a tangled made room, obeying every hint from the start earns three stars" {
+test "in a tangled made room, obeying every hint from the start earns three stars" with test_tabs {
   set_time_limit(300s)
   tab = open_link_to("Tangled", each(hog, kale, soles, six_sails))
   promised = obey_every_hint(tab)
   expect tab.count(css(".outcome .earned")) == 3 and promised.all(it => spells_cast(tab) <= it)
 }
 
-test "off the way out that its check found, a tangled room has no hint until Undo leads back" {
+test "off the way out that its check found, a tangled room has no hint until Undo leads back"
+    with test_tabs {
   set_time_limit(120s)
   tab = open_link_to("Hog", hog)
   play(tab, "ee>eer")
@@ -218,4 +224,74 @@ test "off the way out that its check found, a tangled room has no hint until Und
   tab.click("Undo")
   _ = ask(tab)
   expect ask(tab) == "It takes 5 more spells. From here, change -ee to -ole."
+}
+
+fn passed_within(drawn: Blueprint, limit: Int) -> Passed? {
+  var check = Check(drawn, limit: limit)
+  some(:passed(passed)) = check.advance(1_000_000) else return none
+  passed
+}
+
+fn lowest_passing_limit(drawn: Blueprint) -> Int? {
+  var too_low = 0, enough = 512
+  _ = try passed_within(drawn, enough)
+  while enough - too_low > 1 {
+    middle = (too_low + enough) / 2
+    if passed_within(drawn, middle) is none { too_low = middle } else { enough = middle }
+  }
+
+  enough
+}
+
+fn hint_from(edit guide: Guide, room: Room) -> Hint? {
+  :solved(plan) = guide.find_way_out(room) else return none
+  guide.hint(room, plan)
+}
+
+// Asks from wherever a few idle steps lead, since a player needn't stand still between hints.
+fn expect_hints_to_lead_out(
+  edit guide: Guide,
+  take room: Room,
+  spells: Int,
+  edit dice: random.Rng,
+) {
+  var promised = room.spells.size + spells
+  for _ in 0..100 {
+    for _ in 0..dice.below(6) {
+      var next = copy room
+      if next.step(Direction.all[dice.below(4)]) == :walked { room = next }
+    }
+
+    if room.status() != :playing { break }
+    hint = hint_from(edit guide, room) else panic("the hints have run out")
+    expect room.spells.size + hint.spells_left <= promised
+    promised = room.spells.size + hint.spells_left
+    follow(edit room, hint.move)
+  }
+
+  expect room.status() == :escaped and room.spells.size <= promised
+}
+
+// These rooms only just pass the check. A small limit makes such rooms easy to come by.
+test "a room that passes has a hint at its start, and obeying any hint leads out as promised" {
+  set_time_limit(300s)
+  var dice = random.new(2), rooms = 0, detours = 0
+  for _ in 0..300 {
+    drawn = altered_room(edit dice)
+    limit = lowest_passing_limit(drawn) else continue
+    passed = passed_within(drawn, limit) else panic("that limit is enough")
+    start = Room(drawn.layout())
+    var guide = Guide.for_made(passed, limit: limit)
+    for changes in 1..=3 {
+      lost = stray(start, u32(dice.below(1000)), changes).room
+      hint = hint_from(edit guide, lost) else continue
+      expect_hints_to_lead_out(edit guide, lost, hint.spells_left, edit dice)
+      detours += 1
+    }
+
+    expect_hints_to_lead_out(edit guide, start, passed.target.spells, edit dice)
+    rooms += 1
+  }
+
+  expect rooms >= 100 and detours >= 100
 }

@@ -1,12 +1,13 @@
 // Puts what happened into words.
 import ./blueprint { Misfit }
 import ./checking { Flaw }
+import ./hints { Hint }
 import ./links { BadLink }
 import ./physics { Hazard }
 import ./room { Room }
 import ./spells { Refusal }
 import ./targets { Target }
-import ./things { Square, Thing }
+import ./things { Direction, Square, Thing }
 import ./words { Noun }
 
 // Lists the new names, and then whatever sank, was eaten or opened. It's empty for a plain step.
@@ -69,6 +70,31 @@ pub fn trouble(hazard: Hazard) -> Text {
     :guarded(noun) => "The {noun.name} has caught you!"
     :occupied(noun) => "The {noun.name} has knocked you off your feet!"
     :wall => panic("a spell can't move a wall or the traveler")
+  }
+}
+
+pub fn hint(given: Hint, room: Room) -> Text {
+  outlook = if given.spells_left == 0 {
+    "You need no more spells."
+  } else {
+    "It takes {given.spells_left.with_noun("more spell", "more spells")}."
+  }
+
+  start = if room.traveler == given.move.from { "From here" } else { "From the marked square" }
+  match given.move.deed {
+    :leave => "{outlook} Walk to the door."
+    :step(direction) => "{outlook} {start}, {hinted_step(room, given.move.from, direction)}."
+    :cast(spell) if given.tells_ending =>
+      "{outlook} {start}, change -{spell.from.name} to -{spell.to.name}."
+    :cast(spell) => "{outlook} {start}, change -{spell.from.name}. Ask again for the ending."
+  }
+}
+
+fn hinted_step(room: Room, from: Square, direction: Direction) -> Text {
+  var trial = room.with_traveler_at(from)
+  match trial.step(direction) {
+    :pushed(noun) => "push the {noun.name} {direction.name}"
+    else => "row {direction.name}"
   }
 }
 
