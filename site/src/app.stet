@@ -7,10 +7,8 @@ import ./commands
 import ./dialogs { Dialogs }
 import ./drafting
 import ./game
-import ./keeping
 import ./levels
 import ./made { MadeRoom }
-import ./my_rooms
 import ./narration
 import ./notices
 import ./opening { Opening }
@@ -18,11 +16,13 @@ import ./outcome { Outcome }
 import ./palette { Palette }
 import ./screens
 import ./sharing
+import ./shelf_actions
+import ./shelf_storage
 import ./spell_panel { Inventory, SpellPicker }
 import ./workshop
 
 // Nothing deletes a saved room unless the player has said yes.
-claim before my_rooms.delete(_) { dialog.confirm returned true }
+claim before shelf_storage.delete(_) { dialog.confirm returned true }
 
 // Editing a saved room never costs the player an unsaved draft unless they've said yes.
 claim before drafting.start_editing(_) {
@@ -101,7 +101,7 @@ view MadeRoomHeading(made: MadeRoom) {
   <div class="room-heading">
     <h2><small>"A made room"</small>" " <bdi>{made.title}</bdi></h2>
     <div class="row">
-      <button class="ghost" on.click={game.tell(keeping.save(drafting.id_for(made), made))}>
+      <button class="ghost" on.click={game.tell(shelf_actions.save(drafting.id_for(made), made))}>
         <Icon name={icons.bookmark_plus}/>"Save"
       </button>
       <button class="ghost" on.click={sharing.share(made)}>

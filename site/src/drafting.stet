@@ -5,13 +5,13 @@ import storage
 import extra/undo
 import ./blueprint { Blueprint, Brush }
 import ./checking { Check, Verdict }
-import ./keeping
 import ./made { MadeRoom }
-import ./my_rooms
 import ./narration
 import ./pacing
 import ./room { Room }
 import ./shelf { Entry }
+import ./shelf_actions
+import ./shelf_storage
 import ./titles { Title }
 
 pub const untitled = "Untitled"
@@ -81,7 +81,7 @@ pub fn start_afresh(model_title: Str, model: Blueprint) {
 // Whether the draft's squares would be lost if something took its place.
 pub fn has_unsaved_squares() -> Bool {
   @draft.blueprint != blueprint.empty_floor
-    and not my_rooms.shelf.entries.any(it => it.design.blueprint == @draft.blueprint)
+    and not shelf_storage.shelf.entries.any(it => it.design.blueprint == @draft.blueprint)
 }
 
 // It's checked at once, so that it's ready to be saved under a new title.
@@ -109,7 +109,9 @@ pub fn stop_check() {
   @remark = "The check was stopped."
 }
 
-pub fn save() { @remark = keeping.save(@draft.id, @finished else return) }
+pub fn save() {
+  @remark = shelf_actions.save(@draft.id, @finished else return)
+}
 
 // The id to save a room in play under. It's the draft's own if that's what is being tried out.
 pub fn id_for(played: MadeRoom) -> Text {

@@ -5,12 +5,12 @@ import ./choosing { Choice }
 import ./hints { Guide, Hint }
 import ./levels
 import ./made { MadeRoom }
-import ./my_rooms
 import ./narration
 import ./notices { Notice }
 import ./progress
 import ./room { Room }
 import ./route
+import ./shelf_storage
 import ./spells { Spell }
 import ./things { Direction, Square }
 import ./words { Rhyme }
@@ -66,9 +66,9 @@ fn remember_place() {
   match @place {
     :journey(index) => {
       progress.remember_room(levels.all[index])
-      my_rooms.remember_room(none)
+      shelf_storage.remember_room(none)
     }
-    :made(made) => my_rooms.remember_room(made.design())
+    :made(made) => shelf_storage.remember_room(made.design())
   }
 }
 
@@ -194,7 +194,7 @@ fn finish_if_out() {
 
   match @place {
     :journey(index) => progress.record(levels.all[index], @room.spells.size)
-    :made(made) => my_rooms.record(made.blueprint(), @room.spells.size)
+    :made(made) => shelf_storage.record(made.blueprint(), @room.spells.size)
   }
 
   if notices.shown is :hint(_) { notices.show(:tip) }

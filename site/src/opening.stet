@@ -6,11 +6,11 @@ import ./dialogs
 import ./game
 import ./links
 import ./made { Design, MadeRoom }
-import ./my_rooms
 import ./narration
 import ./pacing
 import ./screens
 import ./sharing
+import ./shelf_storage
 
 // To resume a room is to enter it without leaving the Workshop, if that's what is showing.
 pub type Request = play(Design) | resume(Design) | share(Design) | follow_link(fragment: Text)
@@ -41,7 +41,7 @@ pub action open(request: Request) {
 
 fn grant(request: Request, room: MadeRoom) {
   @stage = none
-  my_rooms.update_target(room.passed)
+  shelf_storage.update_target(room.passed)
   if request is :share(_) { return sharing.share(room) }
 
   game.enter(:made(room))
@@ -52,7 +52,7 @@ fn grant(request: Request, room: MadeRoom) {
   clear_link()
 }
 
-task resume_last_room { open(:resume(my_rooms.last_room else return)) }
+task resume_last_room { open(:resume(shelf_storage.last_room else return)) }
 
 task follow_links {
   restart on router.fragment()
@@ -71,7 +71,7 @@ fn dismiss() {
   clear_link()
 
   // A made room that wasn't resumed is no longer the one that the player is in.
-  if game.place is :journey(_) { my_rooms.remember_room(none) }
+  if game.place is :journey(_) { shelf_storage.remember_room(none) }
 }
 
 pub view Opening() {

@@ -5,15 +5,15 @@ import ./art/picture { Drawing }
 import ./blueprint { Blueprint }
 import ./drafting
 import ./game
-import ./keeping
 import ./layout
 import ./levels { Chapter }
-import ./my_rooms
 import ./opening
 import ./progress
 import ./room { Room }
 import ./screens
 import ./shelf { Entry }
+import ./shelf_actions
+import ./shelf_storage
 import ./stars { Stars }
 import ./targets
 
@@ -43,11 +43,11 @@ pub view RoomMap(on.enter) {
   }
   <section class="mine" data-chapter="made" tabindex="-1">
     <h3>"My rooms"</h3>
-    if my_rooms.shelf.entries.is_empty() {
+    if shelf_storage.shelf.entries.is_empty() {
       <p class="note">"Rooms that you save, from the Workshop or a link, are kept here."</p>
     }
     <ul>
-      for entry in my_rooms.shelf.entries {
+      for entry in shelf_storage.shelf.entries {
         <li><SavedRoom entry={entry} on.enter={on.enter()}/></li>
       }
     </ul>
@@ -70,7 +70,9 @@ view SavedRoom(entry: Entry, on.enter) {
     }
 
     // Another tab may have changed the room meanwhile.
-    drafting.start_editing(my_rooms.shelf.entries.first_where(it => it.id == entry.id) else return)
+    drafting.start_editing(
+      shelf_storage.shelf.entries.first_where(it => it.id == entry.id) else return
+    )
     screens.show_workshop()
     await on.enter()
   }
@@ -91,7 +93,7 @@ view SavedRoom(entry: Entry, on.enter) {
     <b>{title}</b>
     <small>
       if entry.known_target() is some(target) {
-        best = my_rooms.shelf.best.get(drawn)
+        best = shelf_storage.shelf.best.get(drawn)
         <Stars earned={best.map(spells => target.stars_for(spells)) else 0}/>
         {target.label()}
       } else {
@@ -115,7 +117,7 @@ view SavedRoom(entry: Entry, on.enter) {
       class="ghost icon"
       aria-label="Delete {title}"
       data-tip="Delete"
-      on.click={keeping.ask_to_delete(entry.design)}
+      on.click={shelf_actions.ask_to_delete(entry.design)}
     >
       <Icon name={icons.trash_2}/>
     </button>
@@ -164,7 +166,7 @@ pub view StartingPoints(on.start) {
         </button>
       </li>
     }
-    for entry in my_rooms.shelf.entries {
+    for entry in shelf_storage.shelf.entries {
       <li data-chapter="made">
         <button class="plain" on.click={start(entry.design.title, entry.design.blueprint)}>
           <Miniature room={Room(entry.design.blueprint.layout())}/><b>{entry.design.title}</b>

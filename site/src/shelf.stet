@@ -1,4 +1,5 @@
-// The rooms under "My rooms", and the best scores in made rooms.
+// The list under "My rooms", with the best scores in made rooms, as a value and its rules.
+// shelf_storage.stet keeps it in the browser, and shelf_actions.stet has what its buttons do.
 import json { Json }
 import ./blueprint { Blueprint }
 import ./checking { Passed }

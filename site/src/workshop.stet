@@ -6,10 +6,10 @@ import ./dialogs
 import ./drafting
 import ./game
 import ./layout
-import ./my_rooms
 import ./narration
 import ./screens
 import ./sharing
+import ./shelf_storage
 import ./things { Direction }
 import ./titles
 
@@ -92,8 +92,8 @@ pub view Notice() {
     <span class="passed">
       "There's a way out, and the {passed.target.name()} is {passed.target.spells}."
     </span>
-    if my_rooms.shelf.saving(drafting.draft.id, passed.blueprint) is :replaces(i) {
-      <span class="tip">" Saving replaces “{my_rooms.shelf.entries[i].design.title}”."</span>
+    if shelf_storage.shelf.saving(drafting.draft.id, passed.blueprint) is :replaces(i) {
+      <span class="tip">" Saving replaces “{shelf_storage.shelf.entries[i].design.title}”."</span>
     }
   } else if drafting.verdict is some(:refused(flaw)) {
     <span class="refused">{narration.flaw(flaw)}</span>

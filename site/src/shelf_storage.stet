@@ -1,4 +1,5 @@
-// What the browser remembers of made rooms. It's kept apart from what it remembers of the eighteen.
+// Keeps the shelf in the browser, and the made room that was last in play. Both are stored apart
+// from what progress.stet remembers of the eighteen.
 import storage
 import ./blueprint { Blueprint }
 import ./checking { Passed }

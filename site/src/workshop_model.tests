@@ -1,10 +1,10 @@
-// Random use of the Workshop and "My rooms", beside a plain model that's written from the ticket.
+// Random use of the Workshop and "My rooms", beside a plain model of the rules in README.md.
 import random
 import test_tabs { BrowserTab, becomes_true, css, open_tab }
+import ./blueprint { Blueprint }
 import ./helpers {
   made_from, paint, play, run_check, saved_rooms, start_from, tiles_shown, wait_until_opened,
 }
-import ./links
 import ./words { Noun }
 
 with test_tabs
@@ -109,7 +109,7 @@ fn take_turn(tab: BrowserTab, edit model: Model, edit dice: random.Rng, turn: In
       _ = model.won.swap_remove(model.listed.remove(position).extra)
     }
     10 => {
-      tab.visit("/#{links.write(Design { title: "Link {turn}", blueprint: extra.blueprint() })}")
+      tab.visit(helpers.link_to("Link {turn}", extra.blueprint()))
       wait_until_opened(tab)
       tab.click(if extra.par is none { "Close" } else { "Save" })
       if extra.par is not none { model.save(Sheet { id: turn, title: "Link {turn}", extra }) }

@@ -2,13 +2,13 @@
 import widgets/dialog
 import ./game
 import ./made { Design, MadeRoom }
-import ./my_rooms
 import ./progress
+import ./shelf_storage
 
 // Returns what to tell the player.
 pub fn save(id: Str, room: MadeRoom) -> Text {
-  before = copy my_rooms.shelf
-  if not my_rooms.save(id, room) { return "This browser couldn't store the room." }
+  before = copy shelf_storage.shelf
+  if not shelf_storage.save(id, room) { return "This browser couldn't store the room." }
 
   match before.saving(id, room.blueprint()) {
     :replaces(i) if game.is_in(before.entries[i].design.blueprint) => game.enter(:made(room))
@@ -33,6 +33,6 @@ pub action ask_to_delete(design: Design) {
   )
 
   if not is_sure { return }
-  my_rooms.delete(design.blueprint)
+  shelf_storage.delete(design.blueprint)
   if game.is_in(design.blueprint) { game.enter(:journey(progress.last_room())) }
 }
