@@ -1,8 +1,5 @@
 import test_tabs { BrowserTab, css, open_tab, role, wait }
-import ./helpers {
-  made_from, open_link_to, paint, pea, run_check, start_from, tangle, tiles_shown,
-  wait_until_opened,
-}
+import ./helpers { paint, run_check, start_from, tangle }
 import ./words { Noun }
 
 with test_tabs
@@ -92,60 +89,4 @@ test "a saved room that's opened for editing during a check gets its own verdict
   tab.click("Replace")
   wait(60s)
   expect tab.texts(role(:status)) == ["There's a way out, and the par is 2."]
-}
-
-fn press_edit_on_pea(tab: BrowserTab) {
-  tab.click("Rooms")
-  tab.click("Edit Pea")
-}
-
-test "Edit asks before it replaces an unsaved draft, which Undo can then bring back" {
-  tab = open_link_to("Pea", pea)
-  tab.click("Save")
-  tab.click("Workshop")
-  start_from(tab, "2. Overgrown")
-  paint(tab, :ground(:wall), 3, 1)
-  unsaved = made_from(2, [(:ground(:wall), 3, 1)]).tiles
-
-  press_edit_on_pea(tab)
-  expect tab.is_visible("Replace your draft?")
-  tab.click("Cancel")
-  expect tab.is_visible("Edit Pea")
-  tab.reload()
-  wait_until_opened(tab)
-  expect tiles_shown(tab) == unsaved and tab.value("Title") == "Overgrown"
-
-  press_edit_on_pea(tab)
-  tab.click("Replace")
-  expect tab.count(css("dialog")) == 0 and tiles_shown(tab) == pea.tiles
-  expect tab.texts(role(:status)) == ["There's a way out, and the par is 1."]
-  tab.click("Undo")
-  expect tiles_shown(tab) == unsaved and tab.value("Title") == "Overgrown"
-}
-
-test "Edit doesn't ask if the draft is untouched, or has a saved room's squares" {
-  tab = open_link_to("Pea", pea)
-  tab.click("Save")
-  for _ in 0..2 {
-    press_edit_on_pea(tab)
-    expect tab.count(css("dialog")) == 0 and tiles_shown(tab) == pea.tiles
-    expect tab.value("Title") == "Pea"
-    tab.type("Title", "Another title")
-  }
-}
-
-test "a room that another tab changes while Edit is asking is edited as it then is" {
-  tab = open_link_to("Pea", pea)
-  tab.click("Save")
-  other = open_tab("/#workshop")
-  wait_until_opened(other)
-  paint(other, :ground(:wall), 3, 1)
-  press_edit_on_pea(tab)
-
-  press_edit_on_pea(other)
-  other.click("Replace")
-  other.type("Title", "Renamed")
-  other.click("Save")
-  tab.click("Replace")
-  expect tab.value("Title") == "Renamed" and tiles_shown(tab) == pea.tiles
 }

@@ -1,6 +1,5 @@
 // Every room, with its best score. Any of them can be entered.
 import icons { Icon }
-import widgets/dialog
 import ./art/picture { Drawing }
 import ./blueprint { Blueprint }
 import ./drafting
@@ -55,28 +54,6 @@ pub view RoomMap(on.enter) {
 }
 
 view SavedRoom(entry: Entry, on.enter) {
-  action ask_to_edit() {
-    skip if running
-
-    if drafting.has_unsaved_squares() {
-      is_sure = await dialog.confirm(
-        "Replace your draft?",
-        detail: "The draft in the Workshop isn't saved. Undo can bring it back, until you reload.",
-        accept: "Replace",
-        is_destructive: true,
-      )
-
-      if not is_sure { return }
-    }
-
-    // Another tab may have changed the room meanwhile.
-    drafting.start_editing(
-      shelf_storage.shelf.entries.first_where(it => it.id == entry.id) else return
-    )
-    screens.show_workshop()
-    await on.enter()
-  }
-
   (title, drawn) = (entry.design.title, entry.design.blueprint)
   is_current = game.place is :made(made) and made.design() == entry.design
 
@@ -102,7 +79,12 @@ view SavedRoom(entry: Entry, on.enter) {
     </small>
   </button>
   <div class="actions">
-    <button class="ghost icon" aria-label="Edit {title}" data-tip="Edit" on.click={ask_to_edit()}>
+    <button
+      class="ghost icon"
+      aria-label="Edit {title}"
+      data-tip="Edit"
+      on.click={shelf_actions.ask_to_edit(entry.id)}
+    >
       <Icon name={icons.pencil}/>
     </button>
     <button

@@ -1,7 +1,7 @@
 import test_tabs { BrowserTab, css, open_tab, role }
 import ./helpers {
-  edit_saved, enter_room, hat_room, hat_room_solution, made_from, make_hat_room, paint, play,
-  play_saved, run_check, saved_rooms, start_from, tiles_shown, wait_until_opened,
+  edit_saved, enter_room, hat_room, hat_room_solution, made_from, make_hat_room, open_link_to,
+  paint, pea, play, play_saved, run_check, saved_rooms, start_from, tiles_shown, wait_until_opened,
 }
 
 with test_tabs
@@ -247,4 +247,60 @@ test "an edit that's given another saved room's layout only renames that other r
   expect saved_rooms(tab) == ["Plain, par 1, 0 stars", "Third, par 1, 0 stars"]
   play_saved(tab, "Plain")
   expect tiles_shown(tab)[2] == :floor and tiles_shown(tab) == made_from(2, []).tiles
+}
+
+fn press_edit_on_pea(tab: BrowserTab) {
+  tab.click("Rooms")
+  tab.click("Edit Pea")
+}
+
+test "Edit asks before it replaces an unsaved draft, which Undo can then bring back" {
+  tab = open_link_to("Pea", pea)
+  tab.click("Save")
+  tab.click("Workshop")
+  start_from(tab, "2. Overgrown")
+  paint(tab, :ground(:wall), 3, 1)
+  unsaved = made_from(2, [(:ground(:wall), 3, 1)]).tiles
+
+  press_edit_on_pea(tab)
+  expect tab.is_visible("Replace your draft?")
+  tab.click("Cancel")
+  expect tab.is_visible("Edit Pea")
+  tab.reload()
+  wait_until_opened(tab)
+  expect tiles_shown(tab) == unsaved and tab.value("Title") == "Overgrown"
+
+  press_edit_on_pea(tab)
+  tab.click("Replace")
+  expect tab.count(css("dialog")) == 0 and tiles_shown(tab) == pea.tiles
+  expect tab.texts(role(:status)) == ["There's a way out, and the par is 1."]
+  tab.click("Undo")
+  expect tiles_shown(tab) == unsaved and tab.value("Title") == "Overgrown"
+}
+
+test "Edit doesn't ask if the draft is untouched, or has a saved room's squares" {
+  tab = open_link_to("Pea", pea)
+  tab.click("Save")
+  for _ in 0..2 {
+    press_edit_on_pea(tab)
+    expect tab.count(css("dialog")) == 0 and tiles_shown(tab) == pea.tiles
+    expect tab.value("Title") == "Pea"
+    tab.type("Title", "Another title")
+  }
+}
+
+test "a room that another tab changes while Edit is asking is edited as it then is" {
+  tab = open_link_to("Pea", pea)
+  tab.click("Save")
+  other = open_tab("/#workshop")
+  wait_until_opened(other)
+  paint(other, :ground(:wall), 3, 1)
+  press_edit_on_pea(tab)
+
+  press_edit_on_pea(other)
+  other.click("Replace")
+  other.type("Title", "Renamed")
+  other.click("Save")
+  tab.click("Replace")
+  expect tab.value("Title") == "Renamed" and tiles_shown(tab) == pea.tiles
 }
