@@ -34,7 +34,7 @@ pub view RoomMap(on.enter) {
       <ul>
         for index in 0..levels.all.size {
           if levels.chapter_of(index) == chapter {
-            <li><RoomButton index={index} on.enter={on.enter()}/></li>
+            <li><JourneyRoom index={index} on.enter={on.enter()}/></li>
           }
         }
       </ul>
@@ -57,8 +57,9 @@ view SavedRoom(entry: Entry, on.enter) {
   (title, drawn) = (entry.design.title, entry.design.blueprint)
   is_current = game.place is :made(made) and made.design() == entry.design
 
-  <button
-    class="plain"
+  <RoomCard
+    room={Room(drawn.layout())}
+    title={title}
     aria-current={is_current}
     autofocus={is_current}
     on.click={
@@ -66,8 +67,6 @@ view SavedRoom(entry: Entry, on.enter) {
       on.enter()
     }
   >
-    <Miniature room={Room(drawn.layout())}/>
-    <b>{title}</b>
     <small>
       if entry.known_target() is some(target) {
         best = shelf_storage.shelf.best.get(drawn)
@@ -77,7 +76,7 @@ view SavedRoom(entry: Entry, on.enter) {
         "Open it to see its par"
       }
     </small>
-  </button>
+  </RoomCard>
   <div class="actions">
     <button
       class="ghost icon"
@@ -106,12 +105,13 @@ view SavedRoom(entry: Entry, on.enter) {
   </div>
 }
 
-view RoomButton(index: Int, on.enter) {
+view JourneyRoom(index: Int, on.enter) {
   level = levels.all[index]
   is_current = game.place == :journey(index)
 
-  <button
-    class="plain"
+  <RoomCard
+    room={level.room()}
+    title={numbered_title(index)}
     aria-current={is_current}
     autofocus={is_current}
     on.click={
@@ -121,11 +121,11 @@ view RoomButton(index: Int, on.enter) {
       on.enter()
     }
   >
-    <Miniature room={level.room()}/>
-    <b>"{index + 1}. {level.title}"</b>
     <small><Stars earned={progress.all_scores.stars_for(level)}/>{level.target().label()}</small>
-  </button>
+  </RoomCard>
 }
+
+fn numbered_title(index: Int) -> Text { "{index + 1}. {levels.all[index].title}" }
 
 // The rooms that a new draft can be a copy of.
 pub view StartingPoints(on.start) {
@@ -137,25 +137,37 @@ pub view StartingPoints(on.start) {
   <p class="note">"This takes the place of your draft, which Undo can bring back."</p>
   <ul>
     <li data-chapter="made">
-      <button class="plain" autofocus on.click={start(drafting.untitled, blueprint.empty_floor)}>
-        <Miniature room={Room(blueprint.empty_floor.layout())}/><b>"An empty floor"</b>
-      </button>
+      <RoomCard
+        room={Room(blueprint.empty_floor.layout())}
+        title="An empty floor"
+        autofocus
+        on.click={start(drafting.untitled, blueprint.empty_floor)}
+      />
     </li>
     for index, level in levels.all key index {
       <li data-chapter={levels.chapter_of(index).name}>
-        <button class="plain" on.click={start(level.title, blueprint.copy_of(level.layout()))}>
-          <Miniature room={level.room()}/><b>"{index + 1}. {level.title}"</b>
-        </button>
+        <RoomCard
+          room={level.room()}
+          title={numbered_title(index)}
+          on.click={start(level.title, blueprint.copy_of(level.layout()))}
+        />
       </li>
     }
     for entry in shelf_storage.shelf.entries {
       <li data-chapter="made">
-        <button class="plain" on.click={start(entry.design.title, entry.design.blueprint)}>
-          <Miniature room={Room(entry.design.blueprint.layout())}/><b>{entry.design.title}</b>
-        </button>
+        <RoomCard
+          room={Room(entry.design.blueprint.layout())}
+          title={entry.design.title}
+          on.click={start(entry.design.title, entry.design.blueprint)}
+        />
       </li>
     }
   </ul>
+}
+
+// A button that shows a room and its title, with anything else below them.
+view RoomCard(room: Room, title: Str, children: view(), ...button) {
+  <button class="plain" ...><Miniature room={room}/><b>{title}</b>children()</button>
 }
 
 view Miniature(room: Room) {
