@@ -1,6 +1,6 @@
 // The nouns that were added to the first 62, as a player meets them.
 import test_tabs { BrowserTab, css, open_blank_tab, open_tab, role }
-import ./helpers {
+import ./helpers/on_page {
   copy_link, enter_room, paint, play, run_check, square_at, tiles_shown, wait_until_opened,
 }
 import ./words { Noun }

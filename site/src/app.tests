@@ -1,5 +1,5 @@
 import test_tabs { css, open_tab, role, wait }
-import ./helpers { enter_room, play }
+import ./helpers/on_page { enter_room, play }
 
 with test_tabs
 

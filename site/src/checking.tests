@@ -1,6 +1,8 @@
 import random
 import ./blueprint { Brush }
-import ./helpers { altered_room, expect_to_be_fair, made_from, model_spells_needed, tangle }
+import ./helpers/random_rooms { altered_room }
+import ./helpers/samples { made_from, tangle }
+import ./helpers/slow_model { expect_to_be_fair, model_spells_needed }
 import ./levels
 import ./narration
 

@@ -1,6 +1,7 @@
 import random
 import test_tabs { BrowserTab, css, open_tab, role }
-import ./helpers { blueprint_of, enter_room, open_link_to, pea, play }
+import ./helpers/on_page { enter_room, open_link_to, play }
+import ./helpers/samples { blueprint_of, pea }
 import ./room { Room }
 import ./spells { Spell }
 import ./things { Direction }

@@ -1,5 +1,6 @@
 import test_tabs { BrowserTab, css, open_tab, role, wait }
-import ./helpers { paint, run_check, start_from, tangle }
+import ./helpers/on_page { make_hat_room, paint, run_check, start_from }
+import ./helpers/samples { tangle }
 import ./words { Noun }
 
 with test_tabs
@@ -79,7 +80,7 @@ test "no verdict appears if the traveler is moved during a check, from this tab 
 
 test "a saved room that's opened for editing during a check gets its own verdict" {
   tab = open_tab("/#workshop")
-  helpers.make_hat_room(tab, "Hats Off")
+  make_hat_room(tab, "Hats Off")
   tab.click("Save")
   start_from(tab, "An empty floor")
   for (brush, column, row) in tangle { paint(tab, brush, column, row) }

@@ -1,4 +1,4 @@
-import ./helpers { room_of }
+import ./helpers/samples { room_of }
 
 test "each edition has as many nouns as its name says" {
   expect Edition.all.map(edition => "of_{Noun.all.count(noun => edition.has(noun))}")

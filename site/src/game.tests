@@ -3,7 +3,8 @@
 import json
 import random
 import test_tabs { BrowserTab, css, open_tab, role, wait }
-import ./helpers { enter_room, play, stray }
+import ./helpers/on_page { enter_room, play }
+import ./helpers/random_rooms { stray }
 import ./layout
 import ./scores { Scores }
 import ./solver { Solver }

@@ -2,10 +2,11 @@ import random
 import test_tabs { BrowserTab, becomes_true, css, open_tab, role, wait }
 import ./blueprint { Blueprint }
 import ./checking { Check }
-import ./helpers {
-  altered_room, enter_room, follow, hog, kale, made_from, model_spells_needed, open_link_to, play,
-  six_sails, soles, stray,
-}
+import ./helpers/on_page { enter_room, open_link_to, play }
+import ./helpers/random_rooms { altered_room, stray }
+import ./helpers/samples { hog, kale, made_from, six_sails, soles }
+import ./helpers/slow_model { model_spells_needed }
+import ./helpers/without_page { follow }
 import ./layout
 import ./levels { Level }
 import ./spells { Spell }

@@ -1,4 +1,4 @@
-import ./helpers { follow }
+import ./helpers/without_page { follow }
 import ./physics
 import ./solver { Solver }
 

@@ -1,5 +1,6 @@
 import test_tabs { css, open_tab, role }
-import ./helpers { hat_room, made_from, pea, play }
+import ./helpers/on_page { play }
+import ./helpers/samples { hat_room, made_from, pea }
 import ./titles { Title }
 import ./words { Noun }
 

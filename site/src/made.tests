@@ -1,6 +1,7 @@
 import json
 import test_tabs { becomes_true, css, open_tab, role }
-import ./helpers { hat_room, hat_room_solution, make_hat_room, paint, play, run_check, tiles_shown }
+import ./helpers/on_page { make_hat_room, paint, play, run_check, tiles_shown }
+import ./helpers/samples { hat_room, hat_room_solution }
 import ./levels
 import ./scores { Scores }
 

@@ -1,4 +1,5 @@
-import ./helpers { room_of, walk }
+import ./helpers/samples { room_of }
+import ./helpers/without_page { walk }
 import ./spells { Spell }
 
 fn told(rows: [Str], spell: Spell) -> Text {

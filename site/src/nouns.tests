@@ -1,6 +1,7 @@
 // Each test tries one thing on every noun in the book, and lists those that it worked on. None of
 // them reads the book's column of behaviors.
-import ./helpers { room_of, walk }
+import ./helpers/samples { room_of }
+import ./helpers/without_page { walk }
 import ./room { Room }
 import ./things { Fate }
 import ./words { Noun }

@@ -1,10 +1,10 @@
 // Links and saved rooms from earlier versions of the page.
 import json
 import test_tabs { css, open_tab, role }
-import ./helpers {
-  blueprint_of, edit_saved, hog, kale, open_link_to, play, play_saved, saved_rooms, six_sails,
-  soles, tiles_shown, wait_until_opened,
+import ./helpers/on_page {
+  edit_saved, open_link_to, play, play_saved, saved_rooms, tiles_shown, wait_until_opened,
 }
+import ./helpers/samples { blueprint_of, hog, kale, six_sails, soles }
 
 with test_tabs
 

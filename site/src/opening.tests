@@ -1,8 +1,9 @@
 import test_tabs { BrowserTab, becomes_true, css, open_tab, role, wait }
-import ./helpers {
-  copy_link, hat_room, hat_room_solution, link_to, made_from, make_hat_room, paint, play,
-  saved_rooms, tangle, tiles_shown, wait_until_opened,
+import ./helpers/on_page {
+  copy_link, enter_room, link_to, make_hat_room, open_workshop, paint, play, saved_rooms,
+  tiles_shown, wait_until_opened,
 }
+import ./helpers/samples { hat_room, hat_room_solution, made_from, tangle }
 
 with test_tabs
 
@@ -69,7 +70,7 @@ test "opening and saving a link leaves the draft alone, and doesn't replace the 
 test "a link isn't opened again by a reload once the player has moved on" {
   tab = open_tab(link_to("Hats Off", hat_room))
   wait_until_opened(tab)
-  helpers.enter_room(tab, "2. Overgrown")
+  enter_room(tab, "2. Overgrown")
   tab.reload()
   wait(1s)
   expect tab.texts(css("h2")) == ["Room 2 of 18 Overgrown"]
@@ -90,7 +91,7 @@ test "a link that can't be read or fails the check says why, and changes nothing
 
   first = open_tab("/")
   play(first, "at>oat rrrrrrr")
-  helpers.open_workshop(first)
+  open_workshop(first)
   make_hat_room(first, "Mine")
   first.click("Save")
   first.click("Play")

@@ -4,7 +4,9 @@
 import random
 import ./blueprint { Blueprint }
 import ./checking { Check, Passed }
-import ./helpers { altered_room, blueprint_of, expect_to_be_fair }
+import ./helpers/random_rooms { altered_room }
+import ./helpers/samples { blueprint_of }
+import ./helpers/slow_model { expect_to_be_fair }
 import ./physics
 import ./room { Room }
 import ./spells { Spell }

@@ -1,5 +1,11 @@
-import ./helpers { contents, room_of, walk }
+import ./helpers/samples { room_of }
+import ./helpers/without_page { walk }
 import ./spells { Refusal }
+
+// Lists what's still in the room, as in "cat 1,0".
+fn contents(room: Room) -> List<Text> {
+  room.things.filter(it => it.is_here()).map(it => "{it.noun.name} {it.at.x},{it.at.y}")
+}
 
 test "a cat and a bat become a coat to walk over and a boat to cross in" {
   var room = room_of(["@ cat ~bat ~ door"])

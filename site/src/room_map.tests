@@ -1,5 +1,5 @@
 import test_tabs { BrowserTab, css, open_blank_tab, open_tab, wait }
-import ./helpers { enter_room, play }
+import ./helpers/on_page { enter_room, play }
 
 with test_tabs
 

@@ -1,4 +1,5 @@
-import ./helpers { room_of, stray }
+import ./helpers/random_rooms { stray }
+import ./helpers/samples { room_of }
 import ./layout
 import ./levels
 import ./room { Step }

@@ -1,4 +1,5 @@
-import ./helpers { checked, made_from }
+import ./helpers/samples { made_from }
+import ./helpers/without_page { checked }
 
 // Lists the shelf as in "a: First, par 1, best 2".
 fn listing(shelf: Shelf) -> List<Text> {

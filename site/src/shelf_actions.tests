@@ -1,8 +1,9 @@
 import test_tabs { BrowserTab, css, open_tab, role }
-import ./helpers {
-  edit_saved, enter_room, hat_room, hat_room_solution, made_from, make_hat_room, open_link_to,
-  paint, pea, play, play_saved, run_check, saved_rooms, start_from, tiles_shown, wait_until_opened,
+import ./helpers/on_page {
+  edit_saved, enter_room, make_hat_room, open_link_to, paint, play, play_saved, run_check,
+  saved_rooms, start_from, tiles_shown, wait_until_opened,
 }
+import ./helpers/samples { hat_room, hat_room_solution, made_from, pea }
 
 with test_tabs
 

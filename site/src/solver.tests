@@ -1,4 +1,6 @@
-import ./helpers { model_spells_needed, room_of, stray }
+import ./helpers/random_rooms { stray }
+import ./helpers/samples { room_of }
+import ./helpers/slow_model { model_spells_needed }
 import ./levels
 import ./search { Search, positions_needed }
 import ./things { Square }

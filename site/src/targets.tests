@@ -1,5 +1,6 @@
 import test_tabs { css }
-import ./helpers { kale, open_link_to, play }
+import ./helpers/on_page { open_link_to, play }
+import ./helpers/samples { kale }
 
 with test_tabs
 

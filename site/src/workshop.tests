@@ -1,7 +1,6 @@
 import test_tabs { css, open_blank_tab, open_tab, role }
-import ./helpers {
-  made_from, open_workshop, paint, play, square_at, start_from, tangle, tiles_shown,
-}
+import ./helpers/on_page { open_workshop, paint, play, square_at, start_from, tiles_shown }
+import ./helpers/samples { made_from, tangle }
 
 with test_tabs
 

@@ -2,9 +2,11 @@
 import random
 import test_tabs { BrowserTab, becomes_true, css, open_tab }
 import ./blueprint { Blueprint }
-import ./helpers {
-  made_from, paint, play, run_check, saved_rooms, start_from, tiles_shown, wait_until_opened,
+import ./helpers/on_page {
+  link_to, make_hat_room, open_workshop, paint, play, run_check, saved_rooms, start_from,
+  tiles_shown, wait_until_opened,
 }
+import ./helpers/samples { made_from }
 import ./words { Noun }
 
 with test_tabs
@@ -109,11 +111,11 @@ fn take_turn(tab: BrowserTab, edit model: Model, edit dice: random.Rng, turn: In
       _ = model.won.swap_remove(model.listed.remove(position).extra)
     }
     10 => {
-      tab.visit(helpers.link_to("Link {turn}", extra.blueprint()))
+      tab.visit(link_to("Link {turn}", extra.blueprint()))
       wait_until_opened(tab)
       tab.click(if extra.par is none { "Close" } else { "Save" })
       if extra.par is not none { model.save(Sheet { id: turn, title: "Link {turn}", extra }) }
-      helpers.open_workshop(tab)
+      open_workshop(tab)
     }
     else => {
       tab.reload()
@@ -129,7 +131,7 @@ test "after each turn, the draft and the list match the model, and the eighteen 
   tab = open_tab("/")
   play(tab, "oar>ate ate>oar at>oat rrrrrrr")
   scores = tab.stored(:local, "scores")
-  helpers.open_workshop(tab)
+  open_workshop(tab)
   start_from(tab, "1. A Cat and a Bat")
   tab.reload()
 
@@ -150,7 +152,7 @@ test "after each turn, the draft and the list match the model, and the eighteen 
 test "nothing that a player does with made rooms breaks the page" {
   set_time_limit(180s)
   tab = open_tab("/#workshop")
-  helpers.make_hat_room(tab, "Hats Off")
+  make_hat_room(tab, "Hats Off")
   tab.click("Save")
   tab.run_random_steps(80)
 }

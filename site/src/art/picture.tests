@@ -1,5 +1,5 @@
 import test_tabs { BrowserTab, css, open_tab }
-import ../helpers { enter_room }
+import ../helpers/on_page { enter_room }
 import ../levels
 
 const source: [u8] = embed "picture.stet"
