@@ -4,7 +4,7 @@ import ./blueprint { Blueprint }
 import ./checking { Check }
 import ./helpers/on_page { enter_room, open_link_to, play }
 import ./helpers/random_rooms { altered_room, stray }
-import ./helpers/samples { hog, kale, made_from, six_sails, soles }
+import ./helpers/samples { copy_of_room, hog, kale, six_sails, soles }
 import ./helpers/slow_model { model_spells_needed }
 import ./helpers/without_page { follow }
 import ./layout
@@ -31,7 +31,7 @@ test "a hint names the rhyme first, and the ending when it's asked again" with t
 
 test "a spell that the check found is hinted at from wherever the player is, if that will do"
     with test_tabs {
-  tab = open_link_to("A Cat and a Bat", made_from(1, []))
+  tab = open_link_to("A Cat and a Bat", copy_of_room(1))
   play(tab, "ur")
   expect ask(tab) == "It takes 1 more spell. From here, change -at. Ask again for the ending."
 }

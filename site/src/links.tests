@@ -1,6 +1,6 @@
 import test_tabs { css, open_tab, role }
 import ./helpers/on_page { play }
-import ./helpers/samples { hat_room, made_from, pea }
+import ./helpers/samples { copy_of_room, hat_room, pea }
 import ./titles { Title }
 import ./words { Noun }
 
@@ -10,7 +10,11 @@ test "any title and any noun read back, from a link that needs no escaping" (
   title: Title,
   noun: Noun,
 ) {
-  design = Design { title, blueprint: made_from(1, [(:thing(noun), 5, 1), (:thing(noun), 2, 1)]) }
+  design = Design {
+    title,
+    blueprint: copy_of_room(1, [(:thing(noun), 5, 1), (:thing(noun), 2, 1)]),
+  }
+
   expect read(write(design)) == design
   expect write(design).bytes.all(c => c is 'a'..='z' | 'A'..='Z' | '0'..='9' | '-' | '_' | '=')
 }

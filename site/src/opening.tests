@@ -3,7 +3,7 @@ import ./helpers/on_page {
   copy_link, enter_room, link_to, make_hat_room, open_workshop, paint, play, saved_rooms,
   tiles_shown, wait_until_opened,
 }
-import ./helpers/samples { hat_room, hat_room_solution, made_from, tangle }
+import ./helpers/samples { copy_of_room, empty_floor_with, hat_room, hat_room_solution, tangle }
 
 with test_tabs
 
@@ -59,7 +59,7 @@ test "opening and saving a link leaves the draft alone, and doesn't replace the 
   make_hat_room(tab, "Mine")
   tab.click("Save")
   paint(tab, :ground(:wall), 2, 1)
-  follow(tab, link_to("Theirs", made_from(8, [])))
+  follow(tab, link_to("Theirs", copy_of_room(8)))
   tab.click("Save")
   expect saved_rooms(tab) == ["Mine, par 2, 0 stars", "Theirs, par 2, 0 stars"]
   tab.click("Workshop")
@@ -83,10 +83,13 @@ test "a link that can't be read or fails the check says why, and changes nothing
     ("{whole[..whole.size - 3]}", "The link was cut short"),
     ("/#roo", "The link was cut short"),
     ("/#room=%E0%A4%", "The link was cut short"),
-    (link_to("Rats", made_from(1, [(:thing(:rat), 7, 1)])), "There's no way out"),
-    (link_to("Wet", made_from(1, [(:thing(:hat), 5, 2)])), "The hat at column 5, row 2 would sink"),
-    (link_to("Easy", made_from(1, [(:thing(:door), 3, 1)])), "needs no spell"),
-    (link_to("Knots", made_from(0, tangle)), "too tangled to check"),
+    (link_to("Rats", copy_of_room(1, [(:thing(:rat), 7, 1)])), "There's no way out"),
+    (
+      link_to("Wet", copy_of_room(1, [(:thing(:hat), 5, 2)])),
+      "The hat at column 5, row 2 would sink",
+    ),
+    (link_to("Easy", copy_of_room(1, [(:thing(:door), 3, 1)])), "needs no spell"),
+    (link_to("Knots", empty_floor_with(tangle)), "too tangled to check"),
   )
 
   first = open_tab("/")
@@ -106,7 +109,7 @@ test "a link that can't be read or fails the check says why, and changes nothing
 test "the check of a link can be stopped, and then nothing comes of it" {
   tab = open_tab("/")
   play(tab, "at>oat")
-  tab.visit(link_to("Knots", made_from(0, tangle)))
+  tab.visit(link_to("Knots", empty_floor_with(tangle)))
   tab.click("Stop")
   wait(60s)
   expect tab.count(css("dialog")) == 0 and tab.stored_keys(:local) == []

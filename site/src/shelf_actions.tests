@@ -3,7 +3,7 @@ import ./helpers/on_page {
   edit_saved, enter_room, make_hat_room, open_link_to, paint, play, play_saved, run_check,
   saved_rooms, start_from, tiles_shown, wait_until_opened,
 }
-import ./helpers/samples { hat_room, hat_room_solution, made_from, pea }
+import ./helpers/samples { copy_of_room, hat_room, hat_room_solution, pea }
 
 with test_tabs
 
@@ -30,7 +30,7 @@ test "a saved room has its own stars, even under the title of one of the eightee
   expect tab.texts(css(".total")) == ["0 of 54 stars"]
   expect tab.count(css("[data-chapter=first_words] .earned")) == 0
   tab.click(css("dialog b", text: "1. A Cat and a Bat"))
-  expect tiles_shown(tab) == made_from(1, []).tiles
+  expect tiles_shown(tab) == copy_of_room(1).tiles
   expect tab.texts(css(".tally")) == ["0 spells cast · par 1"]
 }
 
@@ -108,7 +108,7 @@ test "a room that was saved with 62 nouns still opens, with the par that it has 
   tab.store(:local, "my_rooms", shelf_of_peas)
   expect saved_rooms(tab) == ["Peas, Open it to see its par, 0 stars"]
   play_saved(tab, "Peas")
-  expect tiles_shown(tab) == made_from(14, []).tiles
+  expect tiles_shown(tab) == copy_of_room(14).tiles
   expect saved_rooms(tab) == ["Peas, par 2, 2 stars"]
 }
 
@@ -247,7 +247,7 @@ test "an edit that's given another saved room's layout only renames that other r
   save_as(tab, "Third")
   expect saved_rooms(tab) == ["Plain, par 1, 0 stars", "Third, par 1, 0 stars"]
   play_saved(tab, "Plain")
-  expect tiles_shown(tab)[2] == :floor and tiles_shown(tab) == made_from(2, []).tiles
+  expect tiles_shown(tab)[2] == :floor and tiles_shown(tab) == copy_of_room(2).tiles
 }
 
 fn press_edit_on_pea(tab: BrowserTab) {
@@ -261,7 +261,7 @@ test "Edit asks before it replaces an unsaved draft, which Undo can then bring b
   tab.click("Workshop")
   start_from(tab, "2. Overgrown")
   paint(tab, :ground(:wall), 3, 1)
-  unsaved = made_from(2, [(:ground(:wall), 3, 1)]).tiles
+  unsaved = copy_of_room(2, [(:ground(:wall), 3, 1)]).tiles
 
   press_edit_on_pea(tab)
   expect tab.is_visible("Replace your draft?")

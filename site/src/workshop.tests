@@ -1,6 +1,6 @@
 import test_tabs { css, open_blank_tab, open_tab, role }
 import ./helpers/on_page { open_workshop, paint, play, square_at, start_from, tiles_shown }
-import ./helpers/samples { made_from, tangle }
+import ./helpers/samples { copy_of_room, empty_floor_with, tangle }
 
 with test_tabs
 
@@ -38,7 +38,7 @@ test "an edit that doesn't fit says why, and changes nothing" {
   expect tab.texts(role(:status)) == ["The traveler has to start on empty floor."]
   paint(tab, :thing(:cat), 7, 5)
   expect tab.texts(role(:status)) == ["A thing needs floor or water, and that's a wall."]
-  expect tiles_shown(tab) == made_from(0, tangle).tiles and tab.is_visible("8 of 8")
+  expect tiles_shown(tab) == empty_floor_with(tangle).tiles and tab.is_visible("8 of 8")
 }
 
 test "Undo brings back a dog that was replaced, and it's still there after a reload" {
@@ -49,7 +49,7 @@ test "Undo brings back a dog that was replaced, and it's still there after a rel
   tab.click("Undo")
   expect tab.texts(css(".tag")) == ["dog"]
   tab.reload()
-  expect tiles_shown(tab) == made_from(0, [(:thing(:dog), 8, 5)]).tiles
+  expect tiles_shown(tab) == empty_floor_with([(:thing(:dog), 8, 5)]).tiles
 }
 
 test "Undo doesn't erase what another tab has drawn" {
@@ -99,14 +99,14 @@ test "a room can be drawn by keyboard alone" {
   }
 
   for key in ["left", "space"] { tab.press(key) }
-  expect tiles_shown(tab) == made_from(0, [(:ground(:wall), 3, 2), (:thing(:hare), 2, 2)]).tiles
+  expect tiles_shown(tab) == empty_floor_with([(:ground(:wall), 3, 2), (:thing(:hare), 2, 2)]).tiles
 }
 
 test "a draft can start from a copy of a room, and Undo brings the old draft back" {
   tab = open_tab("/#workshop")
   paint(tab, :thing(:dog), 8, 5)
   start_from(tab, "16. The Troll's Lake")
-  expect tiles_shown(tab) == made_from(16, []).tiles and tab.value("Title") == "The Troll's Lake"
+  expect tiles_shown(tab) == copy_of_room(16).tiles and tab.value("Title") == "The Troll's Lake"
   start_from(tab, "An empty floor")
   expect tiles_shown(tab) == blueprint.empty_floor.tiles and tab.value("Title") == "Untitled"
   for _ in 0..2 { tab.click("Undo") }

@@ -6,7 +6,7 @@ import ./helpers/on_page {
   link_to, make_hat_room, open_workshop, paint, play, run_check, saved_rooms, start_from,
   tiles_shown, wait_until_opened,
 }
-import ./helpers/samples { made_from }
+import ./helpers/samples { copy_of_room }
 import ./words { Noun }
 
 with test_tabs
@@ -20,7 +20,7 @@ table Extra | noun: Noun? | par: Int? | solution: Str {
 }
 
 fn Extra.blueprint(self) -> Blueprint {
-  made_from(1, if @noun is some(noun) { [(:thing(noun), 7, 1)] } else { [] })
+  copy_of_room(1, if @noun is some(noun) { [(:thing(noun), 7, 1)] } else { [] })
 }
 
 data Sheet { id: Int, title: Text, extra: Extra }

@@ -5,11 +5,11 @@ import ../room { Room }
 import ../spells { Spell }
 import ../things { Direction }
 import ../words { Noun, Rhyme }
-import ./samples { made_from }
+import ./samples { copy_of_room }
 
 // One of the eighteen with a few squares changed, which often leaves it a puzzle.
 pub fn altered_room(edit dice: random.Rng) -> Blueprint {
-  var made = made_from(1 + dice.below(18), [])
+  var made = copy_of_room(1 + dice.below(18))
   for _ in 0..=dice.below(6) {
     brush: Brush = match dice.below(8) {
       0..=2 => :thing(Noun.all[dice.below(Noun.all.size)])

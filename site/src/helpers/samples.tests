@@ -1,33 +1,35 @@
 // Rooms for tests to use, and ways to draw more.
 import ../blueprint { Blueprint, Brush }
-import ../layout
+import ../layout { Layout }
 import ../levels
 import ../room { Room }
 
-// A room that has up to five short rows at its top left, and is otherwise all wall.
-pub fn room_of(rows: [Str]) -> Room {
+// Up to five rows in the notation of layout.stet, which may be short. The rest is all wall.
+pub fn layout_of(rows: [Str]) -> Layout {
   var drawing = ""
   for y in 0..layout.height {
     row = rows.get(y) else ""
     drawing.add("{row} {"# ".repeat(layout.width - row.words().list().size)}")
   }
 
-  Room(layout.parse(drawing) else panic("a bad drawing"))
+  layout.parse(drawing) else panic("a bad drawing")
 }
 
-pub fn blueprint_of(rows: [Str]) -> Blueprint {
-  blueprint.copy_of(layout.parse(rows.join(" ")) else panic("a bad drawing"))
+pub fn room_of(rows: [Str]) -> Room { Room(layout_of(rows)) }
+
+pub fn blueprint_of(rows: [Str]) -> Blueprint { blueprint.copy_of(layout_of(rows)) }
+
+// A brush, and the column and row to use it on, which count from 1.
+pub type Stroke = (Brush, Int, Int)
+
+// A copy of one of the eighteen, with any squares painted.
+pub fn copy_of_room(number: Int, strokes: [Stroke] = []) -> Blueprint {
+  painted(blueprint.copy_of(levels.all[number - 1].layout()), strokes)
 }
 
-// A copy of one of the eighteen, or an empty floor for 0, with some squares painted. Columns and
-// rows count from 1.
-pub fn made_from(number: Int, strokes: [(Brush, Int, Int)]) -> Blueprint {
-  var drawn = if number == 0 {
-    blueprint.empty_floor
-  } else {
-    blueprint.copy_of(levels.all[number - 1].layout())
-  }
+pub fn empty_floor_with(strokes: [Stroke]) -> Blueprint { painted(blueprint.empty_floor, strokes) }
 
+fn painted(take drawn: Blueprint, strokes: [Stroke]) -> Blueprint {
   for (brush, column, row) in strokes {
     drawn = drawn.painted((row - 1) * 8 + column - 1, brush) catch _ { panic("it doesn't fit") }
   }
@@ -36,7 +38,7 @@ pub fn made_from(number: Int, strokes: [(Brush, Int, Int)]) -> Blueprint {
 }
 
 // Room 1 with a hat at the top right, whose par is 2.
-pub const hat_room = made_from(1, [(:thing(:hat), 7, 1)])
+pub const hat_room = copy_of_room(1, [(:thing(:hat), 7, 1)])
 pub const hat_room_solution = "rr at>og r og>ole rrrr"
 
 pub const pea = blueprint_of([
@@ -81,7 +83,7 @@ pub const hog = blueprint_of([
 ])
 
 // Seven things to push around an open floor, and a door that's walled in.
-pub const tangle: List<(Brush, Int, Int)> = [
+pub const tangle: List<Stroke> = [
   (:traveler, 1, 1),
   (:thing(:door), 8, 5),
   (:ground(:wall), 7, 5),
