@@ -2,13 +2,9 @@ import random
 import ./helpers/random_rooms { altered_room }
 import ./helpers/samples { copy_of_room, empty_floor_with, tangle }
 import ./helpers/slow_model { expect_to_be_fair, model_spells_needed }
+import ./helpers/without_page { verdict_on }
 import ./levels
 import ./narration
-
-fn verdict_on(made: Blueprint, limit: Int = max_positions) -> Verdict {
-  var check = Check(made, limit: limit)
-  check.advance(1_000_000) else panic("a check always ends")
-}
 
 fn said_of(drawn: Blueprint) -> Text {
   match verdict_on(drawn) {

@@ -1,45 +1,50 @@
 import random
 import test_tabs { BrowserTab, becomes_true, css, open_tab, role, wait }
 import ./blueprint { Blueprint }
-import ./checking { Check }
-import ./helpers/on_page { enter_room, open_link_to, play }
+import ./helpers/on_page { ask_for_hint, enter_room, open_link_to, play }
 import ./helpers/random_rooms { altered_room, stray }
 import ./helpers/samples { copy_of_room, hog, kale, six_sails, soles }
 import ./helpers/slow_model { model_spells_needed }
-import ./helpers/without_page { follow }
+import ./helpers/without_page { play_move, verdict_on }
 import ./layout
 import ./levels { Level }
 import ./spells { Spell }
 import ./things { Direction }
 import ./words { Rhyme }
 
-fn ask(tab: BrowserTab) -> Text {
-  tab.click("Hint")
-  expect becomes_true(10s, () => not tab.is_visible("Thinking…"))
-  tab.texts(role(:status)).join("")
-}
-
 test "a hint names the rhyme first, and the ending when it's asked again" with test_tabs {
   tab = open_tab("/")
-  expect ask(tab) == "It takes 1 more spell. From here, change -at. Ask again for the ending."
-  expect ask(tab) == "It takes 1 more spell. From here, change -at to -oat."
+  expect ask_for_hint(tab)
+    == "It takes 1 more spell. From here, change -at. Ask again for the ending."
+  expect ask_for_hint(tab) == "It takes 1 more spell. From here, change -at to -oat."
   play(tab, "at>oat")
-  expect ask(tab) == "You need no more spells. From the marked square, row right."
+  expect ask_for_hint(tab) == "You need no more spells. From the marked square, row right."
   play(tab, "rrrrr")
-  expect ask(tab) == "You need no more spells. Walk to the door."
+  expect ask_for_hint(tab) == "You need no more spells. Walk to the door."
+}
+
+test "H asks for a hint, as the button does" with test_tabs {
+  tab = if each(false, true) { open_link_to("Copy", copy_of_room(1)) } else { open_tab("/") }
+  for _ in 0..2 {
+    tab.press("h")
+    wait(1s)
+  }
+
+  expect tab.texts(role(:status)) == ["It takes 1 more spell. From here, change -at to -oat."]
 }
 
 test "a spell that the check found is hinted at from wherever the player is, if that will do"
     with test_tabs {
   tab = open_link_to("A Cat and a Bat", copy_of_room(1))
   play(tab, "ur")
-  expect ask(tab) == "It takes 1 more spell. From here, change -at. Ask again for the ending."
+  expect ask_for_hint(tab)
+    == "It takes 1 more spell. From here, change -at. Ask again for the ending."
 }
 
 test "a hint marks where to stand, and lasts until something moves" with test_tabs {
   tab = open_tab("/")
   enter_room(tab, "3. No Such Word")
-  expect ask(tab) == "It takes 1 more spell. From the marked square, push the hat up."
+  expect ask_for_hint(tab) == "It takes 1 more spell. From the marked square, push the hat up."
   expect tab.attribute(css(".mark"), "data-at") == "1,3"
   play(tab, "ur")
   expect tab.texts(role(:status)) == ["It takes 1 more spell. From here, push the hat up."]
@@ -50,7 +55,7 @@ test "a hint marks where to stand, and lasts until something moves" with test_ta
 test "the hint to walk to the door goes once the traveler is out" with test_tabs {
   tab = open_tab("/")
   play(tab, "at>oat rrrrr")
-  expect ask(tab) == "You need no more spells. Walk to the door."
+  expect ask_for_hint(tab) == "You need no more spells. Walk to the door."
   if each(false, true) { tab.click(css(".target[data-at='7,2']")) } else { play(tab, "rr") }
   expect becomes_true(2s, () => tab.is_visible("Through the door!"))
   expect not tab.has_text(css("main"), "Walk to the door") and tab.count(css(".mark")) == 0
@@ -60,7 +65,7 @@ test "a hint says when the room can't be left any more" with test_tabs {
   tab = open_tab("/")
   enter_room(tab, "8. The Far Shore")
   play(tab, "at>air")
-  expect ask(tab) == "There's no way out from here. Undo, or restart the room."
+  expect ask_for_hint(tab) == "There's no way out from here. Undo, or restart the room."
 }
 
 test "a hint that's still being looked for is dropped when the room changes" with test_tabs {
@@ -73,7 +78,7 @@ test "a hint that's still being looked for is dropped when the room changes" wit
   play(tab, "ate>oar")
   wait(10s)
   expect tab.count(css(".mark")) == 0
-  expect ask(tab).starts_with("It takes 4 more spells.")
+  expect ask_for_hint(tab).starts_with("It takes 4 more spells.")
 }
 
 // From here a way out takes some 31,000 trials to find.
@@ -82,10 +87,11 @@ test "a way out that takes a very long search is still found" with test_tabs {
   tab = open_tab("/")
   enter_room(tab, "10. Out to Pasture")
   play(tab, "ail>ee ee>ole oar>ate")
-  expect ask(tab) == "It takes 5 more spells. From here, change -edge. Ask again for the ending."
+  expect ask_for_hint(tab)
+    == "It takes 5 more spells. From here, change -edge. Ask again for the ending."
   expect tab.attribute(css(".mark"), "data-at") == "0,0"
   tab.click("Restart")
-  expect ask(tab).starts_with("It takes 2 more spells.")
+  expect ask_for_hint(tab).starts_with("It takes 2 more spells.")
 }
 
 // This one takes some 7,000.
@@ -94,7 +100,7 @@ test "a long search that begins with a push gives its hint" with test_tabs {
   tab = open_tab("/")
   enter_room(tab, "6. Locked Out")
   play(tab, "ate>ail ite>og oar>ate")
-  expect ask(tab) == "It takes 3 more spells. From the marked square, push the cog right."
+  expect ask_for_hint(tab) == "It takes 3 more spells. From the marked square, push the cog right."
 }
 
 fn first_number(text: Str) -> Int? {
@@ -119,7 +125,7 @@ test "whatever spell a room is begun with, the hint gives the verdict of a plain
       if from == to or after.status() != :playing { continue }
 
       play(tab, "{from.name}>{to.name}")
-      hint = ask(tab)
+      hint = ask_for_hint(tab)
       if model_spells_needed(after) is some(total) {
         expect hint.starts_with(
           if total == 1 { "You need no more" } else { "It takes {total - 1} " }
@@ -171,7 +177,7 @@ fn square_ahead(tab: BrowserTab, direction: Str) -> Text {
 fn get_lost(tab: BrowserTab, level: Level) {
   for seed in 0..20 {
     play(tab, stray(level.room(), u32(seed), 2).script)
-    if not ask(tab).starts_with("There's no way out") { return }
+    if not ask_for_hint(tab).starts_with("There's no way out") { return }
     tab.click("Restart")
   }
 
@@ -186,8 +192,8 @@ fn obey_every_hint(tab: BrowserTab) -> List<Int> {
     if tab.count(css(".outcome")) > 0 { break }
 
     // It takes a second asking to be told the ending.
-    _ = ask(tab)
-    hint = ask(tab)
+    _ = ask_for_hint(tab)
+    hint = ask_for_hint(tab)
     expect hint.starts_with("It takes") or hint.starts_with("You need no more")
     promised.push(spells_cast(tab) + (first_number(hint) else 0))
     obey(tab, hint)
@@ -221,24 +227,18 @@ test "off the way out that its check found, a tangled room has no hint until Und
   set_time_limit(120s)
   tab = open_link_to("Hog", hog)
   play(tab, "ee>eer")
-  expect ask(tab) == "It's too tangled from here for a hint. Undo, or restart the room."
+  expect ask_for_hint(tab) == "It's too tangled from here for a hint. Undo, or restart the room."
   tab.click("Undo")
-  _ = ask(tab)
-  expect ask(tab) == "It takes 5 more spells. From here, change -ee to -ole."
-}
-
-fn passed_within(drawn: Blueprint, limit: Int) -> Passed? {
-  var check = Check(drawn, limit: limit)
-  some(:passed(passed)) = check.advance(1_000_000) else return none
-  passed
+  _ = ask_for_hint(tab)
+  expect ask_for_hint(tab) == "It takes 5 more spells. From here, change -ee to -ole."
 }
 
 fn lowest_passing_limit(drawn: Blueprint) -> Int? {
   var too_low = 0, enough = 512
-  _ = try passed_within(drawn, enough)
+  if verdict_on(drawn, limit: enough) is :refused(_) { return none }
   while enough - too_low > 1 {
     middle = (too_low + enough) / 2
-    if passed_within(drawn, middle) is none { too_low = middle } else { enough = middle }
+    if verdict_on(drawn, limit: middle) is :refused(_) { too_low = middle } else { enough = middle }
   }
 
   enough
@@ -267,7 +267,7 @@ fn expect_hints_to_lead_out(
     hint = hint_from(edit guide, room) else panic("the hints have run out")
     expect room.spells.size + hint.spells_left <= promised
     promised = room.spells.size + hint.spells_left
-    follow(edit room, hint.move)
+    play_move(edit room, hint.move)
   }
 
   expect room.status() == :escaped and room.spells.size <= promised
@@ -280,7 +280,7 @@ test "a room that passes has a hint at its start, and obeying any hint leads out
   for _ in 0..300 {
     drawn = altered_room(edit dice)
     limit = lowest_passing_limit(drawn) else continue
-    passed = passed_within(drawn, limit) else panic("that limit is enough")
+    :passed(passed) = verdict_on(drawn, limit: limit) else panic("that limit is enough")
     start = Room(drawn.layout())
     var guide = Guide.for_made(passed, limit: limit)
     for changes in 1..=3 {

@@ -1,4 +1,4 @@
-import ./helpers/without_page { follow }
+import ./helpers/without_page { play_move }
 import ./physics
 import ./solver { Solver }
 
@@ -8,7 +8,7 @@ test "the solver's shortest way out of each room can be played, and takes exactl
     some(:solved(moves)) = solver.advance(2000) else panic("no way out was found")
     for move in moves {
       expect room.status() is :playing or move.deed == :leave
-      follow(edit room, move)
+      play_move(edit room, move)
     }
 
     expect (level.title, room.status(), room.spells.size) == (level.title, :escaped, level.par)
@@ -22,7 +22,7 @@ test "someone who follows one hint after another gets out at par" {
     for _ in 0..40 {
       var solver = Solver(room)
       some(:solved(moves)) = solver.advance(2000) else panic("no way out was found")
-      follow(edit room, moves[0])
+      play_move(edit room, moves[0])
       if room.status() != :playing { break }
     }
 

@@ -1,6 +1,6 @@
 import json
-import test_tabs { becomes_true, css, open_tab, role }
-import ./helpers/on_page { make_hat_room, paint, play, run_check, tiles_shown }
+import test_tabs { css, open_tab, role }
+import ./helpers/on_page { ask_for_hint, make_hat_room, paint, play, run_check, tiles_shown }
 import ./helpers/samples { hat_room, hat_room_solution }
 import ./levels
 import ./scores { Scores }
@@ -15,8 +15,7 @@ test "a made room plays like any other, with Undo, Restart, hints and stars" {
   expect tab.texts(css(".tally")) == ["0 spells cast · par 2"]
   play(tab, "at>oat")
   expect tab.has_text(role(:status), "“hoat”")
-  tab.press("h")
-  expect becomes_true(5s, () => tab.has_text(role(:status), "It takes 2 more spells."))
+  expect ask_for_hint(tab, within: 5s).starts_with("It takes 2 more spells.")
   play(tab, "rr at>og r")
   tab.press("r")
   expect tiles_shown(tab) == hat_room.tiles
@@ -61,8 +60,6 @@ test "a hint in a made room gives up as a check does" {
 
   // Five cogs can be pushed about in too many ways, and none of them can become a door.
   play(tab, "at>og")
-  tab.press("h")
-  expect becomes_true(60s, () => not tab.is_visible("Thinking…"))
-  expect tab.texts(role(:status))
-    == ["It's too tangled from here for a hint. Undo, or restart the room."]
+  expect ask_for_hint(tab, within: 60s)
+    == "It's too tangled from here for a hint. Undo, or restart the room."
 }

@@ -2,7 +2,8 @@
 import json
 import test_tabs { css, open_tab, role }
 import ./helpers/on_page {
-  edit_saved, open_link_to, play, play_saved, saved_rooms, tiles_shown, wait_until_opened,
+  edit_saved, open_link_to, play, play_saved, saved_rooms, tiles_shown, visit_link,
+  wait_until_opened,
 }
 import ./helpers/samples { blueprint_of, hog, kale, six_sails, soles }
 
@@ -15,8 +16,7 @@ test "Kale opens from its old link and from its old saved copy, and two spells e
   set_time_limit(300s)
   tab = open_tab("/")
   if each(false, true) {
-    tab.visit(kale_link)
-    wait_until_opened(tab)
+    visit_link(tab, kale_link)
   } else {
     design = json.fill(`{"title":"Kale","blueprint":?}`, kale)
     entry = `{"id":"a","par":2,"book_size":62,"design":` + design + "}"

@@ -1,18 +1,13 @@
 import test_tabs { BrowserTab, becomes_true, css, open_tab, role, wait }
 import ./helpers/on_page {
-  copy_link, enter_room, link_to, make_hat_room, open_workshop, paint, play, saved_rooms,
-  tiles_shown, wait_until_opened,
+  ask_for_hint, copy_link, enter_room, link_to, make_hat_room, open_workshop, paint, play,
+  saved_rooms, tiles_shown, visit_link, wait_until_opened,
 }
 import ./helpers/samples { copy_of_room, empty_floor_with, hat_room, hat_room_solution, tangle }
 
 with test_tabs
 
 const odd_title = `Zoë's <b> & "co" #1? 100% 🐐`
-
-fn follow(tab: BrowserTab, link: Str) {
-  tab.visit(link)
-  wait_until_opened(tab)
-}
 
 fn all_that_is_saved(tab: BrowserTab) -> List<(Text, Text?)> {
   tab.stored_keys(:local).map(key => (key, tab.stored(:local, key)))
@@ -32,7 +27,7 @@ test "in a browser with nothing saved, a link opens the same squares, title and 
   // Stars that were earned before it was saved count, and saving it again lists it once.
   play(friend, hat_room_solution)
   friend.click("Save")
-  follow(friend, link)
+  visit_link(friend, link)
   expect tiles_shown(friend) == hat_room.tiles
   friend.click("Save")
   expect saved_rooms(friend) == ["{odd_title}, par 2, 3 stars"]
@@ -41,7 +36,7 @@ test "in a browser with nothing saved, a link opens the same squares, title and 
 test "the room in play and the list of rooms give the same link, which leaves no dialog open" {
   link = link_to("Hats Off", hat_room)
   tab = open_tab("/")
-  follow(tab, link)
+  visit_link(tab, link)
   play(tab, "rr at>og")
   tab.click("Save")
   tab.click("Share")
@@ -50,7 +45,7 @@ test "the room in play and the list of rooms give the same link, which leaves no
   tab.click("Rooms")
   tab.click("Share Hats Off")
   expect copy_link(tab) == link
-  follow(tab, link)
+  visit_link(tab, link)
   expect tab.count(css("dialog")) == 0
 }
 
@@ -59,7 +54,7 @@ test "opening and saving a link leaves the draft alone, and doesn't replace the 
   make_hat_room(tab, "Mine")
   tab.click("Save")
   paint(tab, :ground(:wall), 2, 1)
-  follow(tab, link_to("Theirs", copy_of_room(8)))
+  visit_link(tab, link_to("Theirs", copy_of_room(8)))
   tab.click("Save")
   expect saved_rooms(tab) == ["Mine, par 2, 0 stars", "Theirs, par 2, 0 stars"]
   tab.click("Workshop")
@@ -126,7 +121,5 @@ test "an old link that new nouns have put over the limit still opens, and still 
   wait_until_opened(tab)
   expect tab.texts(css("h2")) == ["A made room Sedges"]
   expect tab.texts(css(".tally")) == ["0 spells cast · best known 4"]
-  tab.press("h")
-  expect becomes_true(60s, () => not tab.is_visible("Thinking…"))
-  expect tab.has_text(role(:status), "It takes 4 more spells.")
+  expect ask_for_hint(tab, within: 60s).starts_with("It takes 4 more spells.")
 }

@@ -1,12 +1,13 @@
 // Whatever an earlier version of the page passed has to pass now. Their search is kept here as it
 // was, and must never be tuned or shared with solver.stet. A version that adds nouns, or changes
-// what passes, is added to `lowest_limit`.
+// what passes, is added to `lowest_old_limit`.
 import random
 import ./blueprint { Blueprint }
-import ./checking { Check, Passed }
+import ./checking { Passed }
 import ./helpers/random_rooms { altered_room }
 import ./helpers/samples { blueprint_of }
 import ./helpers/slow_model { expect_to_be_fair }
+import ./helpers/without_page { verdict_on }
 import ./physics
 import ./room { Room }
 import ./spells { Spell }
@@ -101,7 +102,7 @@ fn limit_needed(start: Room, book: Book, most: Int) -> Int? {
 
 // The lowest limit at which some version would have passed the room, and the search that did it.
 // The real limit was 50,000 in each, and a small one stands in for it.
-fn lowest_limit(start: Room) -> (Int, Book)? {
+fn lowest_old_limit(start: Room) -> (Int, Book)? {
   var limits = List<(Int, Book)>()
   if limit_needed(start, :of_62, 300) is some(limit) { limits.push((limit, :of_62)) }
   if limit_needed(start, :of_67, 1000) is some(whole) {
@@ -125,11 +126,10 @@ fn drawn_room(edit dice: random.Rng) -> Blueprint {
   drawn.painted(index, :ground(:water)).painted(index, :thing(noun)) catch _ { drawn }
 }
 
-// Returns what the check makes of the room, and the search that passed it before.
-fn recheck(drawn: Blueprint) -> (Passed, Book)? {
-  (limit, book) = try lowest_limit(Room(drawn.layout()))
-  var check = Check(drawn, limit: limit)
-  verdict = check.advance(1_000_000) else panic("a check always ends")
+// Returns what the check makes of the room, and the search that passed it before, if any did.
+fn expect_to_pass_again(drawn: Blueprint) -> (Passed, Book)? {
+  (limit, book) = try lowest_old_limit(Room(drawn.layout()))
+  verdict = verdict_on(drawn, limit: limit)
   if verdict is :refused(:unsettled(_) | :danger(_) | :needs_no_spell) { return none }
 
   :passed(passed) = verdict else panic("a room that once passed is refused")
@@ -140,7 +140,10 @@ fn recheck(drawn: Blueprint) -> (Passed, Book)? {
 test "a room that any version only just passed still passes, with a way out in the spells shown" {
   set_time_limit(300s)
   var dice = random.new(3), tried = List<Book>()
-  for _ in 0..400 { tried.push(recheck(drawn_room(edit dice))?.1 else continue) }
+  for _ in 0..400 {
+    tried.push(expect_to_pass_again(drawn_room(edit dice))?.1 else continue)
+  }
+
   expect tried.count(it => it == :of_62) >= 100 and tried.count(it => it == :of_67) >= 20
 }
 
@@ -156,6 +159,6 @@ test "so do rooms that were only passed because a new noun sinks" {
 
   row = ". . . . . # . ."
   some((passed, book)) =
-    recheck(blueprint_of([top, row, gap, row, row])) else panic("it once passed")
+    expect_to_pass_again(blueprint_of([top, row, gap, row, row])) else panic("it once passed")
   expect (book, passed.target.label()) == (:of_62_and_what_sinks, label)
 }

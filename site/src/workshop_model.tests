@@ -4,7 +4,7 @@ import test_tabs { BrowserTab, becomes_true, css, open_tab }
 import ./blueprint { Blueprint }
 import ./helpers/on_page {
   link_to, make_hat_room, open_workshop, paint, play, run_check, saved_rooms, start_from,
-  tiles_shown, wait_until_opened,
+  tiles_shown, visit_link, wait_until_opened,
 }
 import ./helpers/samples { copy_of_room }
 import ./words { Noun }
@@ -111,8 +111,7 @@ fn take_turn(tab: BrowserTab, edit model: Model, edit dice: random.Rng, turn: In
       _ = model.won.swap_remove(model.listed.remove(position).extra)
     }
     10 => {
-      tab.visit(link_to("Link {turn}", extra.blueprint()))
-      wait_until_opened(tab)
+      visit_link(tab, link_to("Link {turn}", extra.blueprint()))
       tab.click(if extra.par is none { "Close" } else { "Save" })
       if extra.par is not none { model.save(Sheet { id: turn, title: "Link {turn}", extra }) }
       open_workshop(tab)

@@ -19,6 +19,13 @@ pub fn play(tab: BrowserTab, script: Str) {
   }
 }
 
+// Presses Hint, and returns what it ends by saying.
+pub fn ask_for_hint(tab: BrowserTab, within: Duration = 10s) -> Text {
+  tab.click("Hint")
+  expect becomes_true(within, () => not tab.is_visible("Thinking…"))
+  tab.texts(role(:status)).join("")
+}
+
 pub fn enter_room(tab: BrowserTab, heading: Str) {
   tab.click("Rooms")
   tab.click(css("dialog b", text: heading))
@@ -119,6 +126,11 @@ pub fn wait_until_opened(tab: BrowserTab) {
 
 pub fn link_to(title: Str, drawn: Blueprint) -> Text {
   "/#{links.write(Design { title, blueprint: drawn })}"
+}
+
+pub fn visit_link(tab: BrowserTab, link: Str) {
+  tab.visit(link)
+  wait_until_opened(tab)
 }
 
 pub fn open_link_to(title: Str, drawn: Blueprint) -> BrowserTab {

@@ -4,7 +4,7 @@ import ../room { Room }
 import ../spells { Spell }
 import ../things { Direction, Square, Thing }
 import ../words { Rhyme }
-import ./without_page { follow }
+import ./without_page { play_move }
 
 // The fewest spells in all with which the room can be left, found the slow and obvious way: by
 // trying every step and every spell, from every square.
@@ -38,6 +38,6 @@ pub fn model_spells_needed(start: Room) -> Int? {
 pub fn expect_to_be_fair(passed: Passed) {
   var room = Room(passed.blueprint.layout())
   if passed.target.is_par { expect model_spells_needed(room) == passed.target.spells }
-  for move in passed.way_out { follow(edit room, move) }
+  for move in passed.way_out { play_move(edit room, move) }
   expect room.status() == :escaped and room.spells.size == passed.target.spells
 }

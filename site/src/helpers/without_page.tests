@@ -1,7 +1,6 @@
 // Plays and checks rooms by calling the rules directly.
 import ../blueprint { Blueprint }
-import ../checking { Check }
-import ../made { MadeRoom }
+import ../checking { Check, Verdict }
 import ../plans { Move }
 import ../room { Room, Step }
 import ../route
@@ -19,7 +18,7 @@ pub fn direction_of(letter: u8) -> Direction {
 }
 
 // Plays a move with real steps, so that a plan can't pass by jumping a wall.
-pub fn follow(edit room: Room, move: Move) {
+pub fn play_move(edit room: Room, move: Move) {
   for direction in route.find(room, move.from) else panic("the square can't be reached") {
     expect room.step(direction) == :walked
   }
@@ -31,8 +30,8 @@ pub fn follow(edit room: Room, move: Move) {
   }
 }
 
-pub fn checked(title: Str, drawn: Blueprint) -> MadeRoom {
-  var check = Check(drawn)
-  some(:passed(passed)) = check.advance(1_000_000) else panic("it doesn't pass")
-  MadeRoom { title, passed }
+// Runs a check to its end.
+pub fn verdict_on(drawn: Blueprint, limit: Int = checking.max_positions) -> Verdict {
+  var check = Check(drawn, limit: limit)
+  check.advance(1_000_000) else panic("a check always ends")
 }
