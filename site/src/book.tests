@@ -1,4 +1,5 @@
 import test_tabs { css, open_tab }
+import ./helpers/samples { book_entries }
 
 with test_tabs
 
@@ -28,4 +29,15 @@ test "typing in the book doesn't walk, undo or restart" {
   tab.click("Close")
   expect tab.attribute(css(".traveler"), "data-at") == "0,2"
   expect tab.texts(css(".tag")) == ["coat", "boat", "door"]
+}
+
+test "the book lists all 67 nouns, and a search finds one with its sounds and its meaning" {
+  tab = open_tab("/")
+  tab.click("Book")
+  expect tab.count(css("tbody .name")) == 67
+  expect tab.is_visible("A spell can only make these 67 words. Openings and rhymes go by sound.")
+  for (noun, opening, ending, meaning) in book_entries {
+    tab.type("Search the book", noun.name)
+    expect tab.texts(css("tbody td")) == [noun.name, opening, ending, meaning]
+  }
 }

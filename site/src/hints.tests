@@ -1,7 +1,7 @@
 import random
 import test_tabs { BrowserTab, becomes_true, css, open_tab, role, wait }
 import ./blueprint { Blueprint }
-import ./helpers/on_page { ask_for_hint, enter_room, open_link_to, play }
+import ./helpers/on_page { ask_for_hint, enter_room, open_link_to, paint, play, run_check }
 import ./helpers/random_rooms { altered_room, stray }
 import ./helpers/samples { copy_of_room, hog, kale, six_sails, soles }
 import ./helpers/slow_model { model_spells_needed }
@@ -94,7 +94,7 @@ test "a way out that takes a very long search is still found" with test_tabs {
   expect ask_for_hint(tab).starts_with("It takes 2 more spells.")
 }
 
-// This one takes some 7,000.
+// From here a way out takes some 7,000 trials to find.
 test "a long search that begins with a push gives its hint" with test_tabs {
   set_time_limit(120s)
   tab = open_tab("/")
@@ -220,6 +220,20 @@ test "in a tangled made room, obeying every hint from the start earns three star
   tab = open_link_to("Tangled", each(hog, kale, soles, six_sails))
   promised = obey_every_hint(tab)
   expect tab.count(css(".outcome .earned")) == 3 and promised.all(it => spells_cast(tab) <= it)
+}
+
+test "a hint in a made room gives up as a check does" with test_tabs {
+  set_time_limit(120s)
+  tab = open_tab("/#workshop")
+  for column in 2..=6 { paint(tab, :thing(:cat), column, 2) }
+  paint(tab, :thing(:dog), 8, 5)
+  expect run_check(tab) == "There's a way out, and the par is 1."
+  tab.click("Play")
+
+  // Five cogs can be pushed about in too many ways, and none of them can become a door.
+  play(tab, "at>og")
+  expect ask_for_hint(tab, within: 60s)
+    == "It's too tangled from here for a hint. Undo, or restart the room."
 }
 
 test "off the way out that its check found, a tangled room has no hint until Undo leads back"

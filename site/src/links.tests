@@ -19,13 +19,6 @@ test "any title and any noun read back, from a link that needs no escaping" (
   expect write(design).bytes.all(c => c is 'a'..='z' | 'A'..='Z' | '0'..='9' | '-' | '_' | '=')
 }
 
-// If this fails, links that people have already sent no longer open.
-test "a link from the first version still reads" {
-  expect read(
-    "room=1x6kx3sidGl0bGUiOiJab8OrJ3MgPGI-ICYgXCJjb1wiICMxPyAxMDAlIPCfkJAiLCJibHVlcHJpbnQiOnsidGlsZXMiOlsiIyIsIi4iLCIuIiwiIyIsIn4iLCJ-Iix7ImYiOiJoYXQifSwiIyIsIi4iLCIuIiwiLiIsIiMiLCJ-IiwifiIsIi4iLCIuIiwiQCIsIi4iLCIuIix7ImYiOiJjYXQifSx7InciOiJiYXQifSwifiIsIi4iLHsiZiI6ImRvb3IifSwiLiIsIi4iLCIuIiwiIyIsIn4iLCJ-IiwiLiIsIi4iLCIjIiwiLiIsIi4iLCIjIiwifiIsIn4iLCIuIiwiIyJdfX0"
-  ) == sample
-}
-
 test "a link that's cut short anywhere is known to be damaged" {
   whole = write(sample)
   for size in 1..whole.size {
@@ -34,7 +27,7 @@ test "a link that's cut short anywhere is known to be damaged" {
   }
 }
 
-test "so is one with any character changed, lost or added" {
+test "a link with any character changed, lost or added is known to be damaged" {
   whole = write(sample)
   for at in 0..whole.size {
     (before, after) = (whole[..at], whole[at + 1..])

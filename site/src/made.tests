@@ -49,17 +49,3 @@ test "a draft can't be used unless it has both a par and a title" {
   expect run_check(tab) == "There's no way out of this room."
   expect uses.all(it => tab.is_disabled(it))
 }
-
-test "a hint in a made room gives up as a check does" {
-  set_time_limit(120s)
-  tab = open_tab("/#workshop")
-  for column in 2..=6 { paint(tab, :thing(:cat), column, 2) }
-  paint(tab, :thing(:dog), 8, 5)
-  expect run_check(tab) == "There's a way out, and the par is 1."
-  tab.click("Play")
-
-  // Five cogs can be pushed about in too many ways, and none of them can become a door.
-  play(tab, "at>og")
-  expect ask_for_hint(tab, within: 60s)
-    == "It's too tangled from here for a hint. Undo, or restart the room."
-}

@@ -27,38 +27,38 @@ test "only a door is a way out" {
   expect nouns_where("@ ?", "r", room => room.status() == :escaped) == "door"
 }
 
-test "these can be walked over" {
+test "only a door and the flat nouns can be walked over" {
   expect nouns_where("@ ?", "r", room => room.traveler.x == 1)
     == "coat door ledge mat note sole trail"
 }
 
-test "these can be pushed" {
+test "only the nouns that are loose, float, graze or open gates can be pushed" {
   expect nouns_where("@ ? .", "r", room => room.things[0].at.x == 2)
     == "bait beer boat bowl coal cog deer gear ghee goat hare hat hog key log mail mare mite pail "
       + "pea pier roll seer"
 }
 
-test "these can be rowed across a river" {
+test "only the nouns that float can be rowed across a river" {
   expect nouns_where("@ ~? ~ .", "rrr", room => room.traveler.x == 3) == "boat bowl log pail pier"
 }
 
-test "these don't sink" {
+test "every noun sinks unless it floats, hovers or is water" {
   expect nouns_that_leave_first("@ ~?", :here)
     == "bat bee boat bog bowl gale gnat hail hole kite light log mere moat pail pier sea"
 }
 
-test "these are water, which swallows what's pushed in" {
+test "only the nouns that are water swallow what's pushed in" {
   expect nouns_where("@ ?", "", room => room.hazard_at(room.things[0].at) is some(:water))
     == "bog hole mere moat sea"
   expect nouns_where("@ cog ?", "r", room => room.things[0].fate == :sunk)
     == "bog hole mere moat sea"
 }
 
-test "these eat a hedge" {
+test "only the nouns that graze eat a hedge" {
   expect nouns_that_leave_first("@ hedge ?", :eaten) == "deer goat hare hog mare mite"
 }
 
-test "a goat eats these" {
+test "a goat eats just the nouns that are plants" {
   expect nouns_that_leave_first("@ ? goat", :eaten) == "bale core date hedge kale pear sedge tree"
 }
 
@@ -68,11 +68,11 @@ test "only a key or a seer opens a gate, and they open nothing else" {
   expect nouns_that_leave_first("@ ? seer", :opened) == "gate"
 }
 
-test "these keep the traveler at a distance" {
+test "only the fierce nouns keep the traveler at a distance" {
   expect nouns_where("@ . ?", "r", room => room.traveler.x == 0) == "bear boar dog knight rat troll"
 }
 
-test "these block the way, and can't be pushed" {
+test "plants, gates, water, and whatever hovers or won't budge block the way and can't be pushed" {
   expect nouns_where("@ . ? .", "rr", room => room.traveler.x == 1)
     == "bale bat bee bog cat core date gale gate gnat goal hail hedge hole kale kite knee knoll "
       + "lair light mere moat mole nail pear pole rail sail sea sedge tree"

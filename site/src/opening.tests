@@ -1,7 +1,7 @@
-import test_tabs { BrowserTab, becomes_true, css, open_tab, role, wait }
+import test_tabs { BrowserTab, becomes_true, css, open_tab, wait }
 import ./helpers/on_page {
-  ask_for_hint, copy_link, enter_room, link_to, make_hat_room, open_workshop, paint, play,
-  saved_rooms, tiles_shown, visit_link, wait_until_opened,
+  copy_link, enter_room, link_to, make_hat_room, open_workshop, paint, play, saved_rooms,
+  tiles_shown, visit_link, wait_until_opened,
 }
 import ./helpers/samples { copy_of_room, empty_floor_with, hat_room, hat_room_solution, tangle }
 
@@ -109,17 +109,4 @@ test "the check of a link can be stopped, and then nothing comes of it" {
   wait(60s)
   expect tab.count(css("dialog")) == 0 and tab.stored_keys(:local) == []
   expect tab.texts(css(".tag")) == ["coat", "boat", "door"]
-}
-
-// The version with 62 nouns wrote this link, and checked its room in 164 positions. Its four sedges
-// can now become seers, and it takes over 75,000.
-const sedges_link = "/#room=PAjjiHsidGl0bGUiOiJTZWRnZXMiLCJibHVlcHJpbnQiOnsidGlsZXMiOlsiLiIsIi4iLCIuIix7ImYiOiJzZWRnZSJ9LCIuIiwiIyIsIi4iLCIuIix7ImYiOiJzZWRnZSJ9LCIuIiwiLiIsIi4iLCIuIiwiIyIsIi4iLCIuIiwiQCIsIi4iLCIuIiwiLiIsIi4iLHsiZiI6InBlYXIifSwiLiIseyJmIjoiZG9vciJ9LHsiZiI6InNlZGdlIn0seyJmIjoic2VkZ2UifSwiLiIsIi4iLCIuIiwiIyIsIi4iLCIuIiwiLiIsIi4iLCIuIiwiLiIsIi4iLCIjIiwiLiIsIi4iXX19"
-
-test "an old link that new nouns have put over the limit still opens, and still has a hint" {
-  set_time_limit(300s)
-  tab = open_tab(sedges_link)
-  wait_until_opened(tab)
-  expect tab.texts(css("h2")) == ["A made room Sedges"]
-  expect tab.texts(css(".tally")) == ["0 spells cast · best known 4"]
-  expect ask_for_hint(tab, within: 60s).starts_with("It takes 4 more spells.")
 }

@@ -149,7 +149,7 @@ test "a room that any version only just passed still passes, with a way out in t
 
 // Few drawn rooms need the third search, or are left with a best known. These were picked from
 // many.
-test "so do rooms that were only passed because a new noun sinks" {
+test "a room that was only passed because a new noun sinks still passes" {
   (top, gap, label) = each(
     ("@ . . . . # . ~gale", ". . . . kale gnat . door", "best known 2"),
     ("@ . . . . # ~gale .", ". . . . . moat kale door", "best known 2"),

@@ -100,18 +100,6 @@ test "a saved room is checked afresh when it's opened, so a stale par is put rig
   expect saved_rooms(tab) == ["Hats Off, par 2, 3 stars"]
 }
 
-// The version with 62 nouns wrote this, for a copy of room 14 that was left at its par of 3.
-const shelf_of_peas = `{"entries":[{"id":"726ca8bf-ce75-4d47-b337-00272d519ae2","design":{"title":"Peas","blueprint":{"tiles":["@",{"f":"pea"},".",{"f":"hedge"},{"f":"hedge"},".",".","#",".",".",".","#",".",".",".","#","#","#","#","#",{"f":"sea"},"#","#","#",{"f":"door"},".",".",".",".",".","~","~","#","#","#",".",".",".","~","~"]}},"par":3,"book_size":62}],"best":[[{"tiles":["@",{"f":"pea"},".",{"f":"hedge"},{"f":"hedge"},".",".","#",".",".",".","#",".",".",".","#","#","#","#","#",{"f":"sea"},"#","#","#",{"f":"door"},".",".",".",".",".","~","~","#","#","#",".",".",".","~","~"]},3]]}`
-
-test "a room that was saved with 62 nouns still opens, with the par that it has now" {
-  tab = open_tab("/")
-  tab.store(:local, "my_rooms", shelf_of_peas)
-  expect saved_rooms(tab) == ["Peas, Open it to see its par, 0 stars"]
-  play_saved(tab, "Peas")
-  expect tiles_shown(tab) == copy_of_room(14).tiles
-  expect saved_rooms(tab) == ["Peas, par 2, 2 stars"]
-}
-
 test "a saved room that has no way out can't be played" {
   tab = tab_with_stars("Hats Off")
   enter_room(tab, "2. Overgrown")

@@ -16,7 +16,11 @@ fn spells_needed(room: Room) -> Int? {
   moves.count(move => move.deed is :cast(_))
 }
 
-test "it needs as few spells as a search of every step does" (a: Noun, b: Noun, is_wet: Bool) {
+test "the solver needs as few spells as a search of every step does" (
+  a: Noun,
+  b: Noun,
+  is_wet: Bool,
+) {
   gap = if is_wet { "~" } else { "." }
   room = room_of(["@ . {a.name} {gap} {b.name} door"])
   expect spells_needed(room) == model_spells_needed(room)
@@ -29,7 +33,7 @@ test "a search of every step and spell agrees with each room's par" {
   }
 }
 
-test "it agrees with that search in each room after the player has strayed" {
+test "the solver agrees with a search of every step in each room after the player has strayed" {
   set_time_limit(300s)
   var solved = 0, hopeless = 0
   for level in levels.all {

@@ -1,6 +1,6 @@
 import test_tabs { css, open_blank_tab, open_tab, role }
 import ./helpers/on_page { open_workshop, paint, play, square_at, start_from, tiles_shown }
-import ./helpers/samples { copy_of_room, empty_floor_with, tangle }
+import ./helpers/samples { book_entries, copy_of_room, empty_floor_with, tangle }
 
 with test_tabs
 
@@ -84,6 +84,21 @@ test "a finger paints the square that it's on, on a small phone" {
   drawn = tab.bounding_box(css("[transform='translate(700 400)'] > .grout"))
   expect (button.x - drawn.x).abs() < 1.0 and (button.y - drawn.y).abs() < 1.0
   expect not tab.overflows_horizontally(css("html"))
+}
+
+test "on a phone, a noun can be chosen, shows what it does, and can be put down" {
+  tab = open_blank_tab()
+  tab.add_touch_screen()
+  tab.resize(320, 640)
+  tab.visit("/#workshop")
+  for i, (noun, _, ending, meaning) in book_entries {
+    tab.tap(role(:tab, ending))
+    tab.tap(role(:radio, noun.name))
+    expect tab.texts(css(".meaning")) == ["{noun.name} {meaning}"]
+    tab.tap(square_at(i + 1, 1))
+    expect tab.texts(css(".tag[data-at='{i},0']")) == [noun.name]
+    expect not tab.overflows_horizontally(css("html"))
+  }
 }
 
 test "a room can be drawn by keyboard alone" {

@@ -3,6 +3,7 @@ import ../blueprint { Blueprint, Brush }
 import ../layout { Layout }
 import ../levels
 import ../room { Room }
+import ../words { Noun }
 
 // Up to five rows in the notation of layout.stet, which may be short. The rest is all wall.
 pub fn layout_of(rows: [Str]) -> Layout {
@@ -95,4 +96,13 @@ pub const tangle: List<Stroke> = [
   (:thing(:pea), 2, 4),
   (:thing(:gear), 3, 4),
   (:thing(:beer), 4, 4),
+]
+
+// Some nouns, with the opening, the ending and the meaning that the book shows for each.
+pub const book_entries: List<(Noun, Text, Text, Text)> = [
+  (:ghee, "g-", "-ee", "pushable You can push it, even into water."),
+  (:knee, "n-", "-ee", "won't budge It blocks the way."),
+  (:mere, "m-", "-eer", "water It blocks the way, unless you have something that floats."),
+  (:mite, "m-", "-ite", "eats plants It eats every plant beside it, and you can push it."),
+  (:seer, "s-", "-eer", "opens gates It opens every gate beside it, and you can push it."),
 ]

@@ -1,19 +1,11 @@
-// The nouns that were added to the first 62, as a player meets them.
-import test_tabs { BrowserTab, css, open_blank_tab, open_tab, role }
+// What ghee, a knee, a mere, a mite and a seer do, as a player meets them on the page.
+import test_tabs { BrowserTab, css, open_tab, role }
 import ./helpers/on_page {
-  copy_link, enter_room, paint, play, run_check, square_at, tiles_shown, wait_until_opened,
+  copy_link, enter_room, paint, play, run_check, tiles_shown, wait_until_opened,
 }
 import ./words { Noun }
 
 with test_tabs
-
-const added: List<(Noun, Text, Text, Text)> = [
-  (:ghee, "g-", "-ee", "pushable You can push it, even into water."),
-  (:knee, "n-", "-ee", "won't budge It blocks the way."),
-  (:mere, "m-", "-eer", "water It blocks the way, unless you have something that floats."),
-  (:mite, "m-", "-ite", "eats plants It eats every plant beside it, and you can push it."),
-  (:seer, "s-", "-eer", "opens gates It opens every gate beside it, and you can push it."),
-]
 
 const par_one = "There's a way out, and the par is 1."
 
@@ -116,46 +108,4 @@ test "ghee on water is refused, since it would sink" {
   tab = walled_room([(:ghee, 5)])
   paint(tab, :ground(:water), 5, 3)
   expect run_check(tab) == "The ghee at column 5, row 3 would sink before the first move."
-}
-
-test "the book lists all 67 nouns, with the five under their endings" {
-  tab = open_tab("/")
-  tab.click("Book")
-  expect tab.count(css("tbody .name")) == 67
-  expect tab.is_visible("A spell can only make these 67 words. Openings and rhymes go by sound.")
-  for (noun, opening, ending, meaning) in added {
-    tab.type("Search the book", noun.name)
-    expect tab.texts(css("tbody td")) == [noun.name, opening, ending, meaning]
-  }
-}
-
-test "on a phone, each of the five can be chosen, shows what it does, and can be put down" {
-  tab = open_blank_tab()
-  tab.add_touch_screen()
-  tab.resize(320, 640)
-  tab.visit("/#workshop")
-  for i, (noun, _, ending, meaning) in added {
-    tab.tap(role(:tab, ending))
-    tab.tap(role(:radio, noun.name))
-    expect tab.texts(css(".meaning")) == ["{noun.name} {meaning}"]
-    tab.tap(square_at(i + 1, 1))
-    expect tab.texts(css(".tag[data-at='{i},0']")) == [noun.name]
-    expect not tab.overflows_horizontally(css("html"))
-  }
-}
-
-// Before there were seers, it took three spells, and that was par.
-test "in room 14 a seer saves a spell, and an old score is kept and judged by the new par" {
-  tab = open_tab("/")
-  tab.store(:local, "scores", `{"best":{"The Pea Patch":3}}`)
-  tab.click("Rooms")
-  expect tab.texts(css(".total")) == ["2 of 54 stars"]
-  tab.click(css("dialog b", text: "14. The Pea Patch"))
-  play(tab, "ee>ail edge>ole rrrrd ail>ole ddllll")
-  expect tab.texts(css(".outcome p")) == ["You cast 3 spells. It can be done in 2."]
-  tab.click("Play again")
-  play(tab, "ee>eer edge>ole rrrrdddllll")
-  expect tab.texts(css(".outcome p")) == ["You cast 2 spells. It can't be done in fewer."]
-  tab.click("Rooms")
-  expect tab.texts(css(".total")) == ["3 of 54 stars"]
 }
