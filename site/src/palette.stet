@@ -13,7 +13,7 @@ pub view Palette() {
   var rhyme = if drafting.brush is :thing(noun) { noun.rhyme } else { Rhyme.at }
 
   <div class="choices" role="radiogroup" aria-label="Ground and traveler" data-chapter="made">
-    for i, brush in basics key i { <Choice brush={brush} group="basic"/> }
+    for i, brush in basics key i { <BrushOption brush={brush} group="basic"/> }
   </div>
   <p class="legend">
     "Things, by their endings"
@@ -32,7 +32,7 @@ pub view Palette() {
   <tabs.Panel id="endings" class="nouns">
     <div class="choices" role="radiogroup" aria-label="Things">
       for noun in Noun.all {
-        if noun.rhyme == @rhyme { <Choice brush={:thing(noun)} group="noun"/> }
+        if noun.rhyme == @rhyme { <BrushOption brush={:thing(noun)} group="noun"/> }
       }
     </div>
   </tabs.Panel>
@@ -46,7 +46,7 @@ pub view Palette() {
   </div>
 }
 
-view Choice(brush: Brush, group: HtmlName) {
+view BrushOption(brush: Brush, group: HtmlName) {
   <label>
     <input
       type="radio"

@@ -1,5 +1,5 @@
 // Whatever an earlier version of the page passed has to pass now. Their search is kept here as it
-// was, and must never be tuned or shared with solver.stet. A version that adds nouns, or changes
+// was, and must never be tuned or shared with search.stet. A version that adds nouns, or changes
 // what passes, is added to `lowest_old_limit`.
 import random
 import ./blueprint { Blueprint }
