@@ -11,6 +11,21 @@ test "the first room shows each thing's name on its square" {
   expect tab.count(css(".water")) == 10
 }
 
+test "room 1 plays as README.md shows, from the first spell to the door" {
+  tab = open_tab("/")
+  expect tab.texts(css(".groups [aria-pressed=true]")) == ["-at"]
+  expect tab.texts(css(".endings legend")) == ["…so that it ends in"]
+  tab.click("Cast -air")
+  expect tab.is_visible("The cat would become “care”, which isn't in the book. Nothing changes.")
+  tab.click("Cast -oat")
+  expect tab.is_visible("cat → coat, bat → boat.")
+  play(tab, "rrrr")
+  expect tab.count(css(".traveler.afloat")) == 1
+  play(tab, "rrr")
+  expect tab.count(css(".outcome .earned")) == 3
+  expect tab.is_visible("You cast 1 spell. It can't be done in fewer.")
+}
+
 test "the arrow keys and WASD walk, until something is in the way" {
   tab = open_tab("/")
   for key in ["right", "d", "right", "w", "up", "s"] { tab.press(key) }
